@@ -1,0 +1,50 @@
+// These tests run the real main on a simulated machine. The scripts in test/ use real processes.
+import server/scenarios { CommandResult, run_command }
+
+const good = `
+  {"drivers": [
+    {"name": "disk", "run": ["sim"], "needs": ["bus"]},
+    {"name": "bus", "run": ["sim"]}
+  ]}
+  `
+
+const cyclic = `
+  {"drivers": [
+    {"name": "clock", "run": ["sim"]},
+    {"name": "disk", "run": ["sim"], "needs": ["bus"]},
+    {"name": "bus", "run": ["sim"], "needs": ["disk"]}
+  ]}
+  `
+
+const unknown = `
+  {"drivers": [
+    {"name": "clock", "run": ["sim"]},
+    {"name": "disk", "run": ["sim"], "needs": ["bus"]}
+  ]}
+  `
+
+fn with_tool(scene: fn()) {
+  files: List<(Str, [u8])> = [("good", good), ("cyclic", cyclic), ("unknown", unknown)]
+  scenarios.run(main, autostart: false, files: files, scene)
+}
+
+table Rejected | reason: Str {
+  cyclic       | "there's a cycle: disk needs bus needs disk"
+  unknown      | "disk needs bus, which isn't declared"
+  missing      | "no such file or folder"
+}
+
+fn Rejected.result(self) -> CommandResult {
+  CommandResult { exit_code: 2, stderr: "freezer: {@name}: {@reason}\n" }
+}
+
+test "check prints the start order" with scenarios {
+  with_tool(() => {
+    expect run_command("check good") == CommandResult { stdout: "bus\ndisk\n" }
+  })
+}
+
+test "check says what's wrong with a file" with scenarios {
+  file = each(Rejected.all)
+  with_tool(() => { expect run_command("check {file.name}") == file.result() })
+}
