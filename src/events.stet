@@ -1,0 +1,26 @@
+// What the log can say.
+import logging
+
+// `message` repeats the case's name, because a log's wording has to be written in the source.
+pub table Event | message: LogLine | level: logging.Level = :info {
+  starting      | "starting"
+  started       | "started"
+  start_failed  | "start_failed"   | :error
+  stopping      | "stopping"
+  stopped       | "stopped"
+  timed_out     | "timed_out"      | :error
+  stop_failed   | "stop_failed"    | :error
+  stop_canceled | "stop_canceled"
+  resuming      | "resuming"
+  resumed       | "resumed"
+  found_dead    | "found_dead"     | :warn
+}
+
+claim every event: Event { event.message == event.name }
+
+pub fn log(event: Event, driver: Str? = none, detail: Str? = none) {
+  var fields = List<(LogLine, LogLine)>()
+  if driver is some(name) { fields.push(("driver", "{name}")) }
+  if detail is some(text) { fields.push(("detail", "{text}")) }
+  logging.log(event.level, event.message, fields)
+}

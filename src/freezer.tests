@@ -1,0 +1,189 @@
+import system { FakeLog }
+import ./rig { Driver, Name }
+
+// Plays the processes, and records each thing that's done to them.
+shared type FakeDrivers {
+  states: List<State> = [:down, :down, :down, :down],
+  stuck: Set<Int> = Set(),   // These don't stop.
+  broken: Set<Int> = Set(),  // These don't start.
+  actions: List<Text> = [],
+}
+
+FakeDrivers is Drivers {
+  fn start(edit self, driver: Size) -> Drivers.start {
+    @actions.push("start {driver}")
+    if @broken.has(driver) { return :failed("no such file") }
+    @states[driver] = :running
+    :started(100 + driver)
+  }
+
+  fn stop(edit self, driver: Size) -> Drivers.stop {
+    @actions.push("stop {driver}")
+    if @states[driver] is :down { return :dead }
+    if @stuck.has(driver) { return :too_slow }
+    @states[driver] = :frozen
+    :stopped
+  }
+
+  fn cancel_stop(edit self, driver: Size) { @actions.push("cancel {driver}") }
+
+  fn resume(edit self, driver: Size) -> Drivers.resume {
+    @actions.push("resume {driver}")
+    if @states[driver] is :down { return :dead }
+    @states[driver] = :running
+    :resumed
+  }
+
+  fn is_alive(self, driver: Size) -> Bool { @states[driver] is not :down }
+}
+
+with Drivers = FakeDrivers {}, Log = FakeLog.new()
+
+const bus = 0
+const disk = 1
+const net = 2
+const fs = 3
+
+// These are (consumer, provider).
+const dependencies = [(disk, bus), (net, bus), (fs, disk), (fs, net)]
+
+fn running_rig() -> Freezer {
+  var freezer = Freezer.new(Rig.of([
+    Driver { name: "bus", run: ["sim"] },
+    Driver { name: "disk", run: ["sim"], needs: ["bus"] },
+    Driver { name: "net", run: ["sim"], needs: ["bus"] },
+    Driver { name: "fs", run: ["sim"], needs: ["disk", "net"] },
+  ]))
+  expect freezer.thaw() is none
+  expect new_actions() == "start 0, start 1, start 2, start 3"
+  Log.lines.clear()
+  freezer
+}
+
+// Returns what has been done since the last call.
+fn new_actions() -> Text {
+  actions = Drivers.actions.join(", ")
+  Drivers.actions.clear()
+  actions
+}
+
+test "each consumer has stopped before its provider is stopped, and is resumed after it" {
+  var freezer = running_rig()
+  expect freezer.freeze() is none
+  expect new_actions() == "stop 3, stop 2, stop 1, stop 0"
+  expect before Drivers.stop(driver) {
+    dependencies.all(((consumer, provider)) => {
+      provider != driver or Drivers.stop(consumer) returned :stopped
+    })
+  }
+
+  expect freezer.thaw() is none
+  expect new_actions() == "resume 0, resume 1, resume 2, resume 3"
+  expect before Drivers.resume(driver) {
+    dependencies.all(((consumer, provider)) => {
+      consumer != driver or Drivers.resume(provider) returned :resumed
+    })
+  }
+}
+
+test "a second freeze or thaw does nothing" {
+  var freezer = running_rig()
+  expect freezer.thaw() is none and new_actions() == ""
+  expect freezer.freeze() is none and new_actions() != ""
+  expect freezer.freeze() is none and new_actions() == ""
+}
+
+test "a timeout resumes just what was frozen, newest first, and every step is logged" {
+  var freezer = running_rig()
+  Drivers.stuck.add(disk)
+  expect freezer.freeze() == Obstacle { driver: disk, reason: "didn't stop in time" }
+  expect new_actions() == "stop 3, stop 2, stop 1, cancel 1, resume 2, resume 3"
+  expect freezer.states.all(state => state is :running)
+  expect Log.lines == [
+    `info: stopping driver="fs"`,
+    `info: stopped driver="fs"`,
+    `info: stopping driver="net"`,
+    `info: stopped driver="net"`,
+    `info: stopping driver="disk"`,
+    `error: timed_out driver="disk"`,
+    `info: stop_canceled driver="disk"`,
+    `info: resuming driver="net"`,
+    `info: resumed driver="net"`,
+    `info: resuming driver="fs"`,
+    `info: resumed driver="fs"`,
+  ]
+}
+
+test "any stop that isn't confirmed is rolled back" {
+  var freezer = running_rig()
+  Drivers.stop.answer_next(:stopped)
+  Drivers.stop.answer_next(each(:failed("denied"), :timed_out, :canceled, :malformed))
+  expect freezer.freeze()?.driver == net
+  expect new_actions() == "cancel 2, resume 3"
+}
+
+test "a driver that has died doesn't hold up a freeze, and a rollback doesn't start it" {
+  var freezer = running_rig()
+  Drivers.states[net] = :down
+  Drivers.stuck.add(bus)
+  expect freezer.freeze()?.driver == bus
+  expect new_actions() == "stop 3, stop 2, stop 1, stop 0, cancel 0, resume 1, resume 3"
+}
+
+test "a provider that died while frozen is started before its consumers are resumed" {
+  var freezer = running_rig()
+  expect freezer.freeze() is none and new_actions() != ""
+  Drivers.states[disk] = :down
+  expect freezer.thaw() is none
+  expect new_actions() == "resume 0, resume 1, start 1, resume 2, resume 3"
+}
+
+test "consumers stay frozen while their provider can't be started, even through a rollback" {
+  var freezer = running_rig()
+  expect freezer.freeze() is none and new_actions() != ""
+  Drivers.states[net] = :down
+  Drivers.broken.add(net)
+  freezer.note_exits()
+  expect freezer.thaw() == Obstacle { driver: net, reason: "can't be started: no such file" }
+  expect new_actions() == "resume 0, resume 1, start 2"
+
+  Drivers.stuck.add(bus)
+  expect freezer.freeze()?.driver == bus
+  expect new_actions() == "stop 1, stop 0, cancel 0, resume 1"
+
+  Drivers.broken.clear()
+  expect freezer.thaw() is none
+  expect new_actions() == "start 2, resume 3"
+}
+
+type Position = Int where 0 <= it < 4
+type Step = freeze | thaw | crash(Position) | stick(Position) | break_build(Position) | mend
+
+test "whatever happens, no consumer runs on a frozen provider" (steps: List<Step>) {
+  var freezer = running_rig()
+  for step in steps {
+    before = copy Drivers.states
+    match step {
+      :freeze => if freezer.freeze() is none {
+        expect not Drivers.states.has(:running)
+      } else {
+        expect Drivers.states == before
+      }
+      :thaw => {
+        freezer.note_exits()
+        if freezer.thaw() is none { expect Drivers.states.all(state => state is :running) }
+      }
+      :crash(driver) => Drivers.states[driver] = :down
+      :stick(driver) => Drivers.stuck.add(driver)
+      :break_build(driver) => Drivers.broken.add(driver)
+      :mend => {
+        Drivers.stuck.clear()
+        Drivers.broken.clear()
+      }
+    }
+
+    for (consumer, provider) in dependencies {
+      expect not (Drivers.states[consumer] is :running and Drivers.states[provider] is :frozen)
+    }
+  }
+}
