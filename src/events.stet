@@ -3,6 +3,8 @@ import logging
 
 // `message` repeats the case's name, because a log's wording has to be written in the source.
 pub table Event | message: LogLine | level: logging.Level = :info {
+  command       | "command"
+  reply         | "reply"
   starting      | "starting"
   started       | "started"
   start_failed  | "start_failed"   | :error
@@ -14,6 +16,8 @@ pub table Event | message: LogLine | level: logging.Level = :info {
   resuming      | "resuming"
   resumed       | "resumed"
   found_dead    | "found_dead"     | :warn
+  ending        | "ending"
+  exited        | "exited"
 }
 
 claim every event: Event { event.message == event.name }

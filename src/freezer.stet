@@ -11,6 +11,9 @@ pub port Drivers {
   stop(driver: Size) within forever -> stopped | dead | too_slow | failed(Text)
   cancel_stop(driver: Size)
   resume(driver: Size) -> resumed | dead
+
+  // Ends the driver's processes, and waits for them to go. If they're frozen, they never run again.
+  end(driver: Size) within forever -> ended
   is_alive(driver: Size) readonly -> Bool
 }
 
@@ -94,6 +97,14 @@ pub fn Freezer.thaw(edit self) -> Obstacle? {
   none
 }
 
+// Ends every driver, consumers first.
+pub fn Freezer.shut_down(edit self) {
+  for driver in reverse 0..@states.size {
+    if @states[driver] is not :down and Drivers.is_alive(driver) { end(@rig, driver) }
+    @states[driver] = :down
+  }
+}
+
 // Marks the drivers that have exited as down.
 pub fn Freezer.note_exits(edit self) {
   for driver in 0..@states.size {
@@ -130,6 +141,11 @@ fn start(rig: Rig, driver: Size) -> Text? {
 
   log(rig, :start_failed, driver, cause)
   cause
+}
+
+fn end(rig: Rig, driver: Size) {
+  log(rig, :ending, driver)
+  if Drivers.end(driver) is not :ended { panic("nothing interrupts the ending of a driver") }
 }
 
 fn log(rig: Rig, event: Event, driver: Size, detail: Str? = none) {

@@ -34,6 +34,12 @@ FakeDrivers is Drivers {
     :resumed
   }
 
+  fn end(edit self, driver: Size) -> Drivers.end {
+    @actions.push("end {driver}")
+    @states[driver] = :down
+    :ended
+  }
+
   fn is_alive(self, driver: Size) -> Bool { @states[driver] is not :down }
 }
 
@@ -154,6 +160,14 @@ test "consumers stay frozen while their provider can't be started, even through 
   Drivers.broken.clear()
   expect freezer.thaw() is none
   expect new_actions() == "start 2, resume 3"
+}
+
+test "shutting down ends consumers first, and resumes nothing" {
+  var freezer = running_rig()
+  if each(false, true) { expect freezer.freeze() is none and new_actions() != "" }
+  Drivers.states[net] = :down
+  freezer.shut_down()
+  expect new_actions() == "end 3, end 1, end 0"
 }
 
 type Position = Int where 0 <= it < 4

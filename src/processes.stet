@@ -1,0 +1,113 @@
+// Provides Drivers with real child processes.
+import children { Children }
+import exec
+import net
+import tasks
+import ./events
+import ./freezer { Drivers }
+import ./process_tree { Pid, ProcessTree }
+import ./rig { Rig }
+
+pub type Processes {
+  rig: Rig,
+  timeout: Duration,   // How long a driver has to stop, or to exit after SIGTERM.
+  output: net.ConnId,  // Where the drivers print.
+  children: Children<Size>,
+  trees: Map<Size, ProcessTree> = Map(),
+}
+
+pub fn Processes.new(take rig: Rig, timeout: Duration, output: net.ConnId) -> Processes {
+  // The drivers are sent no input, so they need no room to queue it.
+  Processes { rig, timeout, output, children: Children<Size>.new(0) }
+}
+
+// Only a parent is told of a stop, so /proc is polled, at pauses that double from one to the other.
+const first_pause = 100us
+const longest_pause = 20ms
+
+pub Processes is Drivers {
+  fn start(edit self, driver: Size) -> Drivers.start {
+    @finish(driver)  // Its last process may have died a moment ago.
+    run = @rig.drivers[driver].run
+    options = exec.Start { output: :conn(@output), error: :inherit, group: :tree(0s) }
+    child = match exec.start(exec.any_program(run[0], run[1..]), options) {
+      :started(started) => started
+      :not_runnable => return :failed("{run[0]}: it isn't a program")
+      :failed(reason) => return :failed("{run[0]}: {reason}")
+    }
+
+    pid = Exec.pid(child)
+    if Pid.of(pid) is some(leader) {
+      found = ProcessTree.of(leader) catch e { return :failed(e.unquoted()) }
+      if found is some(tree) { @trees[driver] = tree }
+    }
+
+    if not @children.add(driver, :started(child), stop: exec.StopOptions { grace: @timeout }) {
+      panic("the driver's last process has been reaped")
+    }
+
+    :started(pid)
+  }
+
+  fn stop(edit self, driver: Size) -> Drivers.stop {
+    deadline = Clock.monotonic() + @timeout
+    var pause = first_pause
+    while @children.has(driver) {
+      // The time is read before the pass, so that a delay of ours isn't blamed on the driver.
+      time_left = deadline - Clock.monotonic()
+      if edit @trees.get(driver) is some(tree) {
+        has_stopped = tree.advance_stop() catch e { return :failed(e.unquoted()) }
+        if has_stopped { return :stopped }
+      }
+
+      if time_left <= 0s { return :too_slow }
+      @watch(min(pause, time_left))
+      pause = min(pause * 2, longest_pause)
+    }
+
+    :dead
+  }
+
+  fn cancel_stop(edit self, driver: Size) {
+    if edit @trees.get(driver) is some(tree) { _ = tree.release() }
+  }
+
+  fn resume(edit self, driver: Size) -> Drivers.resume {
+    edit tree = @trees.get(driver) else return :dead
+    if tree.release() { :resumed } else { :dead }
+  }
+
+  fn end(edit self, driver: Size) -> Drivers.end {
+    @finish(driver)
+    :ended
+  }
+
+  fn is_alive(self, driver: Size) -> Bool { @children.has(driver) }
+}
+
+// Ends the driver's processes, if it has any, and waits for them to go.
+fn Processes.finish(edit self, driver: Size) {
+  if edit @trees.get(driver) is some(tree) { tree.kill_held() }
+  @children.stop(driver)
+  while @children.has(driver) and not tasks.is_canceled() { @watch(forever) }
+}
+
+// Waits at most this long for a driver to exit, and logs those that have.
+pub fn Processes.watch(edit self, wait: Duration) {
+  tasks.limit_waits(wait, () => @children.wait())
+  while @children.next() is some(event) {
+    :exited(driver, result) = event else panic("a driver has no pipes")
+    @trees.swap_remove(driver)
+    events.log(:exited, @rig.drivers[driver].name, describe_exit(result))
+  }
+}
+
+pub fn Processes.pid(self, driver: Size) -> Int? { Exec.pid(try @children.child(driver)) }
+
+fn describe_exit(result: exec.RunResult) -> Text {
+  match (result.status, result.stop_result) {
+    (:exited(code), _) | (_, some(:exited(code))) => "exit code {code}"
+    (:killed(signal), _) | (_, some(:killed(signal))) => "signal {signal}"
+    else => "its exit wasn't seen"
+  }
+}

@@ -1,0 +1,126 @@
+// Runs a rig, and answers each line of standard input with one line of standard output.
+import io
+import streams
+import system
+import tasks
+import ./events
+import ./freezer { Drivers, Freezer, Obstacle }
+import ./processes { Processes }
+
+type Command = freeze | thaw | status | quit
+
+type Reply = ok(Text) | failed(Text)
+
+type Session { freezer: Freezer, processes: Processes }
+
+// Starts the rig, and serves it until `quit`, the end of the input or a cancel. It then ends the
+// drivers. Returns false if the rig didn't start.
+pub fn run(take freezer: Freezer, take processes: Processes) -> Bool {
+  var session = Session { freezer, processes }
+  has_started = session.start_and_serve() catch e {
+    session.shut_down()
+    if tasks.is_canceled() { return true }  // A cancel also makes reads and writes fail.
+    fail e
+  }
+
+  session.shut_down()
+  has_started
+}
+
+fn Session.start_and_serve(edit self) -> Bool {
+  reply = @perform(:thaw)
+  send(reply)
+  if reply is :failed(_) { return false }
+  @serve()
+  true
+}
+
+fn Session.serve(edit self) {
+  var lines = streams.LineReader.new(system.no_limit)
+  while not tasks.is_canceled() {
+    (_, input) = tasks.race(() => @processes.watch(forever), () => Stdin.read(4096))
+    has_ended = input is :closed
+    var bytes: List<u8> = match take input {
+      :ok(chunk) => chunk
+      :closed | :timed_out | :canceled => []
+      :failed(reason) => fail io.error("standard input", reason)
+      :malformed => fail io.error("standard input", :other)
+    }
+
+    while lines.next_from_buffer(edit bytes, has_ended) catch _ { panic("lines have no limit") } {
+      if tasks.is_canceled() or not @answer(lines.line().utf8_lossy().trim()) { return }
+    }
+
+    if has_ended { return }
+  }
+}
+
+// Returns false once the operator has quit.
+fn Session.answer(edit self, line: Str) -> Bool {
+  if line.is_empty() { return true }
+  events.log(:command, detail: line)
+  command = Command.from_name(line) else {
+    send(:failed("the commands are freeze, thaw, status and quit"))
+    return true
+  }
+
+  send(@perform(command))
+  command is not :quit
+}
+
+// A signal waits for the command to finish, so it can't interrupt a freeze or its rollback.
+fn Session.perform(edit self, command: Command) -> Reply {
+  tasks.uncanceled(forever, () => {
+    @processes.watch(0s)
+    with Drivers = edit @processes { @freezer.note_exits() }
+    match command {
+      :freeze => {
+        obstacle = with Drivers = edit @processes { @freezer.freeze() }
+        if obstacle is some(found) {
+          :failed("{@explain(found)}, so the freeze was undone")
+        } else {
+          :ok("frozen")
+        }
+      }
+      :thaw => {
+        obstacle = with Drivers = edit @processes { @freezer.thaw() }
+        if obstacle is some(found) { :failed(@explain(found)) } else { :ok("running") }
+      }
+      :status => :ok(@status())
+      :quit => {
+        @shut_down()
+        :ok("ended")
+      }
+    }
+  })
+}
+
+fn Session.shut_down(edit self) {
+  tasks.uncanceled(forever, () => {
+    with Drivers = edit @processes { @freezer.shut_down() }
+  })
+}
+
+fn Session.explain(self, obstacle: Obstacle) -> Text {
+  "{@freezer.rig.drivers[obstacle.driver].name} {obstacle.reason}"
+}
+
+fn Session.status(self) -> Text {
+  var parts = List<Text>()
+  for driver, state in @freezer.states {
+    pid: Text = if @processes.pid(driver) is some(number) { " {number}" } else { "" }
+    parts.push("{@freezer.rig.drivers[driver].name} {state.name}{pid}")
+  }
+
+  parts.join(", ")
+}
+
+fn send(reply: Reply) {
+  line: Text = match reply {
+    :ok(text) => "ok: {text}"
+    :failed(text) => "failed: {text.replace("\n", " ")}"  // A program's path may hold a newline.
+  }
+
+  events.log(:reply, detail: line)
+  io.write_stdout("{line}\n")
+}

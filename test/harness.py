@@ -1,0 +1,88 @@
+"""Drives the built program, $PROGRAM, for the scripts beside this file."""
+import json
+import os
+import select
+import subprocess
+import time
+
+PROGRAM = os.environ["PROGRAM"]
+IDLE = ["sleep", "600"]
+
+
+def driver(name, needs=(), run=IDLE):
+    return {"name": name, "run": run, "needs": list(needs)}
+
+
+def chain(length):
+    return [driver(f"d{i}", [f"d{i - 1}"] if i else []) for i in range(length)]
+
+
+def state(pid):
+    """Returns the kernel's letter for a process or a thread, or None if it's gone."""
+    try:
+        with open(f"/proc/{pid}/stat", "rb") as file:
+            return file.read().rpartition(b")")[2].split()[0].decode()
+    except (FileNotFoundError, ProcessLookupError):
+        return None
+
+
+def wait_for(condition):
+    deadline = time.monotonic() + 30
+    while not condition():
+        assert time.monotonic() < deadline, "waited for 30 s"
+        time.sleep(0.005)
+
+
+class Rig:
+    """A running freezer. Leaving the `with` block kills it, and so its drivers."""
+
+    def __init__(self, drivers, timeout="20s", first_reply="ok: running"):
+        with open("rig.json", "w") as file:
+            json.dump({"drivers": drivers}, file)
+        with open("errors", "w") as errors:
+            self.process = subprocess.Popen(
+                [PROGRAM, "run", "rig.json", "--timeout", timeout],
+                stdin=subprocess.PIPE, stdout=subprocess.PIPE, stderr=errors, text=True)
+        self.expect_reply(first_reply)
+
+    def __enter__(self):
+        return self
+
+    def __exit__(self, *_):
+        self.process.kill()
+        self.process.wait()
+
+    def send(self, line):
+        self.process.stdin.write(line + "\n")
+        self.process.stdin.flush()
+
+    def has_reply(self):
+        return bool(select.select([self.process.stdout], [], [], 0)[0])
+
+    def reply(self):
+        return self.process.stdout.readline().rstrip("\n")
+
+    def expect_reply(self, expected):
+        reply = self.reply()
+        assert reply == expected, f"got {reply!r}, not {expected!r}\n{open('errors').read()}"
+
+    def ask(self, line, expected):
+        self.send(line)
+        self.expect_reply(expected)
+
+    def pids(self):
+        """Returns the pid of each driver that has a process, by its name."""
+        self.send("status")
+        parts = [part.split() for part in self.reply().removeprefix("ok: ").split(", ")]
+        return {words[0]: int(words[2]) for words in parts if len(words) == 3}
+
+
+def run_tests(names):
+    """Runs each test_ function in a folder of its own."""
+    for name, test in list(names.items()):
+        if name.startswith("test_"):
+            print(name, flush=True)
+            os.mkdir(name)
+            os.chdir(name)
+            test()
+            os.chdir("..")

@@ -1,0 +1,173 @@
+#!/usr/bin/env python3
+"""Freezes real processes, and asks the kernel what became of them."""
+import os
+import signal
+import sys
+import time
+from harness import Rig, chain, driver, run_tests, state, wait_for
+
+
+def python(code):
+    return [sys.executable, "-c", code]
+
+
+def test_the_kernel_never_shows_a_consumer_running_on_a_stopped_provider():
+    with Rig(chain(30)) as rig:
+        pids = list(rig.pids().values())
+        pairs = list(zip(pids, pids[1:]))
+        # States only move one way during a command, so reading them in these orders has no race.
+        for _ in range(20):
+            rig.send("freeze")
+            while not rig.has_reply():
+                for provider, consumer in pairs:
+                    assert state(provider) != "T" or state(consumer) == "T"
+            rig.expect_reply("ok: frozen")
+            assert all(state(pid) == "T" for pid in pids)
+            rig.send("thaw")
+            while not rig.has_reply():
+                for provider, consumer in pairs:
+                    assert state(consumer) == "T" or state(provider) != "T"
+            rig.expect_reply("ok: running")
+            assert all(state(pid) != "T" for pid in pids)
+
+
+def test_a_driver_that_is_blocked_in_the_kernel_rolls_the_freeze_back():
+    # posix_spawn can't be stopped until its child has opened the FIFO.
+    os.mkfifo("gate")
+    stuck = python("""
+import os, time
+os.posix_spawnp("true", ["true"], os.environ, file_actions=[(os.POSIX_SPAWN_OPEN, 0, "gate", 0, 0)])
+open("passed", "w")
+time.sleep(600)""")
+    # This one blocks SIGCONT, so that any that's sent to it stays pending.
+    witness = python("""
+import signal, time
+signal.pthread_sigmask(signal.SIG_BLOCK, [signal.SIGCONT])
+open("ready", "w")
+time.sleep(600)""")
+    drivers = [driver("bus", run=witness), driver("disk", ["bus"], stuck), driver("fs", ["disk"])]
+    with Rig(drivers, timeout="2s") as rig:
+        pids = rig.pids()
+        children = "/proc/{0}/task/{0}/children".format(pids["disk"])
+        wait_for(lambda: open(children).read() and os.path.exists("ready"))
+        began = time.monotonic()
+        rig.send("freeze")
+        wait_for(lambda: state(pids["fs"]) == "T")
+        rig.expect_reply("failed: disk didn't stop in time, so the freeze was undone")
+        assert 2 <= time.monotonic() - began < 10
+        assert all(state(pid) != "T" for pid in pids.values())
+        assert "ShdPnd:\t0000000000000000" in open(f"/proc/{pids['bus']}/status").read()
+
+        # The stop that timed out doesn't take effect once the driver is free.
+        open("gate", "w").close()
+        wait_for(lambda: os.path.exists("passed"))
+        rig.ask("freeze", "ok: frozen")
+
+
+def test_nothing_that_a_driver_started_runs_while_it_is_frozen():
+    def forker(name):
+        return f"while :; do /bin/echo >> {name}; done"
+
+    threads = python("""
+import ctypes, os, threading
+def tick():
+    while True:
+        os.system("echo >> threads")
+for _ in range(3):
+    threading.Thread(target=tick).start()
+ctypes.CDLL(None).pthread_exit(None)  # The process now shows as a zombie, though it's running.""")
+    drivers = [
+        driver("script", run=["sh", "-c", f"timeout 600 sh -c '{forker('script')}'; exit"]),
+        driver("daemon", run=["sh", "-c", f"(setsid sh -c '{forker('daemon')}' &); sleep 600"]),
+        driver("orphans", run=["sh", "-c", "while :; do (/bin/echo >> orphans &); done"]),
+        driver("threads", run=threads),
+    ]
+
+    def sizes():
+        names = [each["name"] for each in drivers]
+        return [os.path.getsize(name) if os.path.exists(name) else 0 for name in names]
+
+    with Rig(drivers) as rig:
+        pids = rig.pids()
+        frozen = sizes()
+        for _ in range(100):
+            wait_for(lambda: all(now > then for now, then in zip(sizes(), frozen)))
+            rig.ask("freeze", "ok: frozen")
+            frozen = sizes()
+            time.sleep(0.01)
+            assert sizes() == frozen
+            rig.ask("thaw", "ok: running")
+        assert rig.pids() == pids
+
+
+def test_a_thaw_starts_a_driver_that_died():
+    with Rig(chain(2)) as rig:
+        before = rig.pids()
+        rig.ask("freeze", "ok: frozen")
+        os.kill(before["d0"], signal.SIGKILL)
+        wait_for(lambda: state(before["d0"]) is None)
+        rig.ask("thaw", "ok: running")
+        after = rig.pids()
+        assert after["d0"] != before["d0"] and after["d1"] == before["d1"]
+
+
+def test_a_rig_that_cannot_start_is_taken_down():
+    drivers = [driver("bus"), driver("disk", ["bus"], ["./absent"]), driver("fs", ["disk"], ["touch", "fs"])]
+    reply = "failed: disk can't be started: ./absent: no such file or folder"
+    with Rig(drivers, first_reply=reply) as rig:
+        assert rig.process.wait(30) == 1 and not os.path.exists("fs")
+
+
+def test_every_way_to_leave_ends_consumers_first_and_never_wakes_a_frozen_driver():
+    def polite(name, needs, delay):
+        script = f"trap 'sleep {delay}; echo {name} >> ended; exit' TERM; : > {name}; sleep 600 & wait"
+        return driver(name, needs, ["sh", "-c", script])
+
+    ways = [
+        (lambda rig: rig.ask("quit", "ok: ended"), 0),
+        (lambda rig: rig.process.stdin.close(), 0),
+        (lambda rig: rig.process.terminate(), -signal.SIGTERM),
+        (lambda rig: (rig.process.stdout.close(), rig.send("status")), 1),
+    ]
+    for leave, code in ways:
+        for is_frozen in [False, True]:
+            open("ended", "w").close()
+            with Rig([polite("bus", [], 0), polite("disk", ["bus"], 0.2)]) as rig:
+                wait_for(lambda: os.path.exists("bus") and os.path.exists("disk"))
+                pids = rig.pids()
+                if is_frozen:
+                    rig.ask("freeze", "ok: frozen")
+                leave(rig)
+                assert rig.process.wait(30) == code
+                assert open("ended").read() == ("" if is_frozen else "disk\nbus\n")
+                assert all(state(pid) is None for pid in pids.values())
+            os.remove("bus")
+            os.remove("disk")
+
+
+def test_a_driver_that_ignores_sigterm_is_killed():
+    deaf = driver("deaf", run=["sh", "-c", "trap '' TERM; : > ready; sleep 600"])
+    with Rig([deaf], timeout="200ms") as rig:
+        wait_for(lambda: os.path.exists("ready"))
+        pid = rig.pids()["deaf"]
+        rig.ask("quit", "ok: ended")
+        assert state(pid) is None
+
+
+def test_killing_the_freezer_leaves_no_frozen_driver_behind():
+    with Rig(chain(2)) as rig:
+        pids = rig.pids()
+        rig.ask("freeze", "ok: frozen")
+    wait_for(lambda: all(state(pid) in (None, "Z") for pid in pids.values()))
+
+
+def test_drivers_share_neither_the_commands_nor_the_replies():
+    noisy = driver("noisy", run=["sh", "-c", "cat; echo one; echo two >&2; echo three; : > ready; sleep 600"])
+    with Rig([noisy]) as rig:
+        wait_for(lambda: os.path.exists("ready"))
+        rig.ask("\n  freeze \r", "ok: frozen")
+        rig.ask("melt", "failed: the commands are freeze, thaw, status and quit")
+        assert [line for line in open("errors") if ":" not in line] == ["one\n", "two\n", "three\n"]
+
+
+run_tests(globals())
