@@ -3,6 +3,8 @@ import logging
 
 // `message` repeats the case's name, because a log's wording has to be written in the source.
 pub table Event | message: LogLine | level: logging.Level = :info {
+  run_began     | "run_began"
+  depends       | "depends"
   command       | "command"
   reply         | "reply"
   starting      | "starting"
@@ -18,10 +20,12 @@ pub table Event | message: LogLine | level: logging.Level = :info {
   found_dead    | "found_dead"     | :warn
   ending        | "ending"
   exited        | "exited"
+  run_ended     | "run_ended"
 }
 
 claim every event: Event { event.message == event.name }
 
+// The detail of :depends is the name of one of the driver's providers.
 pub fn log(event: Event, driver: Str? = none, detail: Str? = none) {
   var fields = List<(LogLine, LogLine)>()
   if driver is some(name) { fields.push(("driver", "{name}")) }

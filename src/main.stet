@@ -1,11 +1,14 @@
-// freezer run RIG [--timeout DURATION]
+// freezer run RIG --log FILE [--timeout DURATION]
 // freezer check RIG
 import cli
 import exec
 import io
 import json
+import net
 import sockets
+import ./events
 import ./freezer { Freezer }
+import ./log_writer { LogWriter }
 import ./process_tree
 import ./processes { Processes }
 import ./rig { Rig }
@@ -17,13 +20,18 @@ type Command =
   | check(rig: cli.File)            // check a dependency file, and print the start order
 
 data RunOptions {
+  log: cli.File,          // the file to add the log to
   timeout: Timeout = 5s,  // how long each driver has to stop
 }
 
 type Timeout = Duration where it > 0s
 
 Command is cli.Cli
-RunOptions is cli.Cli { timeout as "--timeout DURATION" }
+
+RunOptions is cli.Cli {
+  log as "--log FILE"
+  timeout as "--timeout DURATION"
+}
 
 // Ends the program with this exit code and message.
 data Stop { exit_code: u8, message: Text }
@@ -40,8 +48,22 @@ fn load_rig(file: cli.File) -> Rig {
   }
 }
 
+fn open_log(log: cli.File, rig_file: cli.File) -> LogWriter {
+  {
+    if io.is_same_file(log.path(), rig_file.path()) {
+      fail Stop { exit_code: 2, message: "the log can't be the dependency file" }
+    }
+
+    LogWriter.open(log.path())
+  } catch io.Error(e) {
+    message: Text = if e.reason is :busy { "another rig is using {log}" } else { e.unquoted() }
+    fail Stop { exit_code: 2, message }
+  }
+}
+
 fn run(file: cli.File, options: RunOptions) {
   loaded = load_rig(file)
+  var log = open_log(options.log, file)
   process_tree.check_support() catch e {
     fail Stop { exit_code: 2, message: "can't list a process's children: {e.unquoted()}" }
   }
@@ -50,14 +72,31 @@ fn run(file: cli.File, options: RunOptions) {
   :ok(output) = Exec.standard_stream(:error)
     else fail Stop { exit_code: 2, message: "can't share standard error with the drivers" }
 
-  (outcome, received) = sockets.until_signal([:int, :term, :hup], forever, () => {
-    session.run(Freezer.new(loaded), Processes.new(loaded, options.timeout, output)) catch e {
-      fail Stop { exit_code: 1, message: e.unquoted() }
-    }
+  problem = with Log = edit log { supervise(loaded, options.timeout, output) }
+  if problem is some(message) { fail Stop { exit_code: 1, message } }
+  if log.has_lost_lines { fail Stop { exit_code: 3, message: "the log is incomplete" } }
+}
+
+// Runs the rig to its end, and returns what went wrong, if anything did.
+fn supervise(loaded: Rig, timeout: Duration, output: net.ConnId) -> Text? {
+  // A replay needs no other file, since the log has the dependencies.
+  events.log(:run_began, detail: "timeout {timeout}")
+  for driver in loaded.drivers {
+    for provider in driver.needs { events.log(:depends, driver.name, provider) }
+  }
+
+  (problem, received) = sockets.until_signal([:int, :term, :hup], forever, () => {
+    session.run(Freezer.new(loaded), Processes.new(loaded, timeout, output))
   })
 
-  if received is some(signal) { Signals.exit_with_signal(signal) }
-  if not outcome { fail Stop { exit_code: 1, message: "the rig didn't start" } }
+  if received is some(signal) {
+    events.log(:run_ended, detail: "signal {signal.number}")
+    Signals.exit_with_signal(signal)
+    return none  // The signal also makes reads and writes fail, which isn't worth reporting.
+  }
+
+  events.log(:run_ended, detail: problem)
+  problem
 }
 
 fn check(file: cli.File) {

@@ -1,5 +1,6 @@
 // These tests run the real main on a simulated machine. The scripts in test/ use real processes.
-import server/scenarios { CommandResult, run_command }
+import exec
+import server/scenarios { CommandResult, read_file, run_command }
 
 const good = `
   {"drivers": [
@@ -47,4 +48,20 @@ test "check prints the start order" with scenarios {
 test "check says what's wrong with a file" with scenarios {
   file = each(Rejected.all)
   with_tool(() => { expect run_command("check {file.name}") == file.result() })
+}
+
+test "run rejects the same files, before it starts or signals anything" with scenarios {
+  file = each(Rejected.all)
+  with_tool(() => {
+    expect run_command("run {file.name} --log log", input: "freeze\n") == file.result()
+    expect Exec.calls.is_empty() and Exec.signals.is_empty()
+  })
+}
+
+test "the log can't be written into the dependency file" with scenarios {
+  with_tool(() => {
+    expect run_command("run good --log ./good")
+      == CommandResult { exit_code: 2, stderr: "freezer: the log can't be the dependency file\n" }
+    expect read_file("good") == good
+  })
 }

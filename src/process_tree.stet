@@ -110,7 +110,9 @@ fn children_of(pid: Pid) -> List<Pid>? {
 }
 
 fn threads_of(pid: Pid) -> List<Text>? {
-  io.list_names("/proc/{pid}/task") catch io.Error { reason: :missing, .. } { return none }
+  io.list_names("/proc/{pid}/task") catch e {
+    if means_gone(e) { return none } else { fail e }
+  }
 }
 
 fn read_stat(path: Path) -> Stat? {
@@ -118,7 +120,14 @@ fn read_stat(path: Path) -> Stat? {
 }
 
 fn read_if_there(path: Path) -> List<u8>? {
-  io.read(path) catch io.Error { reason: :missing, .. } { return none }
+  io.read(path) catch e {
+    if means_gone(e) { return none } else { fail e }
+  }
+}
+
+// A process that goes in the middle of a call gives ESRCH, and not a missing file.
+fn means_gone(error: io.Error) -> Bool {
+  error.reason is :missing or FileInfo.take_cause(error.reason)?.name() == "ESRCH"
 }
 
 // A thread is still if it has been stopped, by a signal or a debugger, or has exited.

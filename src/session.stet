@@ -14,25 +14,20 @@ type Reply = ok(Text) | failed(Text)
 type Session { freezer: Freezer, processes: Processes }
 
 // Starts the rig, and serves it until `quit`, the end of the input or a cancel. It then ends the
-// drivers. Returns false if the rig didn't start.
-pub fn run(take freezer: Freezer, take processes: Processes) -> Bool {
+// drivers, and returns what went wrong, if anything did.
+pub fn run(take freezer: Freezer, take processes: Processes) -> Text? {
   var session = Session { freezer, processes }
-  has_started = session.start_and_serve() catch e {
-    session.shut_down()
-    if tasks.is_canceled() { return true }  // A cancel also makes reads and writes fail.
-    fail e
-  }
-
+  problem: Text? = session.start_and_serve() catch e { e.unquoted() }
   session.shut_down()
-  has_started
+  problem
 }
 
-fn Session.start_and_serve(edit self) -> Bool {
+fn Session.start_and_serve(edit self) -> Text? {
   reply = @perform(:thaw)
   send(reply)
-  if reply is :failed(_) { return false }
+  if reply is :failed(reason) { return reason }
   @serve()
-  true
+  none
 }
 
 fn Session.serve(edit self) {

@@ -26,6 +26,11 @@ def state(pid):
         return None
 
 
+def logged():
+    with open("log") as file:
+        return [json.loads(line) for line in file]
+
+
 def wait_for(condition):
     deadline = time.monotonic() + 30
     while not condition():
@@ -41,7 +46,7 @@ class Rig:
             json.dump({"drivers": drivers}, file)
         with open("errors", "w") as errors:
             self.process = subprocess.Popen(
-                [PROGRAM, "run", "rig.json", "--timeout", timeout],
+                [PROGRAM, "run", "rig.json", "--log", "log", "--timeout", timeout],
                 stdin=subprocess.PIPE, stdout=subprocess.PIPE, stderr=errors, text=True)
         self.expect_reply(first_reply)
 

@@ -111,6 +111,12 @@ def test_a_thaw_starts_a_driver_that_died():
         assert after["d0"] != before["d0"] and after["d1"] == before["d1"]
 
 
+def test_a_bad_dependency_file_starts_nothing():
+    for needs in ["disk", "ghost"]:
+        with Rig([driver("bus", run=["touch", "bus"]), driver("disk", [needs])], first_reply="") as rig:
+            assert rig.process.wait(30) == 2 and not os.path.exists("bus")
+
+
 def test_a_rig_that_cannot_start_is_taken_down():
     drivers = [driver("bus"), driver("disk", ["bus"], ["./absent"]), driver("fs", ["disk"], ["touch", "fs"])]
     reply = "failed: disk can't be started: ./absent: no such file or folder"
@@ -167,7 +173,7 @@ def test_drivers_share_neither_the_commands_nor_the_replies():
         wait_for(lambda: os.path.exists("ready"))
         rig.ask("\n  freeze \r", "ok: frozen")
         rig.ask("melt", "failed: the commands are freeze, thaw, status and quit")
-        assert [line for line in open("errors") if ":" not in line] == ["one\n", "two\n", "three\n"]
+        assert open("errors").read() == "one\ntwo\nthree\n"
 
 
 run_tests(globals())

@@ -1,0 +1,60 @@
+#!/usr/bin/env python3
+"""Checks the log that the built program writes."""
+import os
+import resource
+import signal
+import subprocess
+from harness import PROGRAM, Rig, chain, logged, run_tests, state, wait_for
+
+
+def test_every_action_and_result_is_logged_in_order():
+    with Rig(chain(2)) as rig:
+        pids = rig.pids()
+        rig.ask("freeze", "ok: frozen")
+        rig.ask("thaw", "ok: running")
+        os.kill(pids["d1"], signal.SIGKILL)
+        wait_for(lambda: '"exited"' in open("log").read())
+        rig.process.terminate()
+        rig.process.wait(30)
+
+    lines = [" ".join(entry[key] for key in ["msg", "driver", "detail"] if key in entry) for entry in logged()]
+    assert lines == [
+        "run_began timeout 20s", "depends d1 d0",
+        "starting d0", f"started d0 pid {pids['d0']}", "starting d1", f"started d1 pid {pids['d1']}",
+        "reply ok: running",
+        "command status", f"reply ok: d0 running {pids['d0']}, d1 running {pids['d1']}",
+        "command freeze", "stopping d1", "stopped d1", "stopping d0", "stopped d0", "reply ok: frozen",
+        "command thaw", "resuming d0", "resumed d0", "resuming d1", "resumed d1", "reply ok: running",
+        "exited d1 signal 9", "ending d0", "exited d0 signal 15", "run_ended signal 15",
+    ], lines
+
+
+def test_two_rigs_cannot_share_a_log():
+    with Rig(chain(1)):
+        before = logged()
+        second = subprocess.run([PROGRAM, "run", "rig.json", "--log", "log"], input="", capture_output=True, text=True)
+        assert (second.returncode, second.stderr) == (2, "freezer: another rig is using log\n")
+        assert logged() == before
+
+
+def test_a_log_that_cannot_be_written_does_not_stop_a_freeze():
+    # The limit below applies to the file of errors too, so the log has to be the larger.
+    with open("log", "w") as log:
+        log.write("x" * 10_000)
+    with Rig(chain(2)) as rig:
+        pids = rig.pids()
+        _, hard = resource.getrlimit(resource.RLIMIT_FSIZE)
+        resource.prlimit(rig.process.pid, resource.RLIMIT_FSIZE, (os.path.getsize("log") + 10, hard))
+        rig.ask("freeze", "ok: frozen")
+        assert all(state(pid) == "T" for pid in pids.values())
+        assert '"msg":"stopped","driver":"d0"' in open("errors").read()
+        resource.prlimit(rig.process.pid, resource.RLIMIT_FSIZE, (hard, hard))
+        rig.ask("quit", "ok: ended")
+        assert rig.process.wait(30) == 3
+
+    # Neither the earlier run's torn line nor this one's spoils the line after it.
+    torn = [line for line in open("log") if not (line.startswith("{") and line.endswith("}\n"))]
+    assert torn == ["x" * 10_000 + "\n", '{"time":"2\n'], torn
+
+
+run_tests(globals())
