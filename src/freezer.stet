@@ -97,6 +97,17 @@ pub fn Freezer.thaw(edit self) -> Obstacle? {
   none
 }
 
+// Ends a frozen driver, so that the next thaw starts whatever build is then on the disk. Returns
+// false if it's running, since its consumers may be too.
+pub fn Freezer.swap(edit self, driver: Size) -> Bool {
+  require driver < @states.size
+
+  if @states[driver] is :running { return false }
+  if @states[driver] is :frozen { end(@rig, driver) }
+  @states[driver] = :down
+  true
+}
+
 // Ends every driver, consumers first.
 pub fn Freezer.shut_down(edit self) {
   for driver in reverse 0..@states.size {

@@ -162,6 +162,15 @@ test "consumers stay frozen while their provider can't be started, even through 
   expect new_actions() == "start 2, resume 3"
 }
 
+test "only a frozen driver is swapped, and its new build starts before its consumers resume" {
+  var freezer = running_rig()
+  expect not freezer.swap(disk) and new_actions() == ""
+  expect freezer.freeze() is none and new_actions() != ""
+  expect freezer.swap(disk) and freezer.swap(disk)
+  expect freezer.thaw() is none
+  expect new_actions() == "end 1, resume 0, start 1, resume 2, resume 3"
+}
+
 test "shutting down ends consumers first, and resumes nothing" {
   var freezer = running_rig()
   if each(false, true) { expect freezer.freeze() is none and new_actions() != "" }
@@ -171,7 +180,15 @@ test "shutting down ends consumers first, and resumes nothing" {
 }
 
 type Position = Int where 0 <= it < 4
-type Step = freeze | thaw | crash(Position) | stick(Position) | break_build(Position) | mend
+
+type Step =
+  | freeze
+  | thaw
+  | swap(Position)
+  | crash(Position)
+  | stick(Position)
+  | break_build(Position)
+  | mend
 
 test "whatever happens, no consumer runs on a frozen provider" (steps: List<Step>) {
   var freezer = running_rig()
@@ -187,6 +204,7 @@ test "whatever happens, no consumer runs on a frozen provider" (steps: List<Step
         freezer.note_exits()
         if freezer.thaw() is none { expect Drivers.states.all(state => state is :running) }
       }
+      :swap(driver) => _ = freezer.swap(driver)
       :crash(driver) => Drivers.states[driver] = :down
       :stick(driver) => Drivers.stuck.add(driver)
       :break_build(driver) => Drivers.broken.add(driver)

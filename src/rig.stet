@@ -40,6 +40,8 @@ pub fn Rig.of(declared: [Driver]) -> Rig {
   Rig { drivers: start_order(declared).map(position => declared[position]) }
 }
 
+pub fn Rig.find(self, name: Str) -> Size? { @drivers.find_where(driver => driver.name == name) }
+
 // Returns the drivers' positions in the file, with providers before their consumers.
 fn start_order(declared: [Driver]) -> List<Int> {
   var positions = Map<Text, Int>()

@@ -7,7 +7,21 @@ import ./events
 import ./freezer { Drivers, Freezer, Obstacle }
 import ./processes { Processes }
 
-type Command = freeze | thaw | status | quit
+type Command = freeze | thaw | swap(Text) | status | quit
+
+fn parse_command(line: Str) -> Command? {
+  match line.words().list() {
+    ["freeze"] => :freeze
+    ["thaw"] => :thaw
+    ["swap", name] => :swap(name)
+    ["status"] => :status
+    ["quit"] => :quit
+    else => none
+  }
+}
+
+expect parse_command("swap \t disk") == :swap("disk")
+expect parse_command(each("swap", "swap a b", "freeze disk", "Freeze")) is none
 
 type Reply = ok(Text) | failed(Text)
 
@@ -54,8 +68,8 @@ fn Session.serve(edit self) {
 fn Session.answer(edit self, line: Str) -> Bool {
   if line.is_empty() { return true }
   events.log(:command, detail: line)
-  command = Command.from_name(line) else {
-    send(:failed("the commands are freeze, thaw, status and quit"))
+  command = parse_command(line) else {
+    send(:failed("the commands are freeze, thaw, swap DRIVER, status and quit"))
     return true
   }
 
@@ -69,18 +83,9 @@ fn Session.perform(edit self, command: Command) -> Reply {
     @processes.watch(0s)
     with Drivers = edit @processes { @freezer.note_exits() }
     match command {
-      :freeze => {
-        obstacle = with Drivers = edit @processes { @freezer.freeze() }
-        if obstacle is some(found) {
-          :failed("{@explain(found)}, so the freeze was undone")
-        } else {
-          :ok("frozen")
-        }
-      }
-      :thaw => {
-        obstacle = with Drivers = edit @processes { @freezer.thaw() }
-        if obstacle is some(found) { :failed(@explain(found)) } else { :ok("running") }
-      }
+      :freeze => @freeze()
+      :thaw => @thaw()
+      :swap(name) => @swap(name)
       :status => :ok(@status())
       :quit => {
         @shut_down()
@@ -88,6 +93,25 @@ fn Session.perform(edit self, command: Command) -> Reply {
       }
     }
   })
+}
+
+fn Session.freeze(edit self) -> Reply {
+  obstacle = with Drivers = edit @processes { @freezer.freeze() }
+  found = obstacle else return :ok("frozen")
+  :failed("{@explain(found)}, so the freeze was undone")
+}
+
+fn Session.thaw(edit self) -> Reply {
+  obstacle = with Drivers = edit @processes { @freezer.thaw() }
+  found = obstacle else return :ok("running")
+  :failed(@explain(found))
+}
+
+fn Session.swap(edit self, name: Str) -> Reply {
+  driver = @freezer.rig.find(name) else return :failed("there's no driver named {name}")
+  is_down = with Drivers = edit @processes { @freezer.swap(driver) }
+  if not is_down { return :failed("{name} is running, so freeze the rig first") }
+  :ok("the next thaw starts {name} again")
 }
 
 fn Session.shut_down(edit self) {

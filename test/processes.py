@@ -111,6 +111,35 @@ def test_a_thaw_starts_a_driver_that_died():
         assert after["d0"] != before["d0"] and after["d1"] == before["d1"]
 
 
+def test_a_new_build_is_swapped_in_while_the_rig_is_frozen():
+    def install(version):
+        with open("new", "w") as file:
+            file.write(f"#!/bin/sh\ntrap 'echo woke >> ran' TERM CONT\necho {version} >> ran\nsleep 600 & wait\n")
+        os.chmod("new", 0o755)
+        os.rename("new", "disk")
+
+    install("v1")
+    open("ran", "w").close()
+    with Rig([driver("bus"), driver("disk", ["bus"], ["./disk"]), driver("fs", ["disk"])]) as rig:
+        wait_for(lambda: open("ran").read() == "v1\n")
+        before = rig.pids()
+        rig.ask("swap disk", "failed: disk is running, so freeze the rig first")
+        rig.ask("freeze", "ok: frozen")
+        rig.ask("swap ghost", "failed: there's no driver named ghost")
+        rig.ask("swap disk", "ok: the next thaw starts disk again")
+        assert state(before["disk"]) is None
+
+        os.remove("disk")
+        rig.ask("thaw", "failed: disk can't be started: ./disk: no such file or folder")
+        rig.ask("status", f"ok: bus running {before['bus']}, disk down, fs frozen {before['fs']}")
+        assert state(before["fs"]) == "T"
+
+        install("v2")
+        rig.ask("thaw", "ok: running")
+        wait_for(lambda: open("ran").read() == "v1\nv2\n")
+        assert state(before["fs"]) not in ("T", None)
+
+
 def test_a_bad_dependency_file_starts_nothing():
     for needs in ["disk", "ghost"]:
         with Rig([driver("bus", run=["touch", "bus"]), driver("disk", [needs])], first_reply="") as rig:
@@ -172,7 +201,7 @@ def test_drivers_share_neither_the_commands_nor_the_replies():
     with Rig([noisy]) as rig:
         wait_for(lambda: os.path.exists("ready"))
         rig.ask("\n  freeze \r", "ok: frozen")
-        rig.ask("melt", "failed: the commands are freeze, thaw, status and quit")
+        rig.ask("melt", "failed: the commands are freeze, thaw, swap DRIVER, status and quit")
         assert open("errors").read() == "one\ntwo\nthree\n"
 
 
