@@ -1,4 +1,5 @@
 // What the log can say.
+import json { Json }
 import logging
 
 // `message` repeats the case's name, because a log's wording has to be written in the source.
@@ -22,6 +23,8 @@ pub table Event | message: LogLine | level: logging.Level = :info {
   exited        | "exited"
   run_ended     | "run_ended"
 }
+
+pub Event is Json
 
 claim every event: Event { event.message == event.name }
 

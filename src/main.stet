@@ -1,5 +1,6 @@
 // freezer run RIG --log FILE [--timeout DURATION]
 // freezer check RIG
+// freezer replay LOG
 import cli
 import exec
 import io
@@ -11,13 +12,15 @@ import ./freezer { Freezer }
 import ./log_writer { LogWriter }
 import ./process_tree
 import ./processes { Processes }
+import ./replay { Replay }
 import ./rig { Rig }
 import ./session
 
 // Freezes and thaws a rig of driver processes in dependency order.
 type Command =
   | run(rig: cli.File, RunOptions)  // start a rig, and read commands from standard input
-  | check(rig: cli.File)            // check a dependency file, and print the start order
+  | check(rig: cli.File)  // check a dependency file, and print the start order
+  | replay(log: cli.FileOrDash)  // show a log, check its order, and print the state that it ends in
 
 data RunOptions {
   log: cli.File,          // the file to add the log to
@@ -103,12 +106,31 @@ fn check(file: cli.File) {
   for driver in load_rig(file).drivers { Console.print(driver.name) }
 }
 
+fn replay_log(log: cli.FileOrDash) {
+  var replayed = Replay.new(), line_number = 0
+  io.reader_or_stdin(log.path()).each_line(line => {
+    line_number += 1
+    for shown in replayed.step(line_number, line) { Console.print(shown) }
+  }) catch e {
+    fail Stop { exit_code: 2, message: e.unquoted() }
+  }
+
+  Console.print(replayed.summary())
+  if replayed.problem_count > 0 {
+    fail Stop {
+      exit_code: 1,
+      message: "the log has {replayed.problem_count.with_noun("problem", "problems")}",
+    }
+  }
+}
+
 fn main() -> u8 {
   command = cli.read<Command>("freezer") catch e { return cli.report(e) }
   {
     match command {
       :run(file, options) => run(file, options)
       :check(file) => check(file)
+      :replay(log) => replay_log(log)
     }
   } catch stop {
     io.print_error("freezer: {stop.message}")

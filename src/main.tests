@@ -65,3 +65,18 @@ test "the log can't be written into the dependency file" with scenarios {
     expect read_file("good") == good
   })
 }
+
+test "replay shows every line, and fails if one has a problem" with scenarios {
+  started = `{"time":"T","level":"info","msg":"started","driver":"bus","detail":"pid 7"}`
+  shown = "T started bus (pid 7)\nstate: bus running\n"
+  with_tool(() => {
+    expect run_command("replay -", input: "{started}\n") == CommandResult { stdout: shown }
+    expect run_command("replay -", input: "torn\n{started}\n") == CommandResult {
+      exit_code: 1,
+      stdout: "problem at line 1: it can't be read\n{shown}",
+      stderr: "freezer: the log has 1 problem\n",
+    }
+
+    expect run_command("replay missing") == Rejected.missing.result()
+  })
+}

@@ -52,8 +52,8 @@ fn Session.serve(edit self) {
     var bytes: List<u8> = match take input {
       :ok(chunk) => chunk
       :closed | :timed_out | :canceled => []
-      :failed(reason) => fail io.error("standard input", reason)
-      :malformed => fail io.error("standard input", :other)
+      :failed(reason) => fail io.Error { path: "standard input", reason }
+      :malformed => fail io.Error { path: "standard input", reason: :other }
     }
 
     while lines.next_from_buffer(edit bytes, has_ended) catch _ { panic("lines have no limit") } {

@@ -31,6 +31,13 @@ def logged():
         return [json.loads(line) for line in file]
 
 
+def replay():
+    """Returns the lines that a replay of the log prints, which has to find no problem."""
+    result = subprocess.run([PROGRAM, "replay", "log"], capture_output=True, text=True)
+    assert result.returncode == 0, result
+    return result.stdout.splitlines()
+
+
 def wait_for(condition):
     deadline = time.monotonic() + 30
     while not condition():

@@ -4,7 +4,7 @@ import os
 import resource
 import signal
 import subprocess
-from harness import PROGRAM, Rig, chain, logged, run_tests, state, wait_for
+from harness import PROGRAM, Rig, chain, driver, logged, replay, run_tests, state, wait_for
 
 
 def test_every_action_and_result_is_logged_in_order():
@@ -27,6 +27,13 @@ def test_every_action_and_result_is_logged_in_order():
         "command thaw", "resuming d0", "resumed d0", "resuming d1", "resumed d1", "reply ok: running",
         "exited d1 signal 9", "ending d0", "exited d0 signal 15", "run_ended signal 15",
     ], lines
+
+
+def test_the_longest_and_oddest_names_replay():
+    names = ['"' * 999 + "a", "\\" * 998 + "é"]
+    with Rig([driver(names[0]), driver(names[1], [names[0]])]) as rig:
+        rig.ask("freeze", "ok: frozen")
+        assert replay()[-1] == f"state: {names[0]} frozen, {names[1]} frozen"
 
 
 def test_two_rigs_cannot_share_a_log():

@@ -4,7 +4,7 @@ import os
 import signal
 import sys
 import time
-from harness import Rig, chain, driver, run_tests, state, wait_for
+from harness import Rig, chain, driver, replay, run_tests, state, wait_for
 
 
 def python(code):
@@ -56,6 +56,12 @@ time.sleep(600)""")
         rig.expect_reply("failed: disk didn't stop in time, so the freeze was undone")
         assert 2 <= time.monotonic() - began < 10
         assert all(state(pid) != "T" for pid in pids.values())
+        assert [line.split(" ", 1)[1] for line in replay()[-9:]] == [
+            "stopping fs", "stopped fs", "stopping disk", "timed_out disk", "stop_canceled disk",
+            "resuming fs", "resumed fs",
+            "reply (failed: disk didn't stop in time, so the freeze was undone)",
+            "bus running, disk running, fs running",
+        ]
         assert "ShdPnd:\t0000000000000000" in open(f"/proc/{pids['bus']}/status").read()
 
         # The stop that timed out doesn't take effect once the driver is free.
@@ -133,6 +139,7 @@ def test_a_new_build_is_swapped_in_while_the_rig_is_frozen():
         rig.ask("thaw", "failed: disk can't be started: ./disk: no such file or folder")
         rig.ask("status", f"ok: bus running {before['bus']}, disk down, fs frozen {before['fs']}")
         assert state(before["fs"]) == "T"
+        assert replay()[-1] == "state: bus running, disk down, fs frozen"
 
         install("v2")
         rig.ask("thaw", "ok: running")

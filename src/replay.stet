@@ -1,0 +1,81 @@
+// Follows a log, to rebuild each driver's state and to check the order of the stops and resumes.
+// It shares no logic with the freezer, so that it can catch the freezer's mistakes.
+import json { Json }
+import printf
+import ./events { Event }
+
+data Entry is Json { time: Text, msg: Event, driver: Text?, detail: Text? }
+
+type Phase = running | stopping | frozen | down
+
+type Tracked { phase: Phase = :down, providers: List<Text> = [], consumers: List<Text> = [] }
+
+pub type Replay { drivers: Map<Text, Tracked>, pub readonly problem_count: Size }
+
+pub fn Replay.new() -> Replay { Replay { drivers: Map(), problem_count: 0 } }
+
+// Applies one line of the log, and returns the lines to show for it.
+pub fn Replay.step(edit self, line_number: Int, line: [u8]) -> List<Text> {
+  // A write that failed with nothing written leaves a blank line, and so marks a gap too.
+  entry = json.decode<Entry>(line) catch _ { return [@problem(line_number, "it can't be read")] }
+  var shown: List<Text> = [describe(entry)]
+  if entry.msg is :run_began { @drivers = Map() }
+  name = entry.driver else return shown
+  for broken in @broken_rules(entry.msg, name) { shown.push(@problem(line_number, broken)) }
+  @apply(entry, name)
+  shown
+}
+
+// Says where the lines so far have left the drivers of the latest run.
+pub fn Replay.summary(self) -> Text {
+  states = @drivers.map((name, driver) => "{name} {driver.phase.name}").sorted()
+  printf.replace_control_chars("state: {states.join(", ")}")
+}
+
+fn Replay.broken_rules(self, event: Event, name: Str) -> List<Text> {
+  driver = @drivers.get(name) else return []
+  match event {
+    :stopping => driver.consumers
+      .filter(consumer => @drivers[consumer].phase is :running | :stopping)
+      .map(consumer => "{name} is stopped before its consumer {consumer}")
+    :resuming | :starting => driver.providers
+      .filter(provider => @drivers[provider].phase is :frozen | :stopping)
+      .map(provider => "{name} runs before its provider {provider}")
+    else => []
+  }
+}
+
+fn Replay.apply(edit self, entry: Entry, name: Str) {
+  if entry.msg is :depends and entry.detail is some(provider) {
+    @drivers.get_or_insert(provider, Tracked {}).consumers.push(name)
+    @drivers.get_or_insert(name, Tracked {}).providers.push(provider)
+  }
+
+  if phase_after(entry.msg) is some(phase) {
+    @drivers.get_or_insert(name, Tracked {}).phase = phase
+  }
+}
+
+// Returns none for an event that leaves a driver as it was.
+fn phase_after(event: Event) -> Phase? {
+  match event {
+    :started | :resumed | :stop_canceled => :running
+    :stopping => :stopping
+    :stopped => :frozen
+    :start_failed | :found_dead | :exited => :down
+    :starting | :resuming | :ending | :timed_out | :stop_failed => none
+    :run_began | :depends | :command | :reply | :run_ended => none
+  }
+}
+
+fn Replay.problem(edit self, line_number: Int, message: Str) -> Text {
+  @problem_count += 1
+  printf.replace_control_chars("problem at line {line_number}: {message}")
+}
+
+fn describe(entry: Entry) -> Text {
+  var text = "{entry.time} {entry.msg.name}"
+  if entry.driver is some(name) { text.add(" {name}") }
+  if entry.detail is some(detail) { text.add(" ({detail})") }
+  printf.replace_control_chars(text)
+}

@@ -1,0 +1,55 @@
+// Makes a line of the log from a step such as "stopping bus".
+fn log_line(step: Str) -> Text {
+  var entry = json.object().put("time", "T")
+  for index, word in step.words().list() {
+    entry = entry.put(["msg", "driver", "detail"][index], word)
+  }
+
+  entry.finish()
+}
+
+const begun = "run_began, depends disk bus, started bus, started disk"
+
+// Returns the problems that a replay finds, and then its summary.
+fn findings(steps: Str) -> List<Text> {
+  var replay = Replay.new(), found = List<Text>()
+  for index, step in "{begun}, {steps}".split(',').list() {
+    found.extend(replay.step(index + 1, log_line(step))[1..])
+  }
+
+  expect replay.problem_count == found.size
+  found + [replay.summary()]
+}
+
+test "a replay ends in the state that the log does" {
+  expect findings("stopping disk, stopped disk, stopping bus")
+    == ["state: bus stopping, disk frozen"]
+  expect findings("exited disk, stopping bus, stopped bus") == ["state: bus frozen, disk down"]
+  expect findings("run_began, started clock") == ["state: clock running"]
+}
+
+test "a provider that's stopped before its consumer has confirmed is a problem" {
+  expect findings("stopping bus")[0] == "problem at line 5: bus is stopped before its consumer disk"
+  expect findings("stopping disk, stopping bus")[0]
+    == "problem at line 6: bus is stopped before its consumer disk"
+}
+
+test "a consumer that runs while its provider is stopped, or may yet stop, is a problem" {
+  last = each("stopped bus", "timed_out bus")
+  action = each("resuming", "starting")
+  expect findings("stopping disk, stopped disk, stopping bus, {last}, {action} disk")[0]
+    == "problem at line 9: disk runs before its provider bus"
+}
+
+test "a damaged line is a problem" {
+  var replay = Replay.new()
+  expect replay.step(7, each("", `{"time":"2`, `{"time":"T","msg":"melted"}`))
+    == ["problem at line 7: it can't be read"]
+  expect replay.problem_count == 1
+}
+
+test "a log can't send the terminal control characters" {
+  var replay = Replay.new()
+  shown = replay.step(1, log_line("started \u{1b}[2J")) + [replay.summary()]
+  expect not shown.join("").contains("\u{1b}")
+}
