@@ -111,7 +111,7 @@ pub fn Freezer.swap(edit self, driver: Size) -> Bool {
 // Ends every driver, consumers first.
 pub fn Freezer.shut_down(edit self) {
   for driver in reverse 0..@states.size {
-    if @states[driver] is not :down and Drivers.is_alive(driver) { end(@rig, driver) }
+    if Drivers.is_alive(driver) { end(@rig, driver) }
     @states[driver] = :down
   }
 }

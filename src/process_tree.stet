@@ -33,10 +33,19 @@ pub fn ProcessTree.of(leader: Pid) -> ProcessTree? {
   ProcessTree { watcher, leader: ProcessId { pid: leader, start_time: stat.start_time } }
 }
 
-// Sends SIGSTOP to each process that's ready for it, and returns whether the whole tree has
-// stopped. Call it until it has. A pass that meets a new process is never the last, since that one
-// may have left an orphan where the pass had already looked.
-pub fn ProcessTree.advance_stop(edit self) -> Bool {
+pub type Progress = stopping | stopped | dead
+
+// Sends SIGSTOP to each process that's ready for it. Call it until it no longer returns :stopping.
+pub fn ProcessTree.advance_stop(edit self) -> Progress {
+  if not send(@leader, :stop) { return :dead }
+  @signaled.add(@leader)
+
+  // The second pass finds any orphan that was adopted after the first had looked for those.
+  if @stop_pass() and @stop_pass() { :stopped } else { :stopping }
+}
+
+// Returns whether every process that it met had stopped.
+fn ProcessTree.stop_pass(edit self) -> Bool {
   var has_stopped = true, parents: List<Pid> = [@watcher]
   while parents.pop() is some(parent) {
     children = children_of(parent) else return false

@@ -21,7 +21,7 @@ pub fn Processes.new(take rig: Rig, timeout: Duration, output: net.ConnId) -> Pr
   Processes { rig, timeout, output, children: Children<Size>.new(0) }
 }
 
-// Only a parent is told of a stop, so /proc is polled, at pauses that double from one to the other.
+// Only its parent is told when a process stops, so /proc is polled, with pauses that double.
 const first_pause = 100us
 const longest_pause = 20ms
 
@@ -52,19 +52,21 @@ pub Processes is Drivers {
   fn stop(edit self, driver: Size) -> Drivers.stop {
     deadline = Clock.monotonic() + @timeout
     var pause = first_pause
-    while @children.has(driver) {
-      // The time is read before the pass, so that a delay of ours isn't blamed on the driver.
+    while edit @trees.get(driver) is some(tree) {
+      // The clock is read first, so that there's always one last look after the deadline.
       time_left = deadline - Clock.monotonic()
-      if edit @trees.get(driver) is some(tree) {
-        has_stopped = tree.advance_stop() catch e { return :failed(e.unquoted()) }
-        if has_stopped { return :stopped }
+      match (tree.advance_stop() catch e { return :failed(e.unquoted()) }) {
+        :stopped => return :stopped
+        :dead => break
+        :stopping => if time_left <= 0s { return :too_slow }
       }
 
-      if time_left <= 0s { return :too_slow }
-      @watch(min(pause, time_left))
+      // `watch` would do, but after a stop it takes time in proportion to the size of the rig.
+      if tasks.sleep(min(pause, time_left)) is not :woke { return :canceled }
       pause = min(pause * 2, longest_pause)
     }
 
+    @finish(driver)  // What it started may not have gone yet.
     :dead
   }
 

@@ -11,6 +11,18 @@ def python(code):
     return [sys.executable, "-c", code]
 
 
+def children(pid):
+    return open(f"/proc/{pid}/task/{pid}/children").read().split()
+
+
+# A process in posix_spawn can't be stopped until its child has opened the FIFO named gate.
+STUCK = python("""
+import os, time
+os.posix_spawnp("true", ["true"], os.environ, file_actions=[(os.POSIX_SPAWN_OPEN, 0, "gate", 0, 0)])
+open("passed", "w")
+time.sleep(600)""")
+
+
 def test_the_kernel_never_shows_a_consumer_running_on_a_stopped_provider():
     with Rig(chain(30)) as rig:
         pids = list(rig.pids().values())
@@ -32,24 +44,17 @@ def test_the_kernel_never_shows_a_consumer_running_on_a_stopped_provider():
 
 
 def test_a_driver_that_is_blocked_in_the_kernel_rolls_the_freeze_back():
-    # posix_spawn can't be stopped until its child has opened the FIFO.
     os.mkfifo("gate")
-    stuck = python("""
-import os, time
-os.posix_spawnp("true", ["true"], os.environ, file_actions=[(os.POSIX_SPAWN_OPEN, 0, "gate", 0, 0)])
-open("passed", "w")
-time.sleep(600)""")
     # This one blocks SIGCONT, so that any that's sent to it stays pending.
     witness = python("""
 import signal, time
 signal.pthread_sigmask(signal.SIG_BLOCK, [signal.SIGCONT])
 open("ready", "w")
 time.sleep(600)""")
-    drivers = [driver("bus", run=witness), driver("disk", ["bus"], stuck), driver("fs", ["disk"])]
+    drivers = [driver("bus", run=witness), driver("disk", ["bus"], STUCK), driver("fs", ["disk"])]
     with Rig(drivers, timeout="2s") as rig:
         pids = rig.pids()
-        children = "/proc/{0}/task/{0}/children".format(pids["disk"])
-        wait_for(lambda: open(children).read() and os.path.exists("ready"))
+        wait_for(lambda: children(pids["disk"]) and os.path.exists("ready"))
         began = time.monotonic()
         rig.send("freeze")
         wait_for(lambda: state(pids["fs"]) == "T")
@@ -115,6 +120,20 @@ def test_a_thaw_starts_a_driver_that_died():
         rig.ask("thaw", "ok: running")
         after = rig.pids()
         assert after["d0"] != before["d0"] and after["d1"] == before["d1"]
+
+
+def test_a_driver_that_dies_instead_of_stopping_does_not_fail_the_freeze():
+    os.mkfifo("gate")
+    with Rig([driver("bus"), driver("disk", ["bus"], STUCK)]) as rig:
+        pids = rig.pids()
+        wait_for(lambda: children(pids["disk"]))
+        [helper] = children(pids["disk"])
+        rig.send("freeze")
+        wait_for(lambda: '"stopping"' in open("log").read())
+        os.kill(pids["disk"], signal.SIGKILL)
+        rig.expect_reply("ok: frozen")
+        assert state(helper) is None
+        rig.ask("status", f"ok: bus frozen {pids['bus']}, disk down")
 
 
 def test_a_new_build_is_swapped_in_while_the_rig_is_frozen():

@@ -1,0 +1,30 @@
+#!/usr/bin/env python3
+"""Freezes and thaws a large rig, of 500 drivers or as many as the argument says, and times it."""
+import random
+import sys
+import time
+from harness import Rig, driver, replay, state
+
+count = int(sys.argv[1]) if len(sys.argv) > 1 else 500
+rng = random.Random(1)
+drivers = [driver(f"d{i}", [f"d{j}" for j in rng.sample(range(i), min(i, 3))]) for i in range(count)]
+rng.shuffle(drivers)
+
+
+def timed(name, action):
+    began = time.monotonic()
+    result = action()
+    print(f"{name}: {time.monotonic() - began:.2f} s", flush=True)
+    return result
+
+
+with timed("start", lambda: Rig(drivers)) as rig:
+    pids = rig.pids().values()
+    assert len(pids) == count
+    timed("freeze", lambda: rig.ask("freeze", "ok: frozen"))
+    assert all(state(pid) == "T" for pid in pids)
+    timed("thaw", lambda: rig.ask("thaw", "ok: running"))
+    assert all(state(pid) not in ("T", None) for pid in pids)
+    timed("quit", lambda: rig.ask("quit", "ok: ended"))
+    assert all(state(pid) is None for pid in pids)
+    timed("replay", replay)
