@@ -19,6 +19,32 @@ data DependencyFile is Json { drivers: List<Driver> }
 
 // The drivers in the order that they start in. Other modules refer to one by its position here.
 pub type Rig { pub readonly drivers: List<Driver> }
+  claim is_ordered(@drivers)
+
+// No two drivers have the same name, and each one's providers are all there, and come before it.
+spec fn is_ordered(drivers: [Driver]) -> Bool {
+  every at in 0..drivers.size {
+    not declares(drivers[..at], drivers[at].name)
+      and every name in drivers[at].needs { declares(drivers[..at], name) }
+  }
+}
+
+spec fn declares(drivers: [Driver], name: Str) -> Bool {
+  any driver in drivers { driver.name == name }
+}
+
+pub spec fn Rig.depends(self, consumer: Int, provider: Int) -> Bool {
+  0 <= consumer < @drivers.size
+    and 0 <= provider < @drivers.size
+    and @drivers[consumer].needs.has(@drivers[provider].name)
+}
+
+// A cycle would need some provider to come after its consumer, so a Rig has none.
+pub proof fn providers_come_first(rig: Rig) {
+  claim every consumer: Int, provider: Int {
+    if rig.depends(consumer, provider) { provider < consumer }
+  }
+}
 
 pub type Problem =
   | declared_twice(Name)
@@ -36,8 +62,40 @@ pub fn Problem.message(self) -> Text {
 // Unknown fields are refused, since a misspelled "needs" would silently drop a dependency.
 pub fn parse(source: [u8]) -> Rig { Rig.of(json.decode_strict<DependencyFile>(source).drivers) }
 
+// The library proposes an order, and this checks it.
 pub fn Rig.of(declared: [Driver]) -> Rig {
-  Rig { drivers: start_order(declared).map(position => declared[position]) }
+  // The rig has just the drivers that were declared, with just the needs that they were given.
+  claim if succeeds {
+    every driver in declared { result.drivers.has(driver) }
+  }
+
+  claim if succeeds {
+    every driver in result.drivers { declared.has(driver) }
+  }
+
+  var drivers = List<Driver>(), placed = Set<Text>(), is_placed = List.filled(declared.size, false)
+  for position in start_order(declared) {
+    invariant is_ordered(drivers)
+    invariant every name: Text { placed.has(name) == declares(drivers, name) }
+    invariant is_placed.size == declared.size
+    invariant every at in 0..declared.size {
+      if is_placed[at] { drivers.has(declared[at]) }
+    }
+
+    invariant every driver in drivers { declared.has(driver) }
+
+    driver = declared[position]
+    if placed.has(driver.name) or not driver.needs.all(name => placed.has(name)) {
+      panic("the start order has each driver once, after its providers")
+    }
+
+    drivers.push(driver)
+    placed.add(driver.name)
+    is_placed[position] = true
+  }
+
+  if is_placed.has(false) { panic("the start order has every driver") }
+  Rig { drivers }
 }
 
 pub fn Rig.find(self, name: Str) -> Size? { @drivers.find_where(driver => driver.name == name) }
