@@ -1,6 +1,6 @@
 // Decides which driver is stopped or resumed when. The port Drivers does the work.
 import ./events { Event }
-import ./rig { Rig }
+import ./rig { Rig, providers_come_first }
 
 // Each operation acts on one driver, which is named by its position in the rig.
 pub port Drivers {
@@ -25,6 +25,35 @@ pub data Obstacle { driver: Size, reason: Text }
 
 pub type Freezer { pub readonly rig: Rig, pub readonly states: List<State> }
   where states.size == rig.drivers.size
+  claim are_frozen_last(@states)
+
+// No running driver comes after a frozen one in the start order.
+spec fn are_frozen_last(states: [State]) -> Bool {
+  every later in 0..states.size {
+    every earlier in 0..later {
+      not (states[earlier] is :frozen and states[later] is :running)
+    }
+  }
+}
+
+// Whatever commands came before, no consumer is left running on a frozen provider.
+pub proof fn no_consumer_is_stranded(freezer: Freezer, consumer: Size, provider: Size) {
+  require freezer.rig.depends(consumer, provider)
+  claim not (freezer.states[consumer] is :running and freezer.states[provider] is :frozen)
+
+  providers_come_first(freezer.rig)
+}
+
+// These say what the drivers have answered during the current command.
+spec fn has_frozen(driver: Size) -> Bool { Drivers.stop(driver) returned :stopped }
+
+spec fn has_halted(driver: Size) -> Bool {
+  has_frozen(driver) or Drivers.stop(driver) returned :dead
+}
+
+spec fn has_woken(driver: Size) -> Bool {
+  Drivers.resume(driver) returned :resumed or Drivers.start(driver) returned :started(_)
+}
 
 // Every driver begins down, so the first thaw starts the rig.
 pub fn Freezer.new(take rig: Rig) -> Freezer {
@@ -35,34 +64,102 @@ pub fn Freezer.new(take rig: Rig) -> Freezer {
 // Stops the running drivers, consumers first. If one doesn't stop, this undoes its own work and
 // returns that driver.
 pub fn Freezer.freeze(edit self) -> Obstacle? {
-  var newly_frozen = List<Size>()
-  for driver in reverse 0..@states.size {
+  // **Consumers stop first.** A provider is only asked once its running consumers have confirmed.
+  claim before Drivers.stop(provider) {
+    every consumer in 0..(old @states).size {
+      if (old @rig).depends(consumer, provider) and (old @states)[consumer] is :running {
+        has_halted(consumer)
+      }
+    }
+  }
+
+  // The running drivers are asked once each, from last to first, and none is asked after a failure.
+  claim before Drivers.stop(driver) {
+    driver < (old @states).size
+      and (old @states)[driver] is :running
+      and Drivers.stop(driver) never called
+      and Drivers.cancel_stop never called
+      and every later in driver + 1..(old @states).size {
+        if (old @states)[later] is :running { has_halted(later) }
+      }
+  }
+
+  // **Frozen means frozen.**
+  claim if result is none {
+    Drivers.cancel_stop never called
+      and not @states.has(:running)
+      and every driver in 0..@states.size {
+        if (old @states)[driver] is :running { has_halted(driver) }
+      }
+  }
+
+  // **An exact rollback.** It only begins when a stop wasn't confirmed, and takes that one back.
+  claim before Drivers.cancel_stop(driver) {
+    Drivers.stop(driver) called and not has_halted(driver)
+  }
+
+  claim if result is some(obstacle) { Drivers.cancel_stop(obstacle.driver) called }
+
+  // It then resumes what this freeze froze and nothing else, once each and newest first.
+  claim before Drivers.resume(driver) {
+    Drivers.cancel_stop called
+      and has_frozen(driver)
+      and Drivers.resume(driver) never called
+      and every newer in 0..driver {
+        if has_frozen(newer) { Drivers.resume(newer) called }
+      }
+  }
+
+  claim if result is not none {
+    every driver in 0..@states.size { not has_frozen(driver) or Drivers.resume(driver) called }
+  }
+
+  claim Drivers.start never called and Drivers.end never called
+
+  // Later commands rely on the states, so those follow the drivers' answers.
+  claim @rig == old @rig
+  claim every driver in 0..@states.size {
+    @states[driver] == after_freeze((old @states)[driver], driver)
+  }
+
+  proof providers_come_first(@rig)
+  at_first = copy @states
+  for driver in reverse 0..at_first.size {
+    invariant Drivers.resume never called and Drivers.cancel_stop never called
+    invariant every at in 0..at_first.size {
+      not (has_frozen(at) and Drivers.stop(at) returned :dead)
+    }
+
+    invariant every at in 0..at_first.size { @states[at] == after_freeze(at_first[at], at) }
+    invariant every at in 0..at_first.size {
+      if at >= driver and at_first[at] is :running {
+        has_halted(at)
+      } else {
+        Drivers.stop(at) never called
+      }
+    }
+
     if @states[driver] is not :running { continue }
-    log(@rig, :stopping, driver)
-    match Drivers.stop(driver) {
-      :stopped => {
-        log(@rig, :stopped, driver)
-        @states[driver] = :frozen
-        newly_frozen.push(driver)
-      }
-      :dead => {
-        log(@rig, :found_dead, driver)
-        @states[driver] = :down
-      }
-      :too_slow | :timed_out => {
-        log(@rig, :timed_out, driver)
-        return @roll_back(Obstacle { driver, reason: "didn't stop in time" }, newly_frozen)
-      }
-      :failed(cause) => {
-        log(@rig, :stop_failed, driver, cause)
-        return @roll_back(Obstacle { driver, reason: "can't be stopped: {cause}" }, newly_frozen)
-      }
-      :canceled | :malformed => {
-        log(@rig, :stop_failed, driver, interrupted)
-        return @roll_back(
-          Obstacle { driver, reason: "can't be stopped: {interrupted}" },
-          newly_frozen,
-        )
+    match stop(@rig, driver) {
+      :frozen => @states[driver] = :frozen
+      :dead => @states[driver] = :down
+      :unconfirmed(reason) => {
+        // This comes first, or the pending stop could take effect under a resumed consumer.
+        Drivers.cancel_stop(driver)
+        log(@rig, :stop_canceled, driver)
+        for later in driver + 1..at_first.size {
+          invariant every at in 0..at_first.size { @states[at] == after_freeze(at_first[at], at) }
+          invariant every at in 0..at_first.size {
+            (Drivers.resume(at) called) == (at < later and has_frozen(at))
+          }
+
+          if at_first[later] is :running and @states[later] is :frozen {
+            @states[later] = resume(@rig, later)
+          }
+        }
+
+        prove every at in 0..at_first.size { @states[at] == at_first[at] or @states[at] is :down }
+        return Obstacle { driver, reason }
       }
     }
   }
@@ -70,19 +167,50 @@ pub fn Freezer.freeze(edit self) -> Obstacle? {
   none
 }
 
-const interrupted = "the attempt was interrupted"
-
-fn Freezer.roll_back(edit self, take obstacle: Obstacle, newly_frozen: [Size]) -> Obstacle {
-  // This comes first, or the pending stop could take effect under a consumer that's running again.
-  Drivers.cancel_stop(obstacle.driver)
-  log(@rig, :stop_canceled, obstacle.driver)
-  for driver in reverse newly_frozen { @states[driver] = resume(@rig, driver) }
-  obstacle
+spec fn after_freeze(before: State, driver: Size) -> State {
+  if Drivers.stop(driver) returned :dead or Drivers.resume(driver) returned :dead {
+    :down
+  } else if Drivers.resume(driver) returned :resumed {
+    :running
+  } else if has_frozen(driver) {
+    :frozen
+  } else {
+    before
+  }
 }
 
 // Gets every driver running, providers first, by resuming those that are frozen and starting those
 // that are down. If one can't be started, this returns it, and leaves the later ones as they are.
 pub fn Freezer.thaw(edit self) -> Obstacle? {
+  // **Providers resume first.** So does every other driver that's earlier in the start order.
+  claim before Drivers.resume(driver) {
+    driver < (old @states).size
+      and (old @states)[driver] is :frozen
+      and every earlier in 0..driver { (old @states)[earlier] is :running or has_woken(earlier) }
+  }
+
+  claim before Drivers.start(driver) {
+    driver < (old @states).size
+      and ((old @states)[driver] is :down or Drivers.resume(driver) returned :dead)
+      and every earlier in 0..driver { (old @states)[earlier] is :running or has_woken(earlier) }
+  }
+
+  // Only a driver that didn't start keeps the rest from running.
+  claim if result is none {
+    every state in @states { state is :running }
+  }
+
+  claim if result is some(obstacle) {
+    Drivers.start(obstacle.driver) called and not has_woken(obstacle.driver)
+  }
+
+  claim Drivers.stop never called and Drivers.cancel_stop never called and Drivers.end never called
+
+  claim @rig == old @rig
+  claim every driver in 0..@states.size {
+    @states[driver] == after_thaw((old @states)[driver], driver)
+  }
+
   for driver in 0..@states.size {
     if @states[driver] is :frozen { @states[driver] = resume(@rig, driver) }
     if @states[driver] is :down {
@@ -97,10 +225,25 @@ pub fn Freezer.thaw(edit self) -> Obstacle? {
   none
 }
 
+spec fn after_thaw(before: State, driver: Size) -> State {
+  if has_woken(driver) {
+    :running
+  } else if Drivers.resume(driver) returned :dead {
+    :down
+  } else {
+    before
+  }
+}
+
 // Ends a frozen driver, so that the next thaw starts whatever build is then on the disk. Returns
 // false if it's running, since its consumers may be too.
 pub fn Freezer.swap(edit self, driver: Size) -> Bool {
   require driver < @states.size
+  claim before Drivers.end(ended) { ended == driver and (old @states)[driver] is :frozen }
+  claim result == ((old @states)[driver] is not :running)
+  claim every at in 0..@states.size {
+    @states[at] == if result and at == driver { :down } else { (old @states)[at] }
+  }
 
   if @states[driver] is :running { return false }
   if @states[driver] is :frozen { end(@rig, driver) }
@@ -118,9 +261,41 @@ pub fn Freezer.shut_down(edit self) {
 
 // Marks the drivers that have exited as down.
 pub fn Freezer.note_exits(edit self) {
+  claim every driver in 0..@states.size {
+    @states[driver]
+      == if Drivers.is_alive(driver) returned false { :down } else { (old @states)[driver] }
+  }
+
   for driver in 0..@states.size {
     if not Drivers.is_alive(driver) { @states[driver] = :down }
   }
+}
+
+const interrupted = "the attempt was interrupted"
+
+type StopOutcome = frozen | dead | unconfirmed(reason: Text)
+
+fn stop(rig: Rig, driver: Size) -> StopOutcome {
+  log(rig, :stopping, driver)
+  cause: Text = match Drivers.stop(driver) {
+    :stopped => {
+      log(rig, :stopped, driver)
+      return :frozen
+    }
+    :dead => {
+      log(rig, :found_dead, driver)
+      return :dead
+    }
+    :too_slow | :timed_out => {
+      log(rig, :timed_out, driver)
+      return :unconfirmed("didn't stop in time")
+    }
+    :failed(reason) => reason
+    :canceled | :malformed => interrupted
+  }
+
+  log(rig, :stop_failed, driver, cause)
+  :unconfirmed("can't be stopped: {cause}")
 }
 
 // Returns the driver's new state.
