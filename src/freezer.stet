@@ -40,8 +40,6 @@ spec fn are_frozen_last(states: [State]) -> Bool {
 pub proof fn no_consumer_is_stranded(freezer: Freezer, consumer: Size, provider: Size) {
   require freezer.rig.depends(consumer, provider)
   claim not (freezer.states[consumer] is :running and freezer.states[provider] is :frozen)
-
-  providers_come_first(freezer.rig)
 }
 
 // These say what the drivers have answered during the current command.

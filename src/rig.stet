@@ -75,14 +75,10 @@ pub fn Rig.of(declared: [Driver]) -> Rig {
 
   var drivers = List<Driver>(), placed = Set<Text>(), is_placed = List.filled(declared.size, false)
   for position in start_order(declared) {
-    invariant is_ordered(drivers)
     invariant every name: Text { placed.has(name) == declares(drivers, name) }
-    invariant is_placed.size == declared.size
     invariant every at in 0..declared.size {
       if is_placed[at] { drivers.has(declared[at]) }
     }
-
-    invariant every driver in drivers { declared.has(driver) }
 
     driver = declared[position]
     if placed.has(driver.name) or not driver.needs.all(name => placed.has(name)) {
