@@ -12,3 +12,16 @@
 4. When I'm told that the rig is frozen, nothing in it is running.
 5. A dependency file with a cycle or an unknown driver is rejected before anything is started or signaled.
 6. Every action and its result is in the log, in the order that they happened.
+
+## Other rules
+- A name is one word of at most 1,000 bytes, which is where the log would cut it. A repeated name or an unknown field rejects the file.
+- A driver's command runs with no shell and no input, in the freezer's working folder.
+- A driver counts as started once its program has been launched. Nothing waits for it to be ready, so its consumers go on even if it then crashes.
+- If a driver can't be started when the run begins, those already started are ended.
+- When a driver's own process exits, whatever it started is killed. The exit is logged, its consumers are left alone, and it doesn't fail a freeze. Only `thaw` starts it again, whether or not the rig is frozen.
+- A second `freeze` succeeds and signals nothing, and so does a `thaw` of a rig that's all running.
+- Stops and resumes that someone else sends aren't tracked.
+- Commands run one at a time, and a signal waits for the current one to finish. A second Ctrl-C kills the freezer at once, and killing the freezer kills its drivers.
+- At the end, a running driver gets SIGTERM, and SIGKILL after `--timeout`. A frozen one is killed without running again.
+- Only one rig can use a log at a time. Lines are written as things happen but aren't synced, so a power cut can lose the last ones.
+- If a log line can't be written, it goes to standard error and the command carries on, so that the rig isn't left half frozen.
