@@ -136,6 +136,22 @@ def test_a_driver_that_dies_instead_of_stopping_does_not_fail_the_freeze():
         rig.ask("status", f"ok: bus frozen {pids['bus']}, disk down")
 
 
+def test_a_signal_lets_a_freeze_finish_its_rollback():
+    os.mkfifo("gate")
+    with Rig([driver("disk", run=STUCK), driver("fs", ["disk"])], timeout="2s") as rig:
+        pids = rig.pids()
+        wait_for(lambda: children(pids["disk"]))
+        rig.send("freeze")
+        wait_for(lambda: state(pids["fs"]) == "T")
+        rig.process.terminate()
+        assert rig.process.wait(30) == -signal.SIGTERM
+        assert [line.split(" ", 1)[1] for line in replay()[-11:-2]] == [
+            "timed_out disk", "stop_canceled disk", "resuming fs", "resumed fs",
+            "reply (failed: disk didn't stop in time, so the freeze was undone)",
+            "ending fs", "exited fs (signal 15)", "ending disk", "exited disk (signal 9)",
+        ]
+
+
 def test_a_new_build_is_swapped_in_while_the_rig_is_frozen():
     def install(version):
         with open("new", "w") as file:
