@@ -1,4 +1,8 @@
 // test/processes.py tries this module on real processes.
+import ./kernel { FakeKernel, Kernel, Move, SystemCalls, ThreadState, watcher_pid }
+
+with Kernel = FakeKernel {}, Fs, ProcessControl = SystemCalls {}
+
 fn stat_line(name: Str, state: Str) -> Text {
   "73 ({name}) {state} 72 73 14 0 -1 4194304 70 22 2 0 0 0 0 0 20 0 1 0 30704 2654208 374\n"
 }
@@ -11,4 +15,91 @@ test "a program's name can't pass for its state" {
 test "a thread that's only asleep or blocked hasn't stopped" {
   expect parse_stat(stat_line("sh", each("R", "S", "D", "I")))?.is_still == false
   expect parse_stat(stat_line("sh", each("T", "t", "Z", "X")))?.is_still == true
+}
+
+const leader = 11
+const child = 12
+const grandchild = 13
+
+// Returns a driver whose processes have these threads, and are each the child of the one before.
+fn lineage(processes: [List<ThreadState>]) -> ProcessTree {
+  var parent = watcher_pid
+  for threads in processes { parent = Kernel.spawn(parent, threads) }
+  ProcessTree.of(leader) else panic("the leader is there")
+}
+
+// Tries for longer than any of these drivers needs, unless it's stuck.
+fn ProcessTree.try_to_stop(edit self) -> Progress {
+  for _ in 0..12 {
+    progress = @advance_stop()
+    if progress is not :stopping { return progress }
+  }
+
+  :stopping
+}
+
+fn is_any_running() -> Bool { Kernel.tasks.any((_, task) => task.is_running()) }
+
+// Returns the processes that a signal has reached, in the order that it first did.
+fn reached_by(signal: Str) -> List<Int> {
+  Set.of(Kernel.signals.filter_map(sent => sent.strip_prefix("{signal} ")?.to_int())).keys()
+}
+
+test "parents are stopped first, and children are resumed or killed first" {
+  var tree = lineage([[:running], [:running], [:running]])
+  expect tree.try_to_stop() == :stopped and not is_any_running()
+  expect reached_by("stop") == [leader, child, grandchild]
+  Kernel.signals.clear()
+  if each(false, true) {
+    expect tree.release()
+    expect Kernel.signals == ["cont 13", "cont 12", "cont 11"]
+  } else {
+    tree.kill_held()
+    expect Kernel.signals == ["kill 13", "kill 12", "kill 11"]
+  }
+
+  // Nothing is held now, so a driver that's ended later gets its chance to exit.
+  tree.kill_held()
+  expect Kernel.signals.size == 3
+}
+
+test "one thread that hasn't stopped holds up the driver, and its children are left to run" {
+  (pid, thread) = (each(leader, child, grandchild), each(0..3))
+  var tree = lineage(List.filled(3, List.filled(3, ThreadState.running)))
+  Kernel.act(:block, pid, thread)
+  expect tree.try_to_stop() == :stopping
+  expect reached_by("stop").last() == pid
+  Kernel.act(:finish, pid, thread)
+  expect tree.try_to_stop() == :stopped and not is_any_running()
+}
+
+test "a release takes back a stop that's still pending, and touches nothing else" {
+  var tree = lineage([[:running], [:busy], [:running]])
+  expect tree.try_to_stop() == :stopping
+  expect tree.release() and reached_by("cont") == [child, leader]
+  Kernel.act(:finish, child)
+  expect Kernel.tasks.all((_, task) => task.threads == [:running])
+}
+
+test "an orphan is stopped, whenever its parent exits" {
+  var tree = lineage([[:running], [:busy], [:running]])
+  Kernel.moves = [Move { delay: each(0..50), action: :die, pid: child }]
+  expect tree.try_to_stop() == :stopped and not is_any_running()
+}
+
+test "a process that has been woken again is stopped again" {
+  var tree = lineage([[:running], [:running], [:busy]])
+  expect tree.try_to_stop() == :stopping
+  expect ProcessControl.signal_exact(child, 1000 + child, :cont) is :done
+  Kernel.act(:finish, grandchild)
+  expect tree.try_to_stop() == :stopped and not is_any_running()
+}
+
+test "a driver is dead once its own process is, even if its pid has been given to another" {
+  var tree = lineage([[:running], [:running]])
+  expect tree.try_to_stop() == :stopped
+  if each(false, true) { Kernel.act(:die, leader) } else { Kernel.tasks[leader].start_time += 1 }
+  Kernel.signals.clear()
+  expect not tree.release() and tree.advance_stop() == :dead
+  expect Kernel.signals == ["cont 12"]
 }

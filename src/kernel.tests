@@ -1,0 +1,194 @@
+// A model of what Linux shows in /proc and does with signals. Unlike a real kernel, it can make a
+// process fork or exit between any two of the freezer's calls.
+import system
+import unix
+
+// A busy thread is in a system call, so it only stops once that has ended.
+pub table ThreadState | letter: Str {
+  running             | "S"
+  busy                | "D"
+  stopped             | "T"
+  exited              | "Z"
+}
+
+pub data Task { parent: Int, start_time: Int, threads: List<ThreadState>, must_stop: Bool = false }
+
+pub fn Task.is_running(self) -> Bool { @threads.any(state => state is :running | :busy) }
+pub fn Task.has_exited(self) -> Bool { @threads.all(state => state is :exited) }
+
+pub type Action =
+  | block   // The thread enters a long system call.
+  | finish  // Its call ends. So do the next three, which may have been that call.
+  | fork
+  | add_thread
+  | exit_thread
+  | die   // The whole process exits or is killed, and the watcher adopts its children.
+  | reap  // Its parent collects it, if it has exited and the parent is running.
+
+// This happens once the freezer has made `delay` more calls, counted from the move before it.
+pub data Move { delay: Int, action: Action, pid: Int, thread: Int = 0 }
+
+pub const watcher_pid = 10
+
+pub shared type FakeKernel {
+  pub tasks: Map<Int, Task> = Map(),
+  pub moves: List<Move> = [],
+  pub signals: List<Text> = [],  // These reached a process, and are written as in "stop 11".
+  pub last_pid: Int = watcher_pid,
+}
+
+// Adds a process, and returns its pid. They count up from 11.
+pub fn FakeKernel.spawn(
+  edit self,
+  parent: Int,
+  take threads: List<ThreadState> = [:running],
+) -> Int {
+  @last_pid += 1
+  @tasks[@last_pid] = Task { parent, start_time: 1000 + @last_pid, threads }
+  @last_pid
+}
+
+pub fn FakeKernel.act(edit self, action: Action, pid: Int, thread: Int = 0) {
+  task = copy @tasks.get(pid) else return
+  is_active = task.threads.get(thread) is some(:running | :busy)
+  after_call: ThreadState = if task.must_stop { :stopped } else { :running }
+  match action {
+    :block => if is_active { @tasks[pid].threads[thread] = :busy }
+    :finish => if is_active { @tasks[pid].threads[thread] = after_call }
+    :fork => if is_active {
+      @tasks[pid].threads[thread] = after_call
+      _ = @spawn(pid)
+    }
+    :add_thread => if is_active {
+      @tasks[pid].threads[thread] = after_call
+      @tasks[pid].threads.push(after_call)
+    }
+    :exit_thread => if is_active { @tasks[pid].threads[thread] = :exited }
+    :die => @tasks[pid].threads = [:exited]
+    :reap => if task.has_exited() and @can_reap(task.parent) { @tasks.swap_remove(pid) }
+  }
+
+  if @tasks.get(pid)?.has_exited() == true {
+    for child in @children(pid) { @tasks[child].parent = watcher_pid }
+  }
+}
+
+fn FakeKernel.can_reap(self, pid: Int) -> Bool { pid == watcher_pid or @tasks[pid].is_running() }
+
+fn FakeKernel.children(self, pid: Int) -> List<Int> {
+  @tasks.keys().filter(child => @tasks[child].parent == pid)
+}
+
+// Makes the moves that are due before the freezer's next call.
+fn FakeKernel.tick(edit self) {
+  while @moves.first()?.delay == 0 {
+    move = @moves.remove(0)
+    @act(move.action, move.pid, move.thread)
+  }
+
+  if not @moves.is_empty() { @moves[0].delay -= 1 }
+}
+
+fn FakeKernel.task(self, pid: Int) -> Task? {
+  if pid == watcher_pid {
+    return Task { parent: 2, start_time: 1, threads: [:running] }
+  }
+
+  @tasks.get(pid)
+}
+
+// The threads are named by their positions. A child is listed under the last that hasn't exited.
+fn FakeKernel.file(self, path: Str) -> Text? {
+  names = (try path.strip_prefix("/proc/")).split('/').list()
+  pid = try names[0].to_int()
+  task = try @task(pid)
+  thread = if names.size == 4 { try names[2].to_int() } else { 0 }
+  state = try task.threads.get(thread)
+  if names.last() == "stat" {
+    return "{pid} (sim) {state.letter} {task.parent}{" 0".repeat(17)} {task.start_time} 0\n"
+  }
+
+  is_parent = task.threads.find_last_where(other => other is not :exited) == thread
+  if is_parent { @children(pid).map(child => "{child} ").join("") } else { "" }
+}
+
+pub port Kernel {
+  read(path: Str) -> Fs.read
+  list(path: Str) -> Fs.list
+  signal(pid: Int, start_time: Int, what: unix.SignalKind) -> ProcessControl.signal_exact
+}
+
+pub FakeKernel is Kernel {
+  fn read(edit self, path: Str) -> Fs.read {
+    @tick()
+    text = @file(path) else return :failed(:missing)
+    :ok(text.into_bytes())
+  }
+
+  fn list(edit self, path: Str) -> Fs.list {
+    @tick()
+    pid = path.trim_prefix("/proc/").trim_suffix("/task").to_int() else panic("it lists threads")
+    task = @task(pid) else return :failed(:missing)
+    :ok(List.filled_by(task.threads.size, thread => "{thread}"))
+  }
+
+  fn signal(
+    edit self,
+    pid: Int,
+    start_time: Int,
+    what: unix.SignalKind,
+  ) -> ProcessControl.signal_exact {
+    @tick()
+    task = @tasks.get(pid) else return :failed(:missing)
+    if task.start_time != start_time or task.has_exited() { return :failed(:missing) }
+    @deliver(pid, what)
+    :done
+  }
+}
+
+fn FakeKernel.deliver(edit self, pid: Int, what: unix.SignalKind) {
+  @signals.push("{what.name} {pid}")
+  if what is :kill { return @act(:die, pid) }
+  edit task = @tasks[pid]
+  task.must_stop = what is :stop
+  for edit state in task.threads {
+    if state is :running | :stopped {
+      state = if what is :stop { :stopped } else { :running }
+    }
+  }
+}
+
+// Passes the freezer's system calls to Kernel.
+pub data SystemCalls {}
+
+pub SystemCalls is Fs {
+  forward begin, write, list_with_stat, stat_path, prefetch, mkdir, mkdir_above, rename, remove
+
+  fn read(self, at: system.At, _max_bytes: Int) -> Fs.read { Kernel.read(path_of(at)) }
+  fn list(self, at: system.At) -> Fs.list { Kernel.list(path_of(at)) }
+}
+
+pub SystemCalls is ProcessControl {
+  forward signal,
+    signal_group,
+    wait_for_exit,
+    set_resource_limit,
+    nice,
+    set_affinity,
+    lock_memory,
+    umask
+
+  fn signal_exact(
+    self,
+    pid: Int,
+    start_time: Int,
+    what: unix.SignalKind,
+  ) -> ProcessControl.signal_exact {
+    Kernel.signal(pid, start_time, what)
+  }
+}
+
+fn path_of(at: system.At) -> Text {
+  :path(path) = at else panic("/proc is read by whole paths")
+  path.display()
+}
