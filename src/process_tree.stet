@@ -40,21 +40,23 @@ pub fn ProcessTree.advance_stop(edit self) -> Progress {
   if not send(@leader, :stop) { return :dead }
   @signaled.add(@leader)
 
-  // The second pass finds any orphan that was adopted after the first had looked for those.
-  if @stop_pass() and @stop_pass() { :stopped } else { :stopping }
+  // A pass misses the orphans of a process that exits in the middle of it. The second pass finds
+  // those. It can miss theirs in turn, so it only counts if it meets nothing new.
+  first = @stop_pass() else return :stopping
+  if @stop_pass() == first { :stopped } else { :stopping }
 }
 
-// Returns whether every process that it met had stopped.
-fn ProcessTree.stop_pass(edit self) -> Bool {
-  var has_stopped = true, parents: List<Pid> = [@watcher]
+// Returns the processes that it met, or none unless they had all stopped.
+fn ProcessTree.stop_pass(edit self) -> List<Pid>? {
+  var has_stopped = true, met = List<Pid>(), parents: List<Pid> = [@watcher]
   while parents.pop() is some(parent) {
-    children = children_of(parent) else return false
-    for pid in children {
+    for pid in try children_of(parent) {
+      met.push(pid)
       if @stop_child(parent, pid) { parents.push(pid) } else { has_stopped = false }
     }
   }
 
-  has_stopped
+  if has_stopped { met } else { none }
 }
 
 // Returns true if an earlier pass signaled this process, and all its threads have stopped.

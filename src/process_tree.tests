@@ -1,5 +1,5 @@
 // test/processes.py tries this module on real processes.
-import ./kernel { FakeKernel, Kernel, Move, SystemCalls, ThreadState, watcher_pid }
+import ./kernel { Action, FakeKernel, Kernel, Move, SystemCalls, ThreadState, watcher_pid }
 
 with Kernel = FakeKernel {}, Fs, ProcessControl = SystemCalls {}
 
@@ -102,4 +102,52 @@ test "a driver is dead once its own process is, even if its pid has been given t
   Kernel.signals.clear()
   expect not tree.release() and tree.advance_stop() == :dead
   expect Kernel.signals == ["cont 12"]
+}
+
+test "an orphan is stopped, whenever its parent and its grandparent exit" {
+  var tree = lineage([[:running], [:running], [:busy], [:running]])
+  expect tree.try_to_stop() == :stopping
+  Kernel.moves = [
+    Move { delay: each(0..16), action: :die, pid: child },
+    Move { delay: each(0..32), action: :die, pid: grandchild },
+  ]
+
+  expect tree.try_to_stop() == :stopped and not is_any_running()
+}
+
+type Delay = Int where 0 <= it < 24
+type SomePid = Int where leader <= it < leader + 6
+type SomeThread = Int where 0 <= it < 2
+type Moves = List<(Delay, Action, SomePid, SomeThread)> where it.size <= 24
+
+test "whatever a driver does meanwhile, nothing runs once it counts as stopped" (
+  busy: List<(SomePid, SomeThread)>,
+  moves: Moves,
+) {
+  var tree = lineage([[:running], [:running, :running], [:running], [:running]])
+  for (pid, thread) in busy { Kernel.act(:block, pid, thread) }
+  Kernel.moves = moves.map(((delay, action, pid, thread)) => Move { delay, action, pid, thread })
+  var progress = Progress.stopping
+  while progress is :stopping and not Kernel.moves.is_empty() { progress = tree.advance_stop() }
+
+  // A driver that has settled down, and isn't stuck, does stop.
+  Kernel.moves.clear()
+  if progress is :stopping {
+    for pid, task in Kernel.tasks {
+      for thread in 0..task.threads.size { Kernel.act(:finish, pid, thread) }
+    }
+
+    progress = tree.try_to_stop()
+  }
+
+  is_alive = Kernel.tasks.get(leader)?.has_exited() == false
+  expect if progress is :dead {
+    not is_alive
+  } else {
+    progress is :stopped and not is_any_running()
+  }
+
+  // A release leaves nothing stopped, or about to stop.
+  expect tree.release() == is_alive
+  expect Kernel.tasks.all((_, task) => task.has_exited() or not task.must_stop)
 }
