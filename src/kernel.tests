@@ -35,6 +35,8 @@ pub shared type FakeKernel {
   pub moves: List<Move> = [],
   pub signals: List<Text> = [],  // These reached a process, and are written as in "stop 11".
   pub last_pid: Int = watcher_pid,
+  pub call_count: Int = 0,
+  pub denied_call: Int? = none,  // The call that brings `call_count` to this fails.
 }
 
 // Adds a process, and returns its pid. They count up from 11.
@@ -79,14 +81,16 @@ fn FakeKernel.children(self, pid: Int) -> List<Int> {
   @tasks.keys().filter(child => @tasks[child].parent == pid)
 }
 
-// Makes the moves that are due before the freezer's next call.
-fn FakeKernel.tick(edit self) {
+// Makes the moves that are due before a call, and returns why that call fails, if it does.
+fn FakeKernel.begin_call(edit self) -> system.FsError? {
   while @moves.first()?.delay == 0 {
     move = @moves.remove(0)
     @act(move.action, move.pid, move.thread)
   }
 
   if not @moves.is_empty() { @moves[0].delay -= 1 }
+  @call_count += 1
+  if @denied_call == @call_count { :denied } else { none }
 }
 
 fn FakeKernel.task(self, pid: Int) -> Task? {
@@ -120,13 +124,13 @@ pub port Kernel {
 
 pub FakeKernel is Kernel {
   fn read(edit self, path: Str) -> Fs.read {
-    @tick()
+    if @begin_call() is some(reason) { return :failed(reason) }
     text = @file(path) else return :failed(:missing)
     :ok(text.into_bytes())
   }
 
   fn list(edit self, path: Str) -> Fs.list {
-    @tick()
+    if @begin_call() is some(reason) { return :failed(reason) }
     pid = path.trim_prefix("/proc/").trim_suffix("/task").to_int() else panic("it lists threads")
     task = @task(pid) else return :failed(:missing)
     :ok(List.filled_by(task.threads.size, thread => "{thread}"))
@@ -138,7 +142,7 @@ pub FakeKernel is Kernel {
     start_time: Int,
     what: unix.SignalKind,
   ) -> ProcessControl.signal_exact {
-    @tick()
+    if @begin_call() is some(reason) { return :failed(reason) }
     task = @tasks.get(pid) else return :failed(:missing)
     if task.start_time != start_time or task.has_exited() { return :failed(:missing) }
     @deliver(pid, what)

@@ -151,3 +151,16 @@ test "whatever a driver does meanwhile, nothing runs once it counts as stopped" 
   expect tree.release() == is_alive
   expect Kernel.tasks.all((_, task) => task.has_exited() or not task.must_stop)
 }
+
+test "a process that goes in the middle of a read isn't an error, but other failures are" {
+  var tree = lineage([[:running]])
+  has_gone = each(false, true)
+  (esrch, eio) = (3, 5)
+  Kernel.read.answer_next(:failed(:other))
+  FileInfo.take_cause.answer_next(unix.SystemError { number: if has_gone { esrch } else { eio } })
+  if has_gone {
+    expect tree.advance_stop() == :stopping
+  } else {
+    expect tree.advance_stop() fails io.Error { reason: :other, .. }
+  }
+}

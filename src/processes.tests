@@ -1,0 +1,111 @@
+// These tests run one driver on a model of the kernel, and in simulated time.
+import exec { FakeExec, FakeStreams, Script, Scripts }
+import sim
+import system { FakeDisk, FakeLog }
+import unix { first_child_pid }
+import ./kernel { FakeKernel, Kernel, Move, SystemCalls, watcher_pid }
+import ./rig { Driver }
+
+with Exec, Scripts = FakeExec.new(), Net = FakeStreams.new(), Log = FakeLog.new()
+with Kernel = FakeKernel { last_pid: first_child_pid - 1 }, Fs, ProcessControl = SystemCalls {}
+with FileInfo = FakeDisk.new()
+
+const bus = 0
+const leader = first_child_pid
+const helper = leader + 1
+
+// Starts a driver that has one process below its own.
+fn started(timeout: Duration = 5s) -> Processes {
+  sim.set_max_delay(0ms)  // Only its own pauses take time, so the deadline can be checked exactly.
+  Exec.register("sim", Script { steps: [:sleep(24h)] })
+  Exec.streams = ["output"]
+  :ok(output) = Exec.open_stream("output", :writes) else panic("the fake has that stream")
+  rig = Rig.of([Driver { name: "bus", run: ["sim"] }])
+  var processes = Processes.new(rig, timeout, output.into_id())
+  _ = Kernel.spawn(Kernel.spawn(watcher_pid))
+  expect processes.start(bus) == :started(leader)
+  Kernel.call_count = 0
+  processes
+}
+
+fn is_frozen() -> Bool { Kernel.tasks.all((_, task) => task.threads == [:stopped]) }
+
+fn is_free() -> Bool {
+  Kernel.tasks.all((_, task) => task.is_running() and not task.must_stop)
+}
+
+test "a driver is stopped and resumed, with what it started" {
+  var processes = started()
+  began = Clock.monotonic()
+  expect processes.stop(bus) is :stopped and is_frozen()
+  expect Clock.monotonic() - began <= 5ms
+  expect processes.resume(bus) is :resumed and is_free()
+}
+
+test "a driver that's stuck is given just the timeout" {
+  timeout = each(1ms, 35ms, 1s, 7777ms)
+  var processes = started(timeout)
+  Kernel.act(:block, each(leader, helper))
+  began = Clock.monotonic()
+  expect processes.stop(bus) is :too_slow
+  expect Clock.monotonic() - began == timeout
+  processes.cancel_stop(bus)
+  expect is_free()
+}
+
+test "a slow driver is noticed soon after it stops, even at the last moment" {
+  delay = each(1ms, 110ms, 700ms, 999ms)
+  var processes = started(timeout: 1s)
+  Kernel.act(:block, helper)
+  began = Clock.monotonic()
+  (answer, _) = tasks.all(
+    () => processes.stop(bus),
+    () => {
+      _ = tasks.sleep(delay)
+      Kernel.act(:finish, helper)
+    },
+  )
+
+  expect answer is :stopped and is_frozen()
+  expect Clock.monotonic() - began <= delay + 20ms
+}
+
+test "a stop isn't confirmed if any read or signal fails, and it can still be taken back" {
+  var processes = started()
+  expect processes.stop(bus) is :stopped
+  calls_needed = Kernel.call_count
+  expect processes.resume(bus) is :resumed
+
+  Kernel.denied_call = Kernel.call_count + each(1..=calls_needed)
+  expect processes.stop(bus) is :failed(reason) and reason.ends_with("access is denied")
+  processes.cancel_stop(bus)
+  expect is_free()
+}
+
+test "a driver that dies instead of stopping is only dead once what it started has gone" {
+  var processes = started()
+  Kernel.act(:block, leader)
+  Kernel.moves = [Move { delay: each(0..20), action: :die, pid: leader }]
+  answer = processes.stop(bus)
+  expect answer is :dead and not processes.is_alive(bus)
+}
+
+test "a driver that died while frozen isn't resumed, whether or not its exit has been seen" {
+  var processes = started()
+  expect processes.stop(bus) is :stopped
+  if each(false, true) { Kernel.act(:die, leader) } else { _ = processes.end(bus) }
+  expect processes.resume(bus) is :dead
+}
+
+test "a frozen driver is killed without being resumed, and a running one is asked to exit" {
+  var processes = started()
+  was_frozen = each(false, true)
+  if was_frozen { expect processes.stop(bus) is :stopped }
+  Kernel.signals.clear()
+  expect processes.end(bus) is :ended and not processes.is_alive(bus)
+  if was_frozen {
+    expect Kernel.signals == ["kill {helper}", "kill {leader}"]
+  } else {
+    expect Kernel.signals.is_empty() and Exec.signals.first() == :term
+  }
+}
