@@ -1,6 +1,8 @@
 """Drives the built program, $PROGRAM, for the scripts beside this file."""
+import contextlib
 import json
 import os
+import resource
 import select
 import subprocess
 import time
@@ -81,6 +83,17 @@ class Rig:
     def ask(self, line, expected):
         self.send(line)
         self.expect_reply(expected)
+
+    @contextlib.contextmanager
+    def out_of_descriptors(self):
+        """Keeps the freezer from opening anything, which it has to do to signal a driver."""
+        pid = self.process.pid
+        used = {int(name) for name in os.listdir(f"/proc/{pid}/fd")}
+        first_free = min(set(range(len(used) + 1)) - used)
+        limits = resource.prlimit(pid, resource.RLIMIT_NOFILE)
+        resource.prlimit(pid, resource.RLIMIT_NOFILE, (first_free, limits[1]))
+        yield
+        resource.prlimit(pid, resource.RLIMIT_NOFILE, limits)
 
     def pids(self):
         """Returns the pid of each driver that has a process, by its name."""

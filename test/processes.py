@@ -4,7 +4,8 @@ import os
 import signal
 import sys
 import time
-from harness import Rig, chain, driver, replay, run_tests, state, wait_for
+from datetime import datetime
+from harness import Rig, chain, driver, logged, replay, run_tests, state, wait_for
 
 
 def python(code):
@@ -60,6 +61,8 @@ time.sleep(600)""")
         wait_for(lambda: state(pids["fs"]) == "T")
         rig.expect_reply("failed: disk didn't stop in time, so the freeze was undone")
         assert 2 <= time.monotonic() - began < 10
+        times = {entry["msg"]: datetime.fromisoformat(entry["time"].rstrip("Z")) for entry in logged()}
+        assert (times["timed_out"] - times["stopping"]).total_seconds() < 3.5
         assert all(state(pid) != "T" for pid in pids.values())
         assert [line.split(" ", 1)[1] for line in replay()[-9:]] == [
             "stopping fs", "stopped fs", "stopping disk", "timed_out disk", "stop_canceled disk",
@@ -72,6 +75,28 @@ time.sleep(600)""")
         # The stop that timed out doesn't take effect once the driver is free.
         open("gate", "w").close()
         wait_for(lambda: os.path.exists("passed"))
+        rig.ask("freeze", "ok: frozen")
+
+
+def test_one_thread_that_cannot_stop_fails_the_freeze():
+    os.mkfifo("gate")
+    code = f"import threading, time; threading.Thread(target=exec, args=[{STUCK[-1]!r}]).start(); time.sleep(600)"
+    with Rig([driver("bus"), driver("disk", ["bus"], python(code))], timeout="1s") as rig:
+        pids = rig.pids()
+        disk = pids["disk"]
+        wait_for(lambda: any(children(thread) for thread in os.listdir(f"/proc/{disk}/task")))
+        rig.ask("freeze", "failed: disk didn't stop in time, so the freeze was undone")
+        assert "T" not in [state(pid) for pid in [pids["bus"], *os.listdir(f"/proc/{disk}/task")]]
+
+
+def test_a_driver_that_cannot_be_signaled_fails_the_freeze():
+    with Rig(chain(2)) as rig:
+        pids = rig.pids()
+        reason = f"/proc/{pids['d1']}: too many files are open"
+        with rig.out_of_descriptors():
+            rig.ask("freeze", f"failed: d1 can't be stopped: {reason}, so the freeze was undone")
+        assert all(state(pid) != "T" for pid in pids.values())
+        assert [entry["msg"] for entry in logged()[-4:]] == ["stopping", "stop_failed", "stop_canceled", "reply"]
         rig.ask("freeze", "ok: frozen")
 
 
@@ -120,6 +145,27 @@ def test_a_thaw_starts_a_driver_that_died():
         rig.ask("thaw", "ok: running")
         after = rig.pids()
         assert after["d0"] != before["d0"] and after["d1"] == before["d1"]
+
+
+def test_consumers_wait_for_a_provider_whose_death_has_not_been_reported():
+    with Rig(chain(2)) as rig:
+        pids = rig.pids()
+        rig.ask("freeze", "ok: frozen")
+
+        # The provider's parent is what reports its exit.
+        watcher = int(open(f"/proc/{pids['d0']}/stat").read().split()[3])
+        os.kill(watcher, signal.SIGSTOP)
+        try:
+            wait_for(lambda: state(watcher) == "T")
+            os.kill(pids["d0"], signal.SIGKILL)
+            wait_for(lambda: state(pids["d0"]) == "Z")
+            rig.send("thaw")
+            wait_for(lambda: '"found_dead"' in open("log").read() or rig.has_reply())
+            assert state(pids["d1"]) == "T"
+        finally:
+            os.kill(watcher, signal.SIGCONT)
+        rig.expect_reply("ok: running")
+        assert state(rig.pids()["d0"]) not in ("T", "Z", None) and state(pids["d1"]) != "T"
 
 
 def test_a_driver_that_dies_instead_of_stopping_does_not_fail_the_freeze():
