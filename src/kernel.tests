@@ -36,7 +36,8 @@ pub shared type FakeKernel {
   pub signals: List<Text> = [],  // These reached a process, and are written as in "stop 11".
   pub last_pid: Int = watcher_pid,
   pub call_count: Int = 0,
-  pub denied_call: Int? = none,  // The call that brings `call_count` to this fails.
+  pub denied_call: Int? = none,           // The call that brings `call_count` to this fails.
+  pub calls_until_shortage: Int? = none,  // Later calls fail if they need a file descriptor.
 }
 
 // Adds a process, and returns its pid. They count up from 11.
@@ -90,6 +91,7 @@ fn FakeKernel.begin_call(edit self) -> system.FsError? {
 
   if not @moves.is_empty() { @moves[0].delay -= 1 }
   @call_count += 1
+  if @calls_until_shortage is some(limit) and @call_count > limit { return :too_many }
   if @denied_call == @call_count { :denied } else { none }
 }
 
@@ -120,6 +122,7 @@ pub port Kernel {
   read(path: Str) -> Fs.read
   list(path: Str) -> Fs.list
   signal(pid: Int, start_time: Int, what: unix.SignalKind) -> ProcessControl.signal_exact
+  signal_by_pid(pid: Int, what: unix.SignalKind) -> ProcessControl.signal
 }
 
 pub FakeKernel is Kernel {
@@ -148,6 +151,12 @@ pub FakeKernel is Kernel {
     @deliver(pid, what)
     :done
   }
+
+  fn signal_by_pid(edit self, pid: Int, what: unix.SignalKind) -> ProcessControl.signal {
+    if not @tasks.has(pid) { return :failed(:missing) }
+    @deliver(pid, what)
+    :done
+  }
 }
 
 fn FakeKernel.deliver(edit self, pid: Int, what: unix.SignalKind) {
@@ -173,14 +182,11 @@ pub SystemCalls is Fs {
 }
 
 pub SystemCalls is ProcessControl {
-  forward signal,
-    signal_group,
-    wait_for_exit,
-    set_resource_limit,
-    nice,
-    set_affinity,
-    lock_memory,
-    umask
+  forward signal_group, wait_for_exit, set_resource_limit, nice, set_affinity, lock_memory, umask
+
+  fn signal(self, pid: Int, what: unix.SignalKind) -> ProcessControl.signal {
+    Kernel.signal_by_pid(pid, what)
+  }
 
   fn signal_exact(
     self,

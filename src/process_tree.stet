@@ -72,7 +72,9 @@ fn ProcessTree.stop_child(edit self, parent: Pid, pid: Pid) -> Bool {
 
 // Resumes what has stopped, and discards each SIGSTOP that's still pending. Returns false if the
 // driver's own process has exited.
-pub fn ProcessTree.release(edit self) -> Bool { @signal_held(:cont) }
+pub fn ProcessTree.release(edit self) -> Bool {
+  @signal_held(:cont) catch e { panic("a process that took SIGSTOP can be resumed: {e}") }
+}
 
 // Kills what was sent SIGSTOP, without letting it run again.
 pub fn ProcessTree.kill_held(edit self) { _ = @signal_held(:kill) }
@@ -82,10 +84,7 @@ pub fn ProcessTree.kill_held(edit self) { _ = @signal_held(:kill) }
 fn ProcessTree.signal_held(edit self, signal: unix.SignalKind) -> Bool {
   var has_reached_leader = false
   for process in reverse @signaled.keys() {
-    was_there = send(process, signal) catch e {
-      panic("process {process.pid} took SIGSTOP, so it can be signaled again: {e}")
-    }
-
+    was_there = send(process, signal)
     if was_there and process == @leader { has_reached_leader = true }
   }
 
@@ -98,7 +97,18 @@ fn send(process: ProcessId, signal: unix.SignalKind) -> Bool {
   match ProcessControl.signal_exact(process.pid, process.start_time, signal) {
     :done => true
     :failed(:missing) => false
+    :failed(:too_many) if signal is :cont => resume_by_pid(process.pid)
     :failed(reason) => fail io.error("/proc/{process.pid}", reason)
+  }
+}
+
+// Checking a start time takes a file descriptor, and a rollback has to work when none is free. If
+// the pid has been reused, a stray SIGCONT does little harm, unlike a SIGSTOP or a SIGKILL.
+fn resume_by_pid(pid: Pid) -> Bool {
+  match ProcessControl.signal(pid, :cont) {
+    :done => true
+    :failed(:missing) => false
+    :failed(reason) => fail io.error("/proc/{pid}", reason)
   }
 }
 

@@ -89,7 +89,13 @@ pub Processes is Drivers {
 
 // Ends the driver's processes, if it has any, and waits for them to go.
 fn Processes.finish(edit self, driver: Size) {
-  if edit @trees.get(driver) is some(tree) { tree.kill_held() }
+  if edit @trees.get(driver) is some(tree) {
+    tree.kill_held() catch _ {
+      // The watcher kills the rest once the driver's own process has gone.
+      if @children.child(driver) is some(child) { _ = Exec.signal(child, :kill, group: true) }
+    }
+  }
+
   @children.stop(driver)
   while @children.has(driver) and not tasks.is_canceled() { @watch(forever) }
 }

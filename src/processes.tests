@@ -76,8 +76,11 @@ test "a stop isn't confirmed if any read or signal fails, and it can still be ta
   calls_needed = Kernel.call_count
   expect processes.resume(bus) is :resumed
 
-  Kernel.denied_call = Kernel.call_count + each(1..=calls_needed)
-  expect processes.stop(bus) is :failed(reason) and reason.ends_with("access is denied")
+  failing = Kernel.call_count + each(1..=calls_needed)
+  is_lasting = each(false, true)
+  if is_lasting { Kernel.calls_until_shortage = failing - 1 } else { Kernel.denied_call = failing }
+  cause = if is_lasting { "too many files are open" } else { "access is denied" }
+  expect processes.stop(bus) is :failed(reason) and reason.ends_with(cause)
   processes.cancel_stop(bus)
   expect is_free()
 }
@@ -108,4 +111,23 @@ test "a frozen driver is killed without being resumed, and a running one is aske
   } else {
     expect Kernel.signals.is_empty() and Exec.signals.first() == :term
   }
+}
+
+test "a frozen driver can be resumed when no file descriptor is free, unless it has gone" {
+  var processes = started()
+  expect processes.stop(bus) is :stopped
+  Kernel.calls_until_shortage = 0
+  has_gone = each(false, true)
+  if has_gone { Kernel.tasks.swap_remove(leader) }
+  expect processes.resume(bus) == if has_gone { :dead } else { :resumed }
+  expect is_free()
+}
+
+test "a frozen driver can be killed when no file descriptor is free, but not by its pid alone" {
+  var processes = started()
+  expect processes.stop(bus) is :stopped
+  Kernel.signals.clear()
+  Kernel.calls_until_shortage = 0
+  expect processes.end(bus) is :ended and not processes.is_alive(bus)
+  expect Kernel.signals.is_empty() and Exec.signals.first() == :kill
 }

@@ -84,12 +84,15 @@ class Rig:
         self.send(line)
         self.expect_reply(expected)
 
+    def first_free_descriptor(self):
+        """Only ask between commands, since a command opens and closes files as it goes."""
+        used = {int(name) for name in os.listdir(f"/proc/{self.process.pid}/fd")}
+        return min(set(range(len(used) + 1)) - used)
+
     @contextlib.contextmanager
-    def out_of_descriptors(self):
+    def out_of_descriptors(self, first_free):
         """Keeps the freezer from opening anything, which it has to do to signal a driver."""
         pid = self.process.pid
-        used = {int(name) for name in os.listdir(f"/proc/{pid}/fd")}
-        first_free = min(set(range(len(used) + 1)) - used)
         limits = resource.prlimit(pid, resource.RLIMIT_NOFILE)
         resource.prlimit(pid, resource.RLIMIT_NOFILE, (first_free, limits[1]))
         yield

@@ -93,11 +93,33 @@ def test_a_driver_that_cannot_be_signaled_fails_the_freeze():
     with Rig(chain(2)) as rig:
         pids = rig.pids()
         reason = f"/proc/{pids['d1']}: too many files are open"
-        with rig.out_of_descriptors():
+        with rig.out_of_descriptors(rig.first_free_descriptor()):
             rig.ask("freeze", f"failed: d1 can't be stopped: {reason}, so the freeze was undone")
         assert all(state(pid) != "T" for pid in pids.values())
         assert [entry["msg"] for entry in logged()[-4:]] == ["stopping", "stop_failed", "stop_canceled", "reply"]
         rig.ask("freeze", "ok: frozen")
+
+
+def test_running_out_of_descriptors_does_not_spoil_a_rollback_or_a_swap():
+    os.mkfifo("gate")
+    fs = driver("fs", ["disk"], ["sh", "-c", "trap ': > woke' TERM; setsid sleep 600 & wait"])
+    with Rig([driver("disk", run=STUCK), fs]) as rig:
+        pids = rig.pids()
+        wait_for(lambda: children(pids["disk"]) and children(pids["fs"]))
+        fs_pids = [pids["fs"], *children(pids["fs"])]
+        first_free = rig.first_free_descriptor()
+        rig.send("freeze")
+        wait_for(lambda: '"stopping","driver":"disk"' in open("log").read())
+        with rig.out_of_descriptors(first_free):
+            assert rig.reply().endswith("too many files are open, so the freeze was undone")
+        assert all(state(pid) not in ("T", None) for pid in fs_pids)
+
+        open("gate", "w").close()
+        wait_for(lambda: os.path.exists("passed"))
+        rig.ask("freeze", "ok: frozen")
+        with rig.out_of_descriptors(first_free):
+            rig.ask("swap fs", "ok: the next thaw starts fs again")
+        assert all(state(pid) is None for pid in fs_pids) and not os.path.exists("woke")
 
 
 def test_nothing_that_a_driver_started_runs_while_it_is_frozen():
