@@ -37,6 +37,29 @@ pub type Progress = stopping | stopped | dead
 
 // Sends SIGSTOP to each process that's ready for it. Call it until it no longer returns :stopping.
 pub fn ProcessTree.advance_stop(edit self) -> Progress {
+  // **Stopped means stopped.** Two passes have met the same processes, and found them all still.
+  claim if succeeds and result is :stopped {
+    ProcessTree.stop_pass.calls.size == 2
+      and last ProcessTree.stop_pass returned some(met)
+      and every ProcessTree.stop_pass returned other { other == met }
+  }
+
+  // Only the kernel says that the driver's own process has gone, or that it hasn't.
+  claim if succeeds {
+    if result is :dead {
+      send(old @leader, :stop) returned false
+    } else {
+      send(old @leader, :stop) returned true
+    }
+  }
+
+  // Even after a failure, `release` can take back every stop that was sent.
+  claim before send(_, signal) { signal is :stop }
+  claim has_recorded_signals(old @signaled, @signaled)
+
+  // What an error hides may still be running, so none is ignored.
+  claim if succeeds { has_met_no_error() }
+
   if not send(@leader, :stop) { return :dead }
   @signaled.add(@leader)
 
@@ -46,11 +69,54 @@ pub fn ProcessTree.advance_stop(edit self) -> Progress {
   if @stop_pass() == first { :stopped } else { :stopping }
 }
 
+spec fn has_recorded_signals(before: Set<ProcessId>, after: Set<ProcessId>) -> Bool {
+  (every process in before { after.has(process) })
+    and every send(process, _) returned was_there { not was_there or after.has(process) }
+}
+
+spec fn has_met_no_error() -> Bool {
+  send never failed and read_if_there never failed and threads_of never failed
+}
+
 // Returns the processes that it met, or none unless they had all stopped.
 fn ProcessTree.stop_pass(edit self) -> List<Pid>? {
+  // A process is only signaled once its parent has stopped.
+  claim before ProcessTree.stop_child(_, parent, _) {
+    parent == old @watcher or are_threads_still(parent) returned true
+  }
+
+  // It has gone from the watcher down through every process's children, and each one was still.
+  claim if succeeds and result is some(met) {
+    children_of(old @watcher) called
+      and every children_of(_) returned children {
+        children is some(pids) and every pid in pids { met.has(pid) }
+      }
+      and every pid in met {
+        are_threads_still(pid) returned true and children_of(pid) called
+      }
+  }
+
+  claim has_recorded_signals(old @signaled, @signaled)
+  claim if succeeds { has_met_no_error() }
+
   var has_stopped = true, met = List<Pid>(), parents: List<Pid> = [@watcher]
   while parents.pop() is some(parent) {
+    invariant every pid in parents { pid == @watcher or are_threads_still(pid) returned true }
+    invariant has_recorded_signals(old @signaled, @signaled) and has_met_no_error()
+    invariant parents.has(@watcher) or children_of(@watcher) called
+    invariant every children_of(_) returned children {
+      children is some(pids) and every pid in pids { met.has(pid) }
+    }
+
+    invariant if has_stopped {
+      every pid in met {
+        are_threads_still(pid) returned true and (parents.has(pid) or children_of(pid) called)
+      }
+    }
+
     for pid in try children_of(parent) {
+      invariant has_recorded_signals(old @signaled, @signaled) and has_met_no_error()
+
       met.push(pid)
       if @stop_child(parent, pid) { parents.push(pid) } else { has_stopped = false }
     }
@@ -61,6 +127,10 @@ fn ProcessTree.stop_pass(edit self) -> List<Pid>? {
 
 // Returns true if an earlier pass signaled this process, and all its threads have stopped.
 fn ProcessTree.stop_child(edit self, parent: Pid, pid: Pid) -> Bool {
+  claim if succeeds and result { are_threads_still(pid) returned true }
+  claim has_recorded_signals(old @signaled, @signaled)
+  claim if succeeds { has_met_no_error() }
+
   stat = read_stat("/proc/{pid}/stat") else return false
   if stat.parent != parent { return false }  // It has been adopted, or its pid reused.
   process = ProcessId { pid, start_time: stat.start_time }
@@ -73,6 +143,10 @@ fn ProcessTree.stop_child(edit self, parent: Pid, pid: Pid) -> Bool {
 // Resumes what has stopped, and discards each SIGSTOP that's still pending. Returns false if the
 // driver's own process has exited.
 pub fn ProcessTree.release(edit self) -> Bool {
+  claim before send(_, signal) { signal is :cont }
+  claim every process in old @signaled { send(process, :cont) called }
+  claim result == (send(old @leader, :cont) returned true)
+
   @signal_held(:cont) catch e { panic("a process that took SIGSTOP can be resumed: {e}") }
 }
 
@@ -82,6 +156,22 @@ pub fn ProcessTree.kill_held(edit self) { _ = @signal_held(:kill) }
 // Returns whether the signal reached the driver's own process. Children go first, so that a parent
 // doesn't wake to find one stopped.
 fn ProcessTree.signal_held(edit self, signal: unix.SignalKind) -> Bool {
+  // Only what was sent SIGSTOP is signaled, and each one after all that were sent it later.
+  claim before send(process, sent) { sent == signal and (old @signaled).has(process) }
+  claim before send(process, _) {
+    every at in 0..(old @signaled).size {
+      if (old @signaled).keys()[at] == process {
+        every later in (old @signaled).keys()[at + 1..] { send(later, signal) called }
+      }
+    }
+  }
+
+  claim if succeeds {
+    @signaled.is_empty() and every process in old @signaled { send(process, signal) called }
+  }
+
+  claim if succeeds { result == send(old @leader, signal) returned true }
+
   var has_reached_leader = false
   for process in reverse @signaled.keys() {
     was_there = send(process, signal)
@@ -94,6 +184,17 @@ fn ProcessTree.signal_held(edit self, signal: unix.SignalKind) -> Bool {
 
 // Returns false if the process has exited.
 fn send(process: ProcessId, signal: unix.SignalKind) -> Bool {
+  claim if succeeds {
+    result
+      == (ProcessControl.signal_exact(process.pid, process.start_time, signal) returned :done
+        or ProcessControl.signal(process.pid, signal) returned :done)
+  }
+
+  claim if succeeds and not result {
+    ProcessControl.signal_exact returned :failed(:missing)
+      or ProcessControl.signal returned :failed(:missing)
+  }
+
   match ProcessControl.signal_exact(process.pid, process.start_time, signal) {
     :done => true
     :failed(:missing) => false
@@ -113,12 +214,25 @@ fn resume_by_pid(pid: Pid) -> Bool {
 }
 
 fn are_threads_still(pid: Pid) -> Bool {
+  claim if succeeds and result {
+    last threads_of(pid) returned some(threads)
+      and every thread in threads { is_thread_still(pid, thread) returned true }
+  }
+
   threads = threads_of(pid) else return false
-  threads.all(thread => read_stat("/proc/{pid}/task/{thread}/stat") is some(stat) and stat.is_still)
+  threads.all(thread => is_thread_still(pid, thread))
+}
+
+fn is_thread_still(pid: Pid, thread: Str) -> Bool {
+  claim if succeeds and result { last read_stat(_) returned some(stat) and stat.is_still }
+
+  read_stat("/proc/{pid}/task/{thread}/stat") is some(stat) and stat.is_still
 }
 
 // This and the functions below return none if the process, or a thread of it, has just gone.
 fn children_of(pid: Pid) -> List<Pid>? {
+  claim if succeeds { has_met_no_error() }
+
   var children = List<Pid>()
   for thread in try threads_of(pid) {
     listing = try read_if_there("/proc/{pid}/task/{thread}/children")
