@@ -50,6 +50,21 @@ pub Processes is Drivers {
   }
 
   fn stop(edit self, driver: Size) -> Drivers.stop {
+    // **Only the kernel confirms a stop,** and an error is never taken for an answer.
+    claim (result is :stopped) == (ProcessTree.advance_stop returned :stopped)
+    claim (result is :failed(_)) == (ProcessTree.advance_stop failed _)
+    claim if result is :dead {
+      (not (old @trees).has(driver) or ProcessTree.advance_stop returned :dead)
+        and Processes.finish(_, driver) called
+    }
+
+    // **The timeout.** No pause reaches past it, and a driver is only too slow once it has passed.
+    claim before pause_for(time) {
+      time_to_spare(old @timeout) is some(spare) and spare > 0s and time <= spare
+    }
+
+    claim if result is :too_slow { time_to_spare(old @timeout) is some(spare) and spare <= 0s }
+
     deadline = Clock.monotonic() + @timeout
     var pause = first_pause
     while edit @trees.get(driver) is some(tree) {
@@ -62,7 +77,7 @@ pub Processes is Drivers {
       }
 
       // `watch` would do, but after a stop it takes time in proportion to the size of the rig.
-      if tasks.sleep(min(pause, time_left)) is not :woke { return :canceled }
+      if not pause_for(min(pause, time_left)) { return :canceled }
       pause = min(pause * 2, longest_pause)
     }
 
@@ -71,10 +86,16 @@ pub Processes is Drivers {
   }
 
   fn cancel_stop(edit self, driver: Size) {
+    claim (ProcessTree.release called) == (old @trees).has(driver)
+
     if edit @trees.get(driver) is some(tree) { _ = tree.release() }
   }
 
   fn resume(edit self, driver: Size) -> Drivers.resume {
+    // **A provider that has died doesn't count as resumed.**
+    claim (result is :resumed) == (ProcessTree.release returned true)
+    claim (ProcessTree.release called) == (old @trees).has(driver)
+
     edit tree = @trees.get(driver) else return :dead
     if tree.release() { :resumed } else { :dead }
   }
@@ -85,6 +106,18 @@ pub Processes is Drivers {
   }
 
   fn is_alive(self, driver: Size) -> Bool { @children.has(driver) }
+}
+
+// Returns false if it was interrupted. Claims can name this function, but not `tasks.sleep`.
+fn pause_for(time: Duration) -> Bool { tasks.sleep(time) is :woke }
+
+// What the latest reading of the clock leaves of a timeout that began at the first.
+spec fn time_to_spare(timeout: Duration) -> Duration? {
+  if Clock.monotonic.calls.first()?.result is some(began) and last Clock.monotonic returned now {
+    began + timeout - now
+  } else {
+    none
+  }
 }
 
 // Ends the driver's processes, if it has any, and waits for them to go.
