@@ -53,6 +53,10 @@ spec fn has_woken(driver: Size) -> Bool {
   Drivers.resume(driver) returned :resumed or Drivers.start(driver) returned :started(_)
 }
 
+spec fn has_gone(driver: Size) -> Bool {
+  Drivers.end(driver) returned :ended or Drivers.is_alive(driver) returned false
+}
+
 // Every driver begins down, so the first thaw starts the rig.
 pub fn Freezer.new(take rig: Rig) -> Freezer {
   states = List.filled(rig.drivers.size, State.down)
@@ -143,8 +147,7 @@ pub fn Freezer.freeze(edit self) -> Obstacle? {
       :dead => @states[driver] = :down
       :unconfirmed(reason) => {
         // This comes first, or the pending stop could take effect under a resumed consumer.
-        Drivers.cancel_stop(driver)
-        log(@rig, :stop_canceled, driver)
+        cancel_stop(@rig, driver)
         for later in driver + 1..at_first.size {
           invariant every at in 0..at_first.size { @states[at] == after_freeze(at_first[at], at) }
           invariant every at in 0..at_first.size {
@@ -251,6 +254,19 @@ pub fn Freezer.swap(edit self, driver: Size) -> Bool {
 
 // Ends every driver, consumers first.
 pub fn Freezer.shut_down(edit self) {
+  // A provider is only ended once its consumers have gone, and in the end they all have.
+  claim before Drivers.end(provider) {
+    every consumer in 0..(old @states).size {
+      if (old @rig).depends(consumer, provider) { has_gone(consumer) }
+    }
+  }
+
+  claim every driver in 0..@states.size { has_gone(driver) }
+  claim Drivers.resume never called
+    and Drivers.cancel_stop never called
+    and Drivers.start never called
+
+  proof providers_come_first(@rig)
   for driver in reverse 0..@states.size {
     if Drivers.is_alive(driver) { end(@rig, driver) }
     @states[driver] = :down
@@ -274,6 +290,19 @@ const interrupted = "the attempt was interrupted"
 type StopOutcome = frozen | dead | unconfirmed(reason: Text)
 
 fn stop(rig: Rig, driver: Size) -> StopOutcome {
+  // **The log is complete.** Here and below, a request is logged first, and then its true result.
+  claim before Drivers.stop(asked) { is_logged(:stopping, asked) }
+  claim after Drivers.stop(asked) returned answer {
+    match answer {
+      :stopped => is_logged(:stopped, asked)
+      :dead => is_logged(:found_dead, asked)
+      :too_slow | :timed_out => is_logged(:timed_out, asked)
+      :failed(_) | :canceled | :malformed => is_logged(:stop_failed, asked)
+    }
+  }
+
+  claim log.calls.size == 2
+
   log(rig, :stopping, driver)
   cause: Text = match Drivers.stop(driver) {
     :stopped => {
@@ -298,6 +327,13 @@ fn stop(rig: Rig, driver: Size) -> StopOutcome {
 
 // Returns the driver's new state.
 fn resume(rig: Rig, driver: Size) -> State {
+  claim before Drivers.resume(asked) { is_logged(:resuming, asked) }
+  claim after Drivers.resume(asked) returned answer {
+    if answer is :resumed { is_logged(:resumed, asked) } else { is_logged(:found_dead, asked) }
+  }
+
+  claim log.calls.size == 2
+
   log(rig, :resuming, driver)
   match Drivers.resume(driver) {
     :resumed => {
@@ -313,6 +349,13 @@ fn resume(rig: Rig, driver: Size) -> State {
 
 // Returns why the driver didn't start, or none if it did.
 fn start(rig: Rig, driver: Size) -> Text? {
+  claim before Drivers.start(asked) { is_logged(:starting, asked) }
+  claim after Drivers.start(asked) returned answer {
+    if answer is :started(_) { is_logged(:started, asked) } else { is_logged(:start_failed, asked) }
+  }
+
+  claim log.calls.size == 2
+
   log(rig, :starting, driver)
   cause: Text = match Drivers.start(driver) {
     :started(pid) => {
@@ -327,10 +370,22 @@ fn start(rig: Rig, driver: Size) -> Text? {
   cause
 }
 
+fn cancel_stop(rig: Rig, driver: Size) {
+  claim after Drivers.cancel_stop(asked) returned _ { is_logged(:stop_canceled, asked) }
+
+  Drivers.cancel_stop(driver)
+  log(rig, :stop_canceled, driver)
+}
+
+// Its result is the exit, which the provider of Drivers logs.
 fn end(rig: Rig, driver: Size) {
+  claim before Drivers.end(asked) { is_logged(:ending, asked) }
+
   log(rig, :ending, driver)
   if Drivers.end(driver) is not :ended { panic("nothing interrupts the ending of a driver") }
 }
+
+spec fn is_logged(event: Event, driver: Size) -> Bool { log(_, event, driver) called }
 
 fn log(rig: Rig, event: Event, driver: Size, detail: Str? = none) {
   events.log(event, rig.drivers[driver].name, detail)

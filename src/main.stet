@@ -36,6 +36,16 @@ RunOptions is cli.Cli {
   timeout as "--timeout DURATION"
 }
 
+// No driver is reached except by the functions that log it.
+claim never uses freezer.Drivers except [
+  freezer.Drivers.is_alive,
+  freezer.stop,
+  freezer.cancel_stop,
+  freezer.resume,
+  freezer.start,
+  freezer.end,
+]
+
 // Ends the program with this exit code and message.
 data Stop { exit_code: u8, message: Text }
 
