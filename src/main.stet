@@ -7,6 +7,7 @@ import io
 import json
 import net
 import sockets
+import unix
 import ./events
 import ./freezer { Freezer }
 import ./log_writer { LogWriter }
@@ -35,6 +36,11 @@ RunOptions is cli.Cli {
   log as "--log FILE"
   timeout as "--timeout DURATION"
 }
+
+// Nothing is started or signaled until the dependency file has been accepted.
+claim before exec.start(_, _) { rig.parse returned _ }
+claim before process_tree.send(_, _) { rig.parse returned _ }
+claim never uses unix.ProcessControl except [process_tree.send]
 
 // No driver is reached except by the functions that log it.
 claim never uses freezer.Drivers except [

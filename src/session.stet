@@ -66,6 +66,10 @@ fn Session.serve(edit self) {
 
 // Returns false once the operator has quit.
 fn Session.answer(edit self, line: Str) -> Bool {
+  claim before send(reply) {
+    reply is :failed(_) or any Session.perform(_, _) returned performed { performed == reply }
+  }
+
   if line.is_empty() { return true }
   events.log(:command, detail: line)
   command = parse_command(line) else {
@@ -79,6 +83,13 @@ fn Session.answer(edit self, line: Str) -> Bool {
 
 // A signal waits for the command to finish, so it can't interrupt a freeze or its rollback.
 fn Session.perform(edit self, command: Command) -> Reply {
+  // **The reply is true.** It's only ok if the freeze or the thaw got through every driver.
+  claim if command is :freeze { (result is :ok(_)) == (Freezer.freeze returned none) }
+  claim if command is :thaw { (result is :ok(_)) == (Freezer.thaw returned none) }
+
+  // A provider that has exited mustn't be taken for running.
+  claim before Freezer.thaw(_) { Freezer.note_exits called }
+
   tasks.uncanceled(forever, () => {
     @processes.watch(0s)
     with Drivers = edit @processes { @freezer.note_exits() }
