@@ -58,6 +58,13 @@ test "run rejects the same files, before it starts or signals anything" with sce
   })
 }
 
+test "a timeout that no driver could meet is refused" with scenarios {
+  with_tool(() => {
+    expect run_command("run good --log log --timeout 0s").exit_code == 2
+    expect read_file("log") is none
+  })
+}
+
 test "the log can't be written into the dependency file" with scenarios {
   with_tool(() => {
     expect run_command("run good --log ./good")

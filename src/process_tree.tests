@@ -164,3 +164,15 @@ test "a process that goes in the middle of a read isn't an error, but other fail
     expect tree.advance_stop() fails io.Error { reason: :other, .. }
   }
 }
+
+test "a stranger that has been given a child's pid isn't signaled" {
+  var tree = lineage([[:running]])
+  stranger = Kernel.spawn(parent: 2)
+  Kernel.read.answer_next(:ok(copy "{leader} {stranger} ".bytes))  // The watcher's children.
+  expect tree.try_to_stop() == :stopped and reached_by("stop") == [leader]
+}
+
+test "a process that was found stopped is held with the rest" {
+  var tree = lineage([[:running], [:stopped]])
+  expect tree.try_to_stop() == :stopped and reached_by("stop") == [leader, child]
+}

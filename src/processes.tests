@@ -13,16 +13,21 @@ with FileInfo = FakeDisk.new()
 const bus = 0
 const leader = first_child_pid
 const helper = leader + 1
+const idle = Script { steps: [:sleep(24h)] }
 
-// Starts a driver that has one process below its own.
-fn started(timeout: Duration = 5s) -> Processes {
+fn unstarted(timeout: Duration = 5s, script: Script = idle) -> Processes {
   sim.set_max_delay(0ms)  // Only its own pauses take time, so the deadline can be checked exactly.
-  Exec.register("sim", Script { steps: [:sleep(24h)] })
+  Exec.register("sim", script)
   Exec.streams = ["output"]
   :ok(output) = Exec.open_stream("output", :writes) else panic("the fake has that stream")
   rig = Rig.of([Driver { name: "bus", run: ["sim"] }])
-  var processes = Processes.new(rig, timeout, output.into_id())
   _ = Kernel.spawn(Kernel.spawn(watcher_pid))
+  Processes.new(rig, timeout, output.into_id())
+}
+
+// Starts a driver that has one process below its own.
+fn started(timeout: Duration = 5s, script: Script = idle) -> Processes {
+  var processes = unstarted(timeout, script)
   expect processes.start(bus) == :started(leader)
   Kernel.call_count = 0
   processes
@@ -130,4 +135,27 @@ test "a frozen driver can be killed when no file descriptor is free, but not by 
   Kernel.calls_until_shortage = 0
   expect processes.end(bus) is :ended and not processes.is_alive(bus)
   expect Kernel.signals.is_empty() and Exec.signals.first() == :kill
+}
+
+test "a driver that ignores SIGTERM is killed after just the timeout" {
+  var processes = started(3s, Script { ..idle, ignores_signals: true })
+  began = Clock.monotonic()
+  expect processes.end(bus) is :ended
+  expect 3s <= Clock.monotonic() - began <= 3s + 1ms  // A wait may be rounded up by a millisecond.
+  expect Log.lines == [`info: exited driver="bus" detail="signal 9"`]
+}
+
+test "a driver's exit is logged, and what it started is given no time to run on" {
+  var processes = started(script: Script { code: 7, steps: [:sleep(1s)] })
+  processes.watch(forever)
+  expect not processes.is_alive(bus) and processes.stop(bus) is :dead
+  expect Log.lines == [`info: exited driver="bus" detail="exit code 7"`]
+  expect Exec.start_settings[0].group is :tree(grace) and grace == 0s
+}
+
+test "a driver whose processes can't be looked up doesn't count as started" {
+  var processes = unstarted()
+  Kernel.denied_call = 1
+  expect processes.start(bus) == :failed("/proc/{leader}/stat: access is denied")
+  expect not processes.is_alive(bus)
 }

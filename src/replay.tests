@@ -25,6 +25,8 @@ test "a replay ends in the state that the log does" {
   expect findings("stopping disk, stopped disk, stopping bus")
     == ["state: bus stopping, disk frozen"]
   expect findings("exited disk, stopping bus, stopped bus") == ["state: bus frozen, disk down"]
+  expect findings("stopping disk, found_dead disk, stopping bus")
+    == ["state: bus stopping, disk down"]
   expect findings("run_began, started clock") == ["state: clock running"]
 }
 

@@ -36,6 +36,10 @@ test "a malformed driver is rejected" {
   expect parse("\{\"drivers\": [{entry}]}") fails json.Error { .. }
 }
 
+test "a name can be as long as the log keeps, and no longer" {
+  expect is_name("a".repeat(1000)) and not is_name("a".repeat(1001))
+}
+
 type Node = Int where 0 <= it < 5
 
 // A graph has no cycle if removing the nodes that need nothing, again and again, empties it.

@@ -1,5 +1,6 @@
 #!/usr/bin/env python3
 """Checks the log that the built program writes."""
+import json
 import os
 import resource
 import signal
@@ -27,6 +28,15 @@ def test_every_action_and_result_is_logged_in_order():
         "command thaw", "resuming d0", "resumed d0", "resuming d1", "resumed d1", "reply ok: running",
         "exited d1 signal 9", "ending d0", "exited d0 signal 15", "run_ended signal 15",
     ], lines
+
+
+def test_the_log_begins_with_the_timeout_and_every_dependency():
+    with open("rig.json", "w") as file:
+        json.dump({"drivers": [driver("bus"), driver("clock"), driver("disk", ["bus", "clock"])]}, file)
+    subprocess.run([PROGRAM, "run", "rig.json", "--log", "log"], input=b"", capture_output=True, check=True)
+    assert [line.split(" ", 1)[1] for line in replay()[:3]] == [
+        "run_began (timeout 5s)", "depends disk (bus)", "depends disk (clock)",
+    ]
 
 
 def test_the_longest_and_oddest_names_replay():

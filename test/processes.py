@@ -169,6 +169,19 @@ def test_a_thaw_starts_a_driver_that_died():
         assert after["d0"] != before["d0"] and after["d1"] == before["d1"]
 
 
+def test_a_provider_that_died_during_the_last_command_is_started_by_a_thaw():
+    os.mkfifo("gate")
+    with Rig([driver("bus"), driver("disk", ["bus"], STUCK)], timeout="2s") as rig:
+        pids = rig.pids()
+        wait_for(lambda: children(pids["disk"]))
+        rig.send("freeze\nthaw")  # These are read together, so nothing waits for exits between them.
+        wait_for(lambda: '"stopping"' in open("log").read())
+        os.kill(pids["bus"], signal.SIGKILL)
+        rig.expect_reply("failed: disk didn't stop in time, so the freeze was undone")
+        rig.expect_reply("ok: running")
+        assert [entry["driver"] for entry in logged() if entry["msg"] == "started"] == ["bus", "disk", "bus"]
+
+
 def test_consumers_wait_for_a_provider_whose_death_has_not_been_reported():
     with Rig(chain(2)) as rig:
         pids = rig.pids()
@@ -209,7 +222,7 @@ def test_a_signal_lets_a_freeze_finish_its_rollback():
     with Rig([driver("disk", run=STUCK), driver("fs", ["disk"])], timeout="2s") as rig:
         pids = rig.pids()
         wait_for(lambda: children(pids["disk"]))
-        rig.send("freeze")
+        rig.send("freeze\nfreeze")  # The second isn't begun after the signal.
         wait_for(lambda: state(pids["fs"]) == "T")
         rig.process.terminate()
         assert rig.process.wait(30) == -signal.SIGTERM
@@ -218,6 +231,7 @@ def test_a_signal_lets_a_freeze_finish_its_rollback():
             "reply (failed: disk didn't stop in time, so the freeze was undone)",
             "ending fs", "exited fs (signal 15)", "ending disk", "exited disk (signal 9)",
         ]
+        assert [entry["detail"] for entry in logged() if entry["msg"] == "command"] == ["status", "freeze"]
 
 
 def test_a_new_build_is_swapped_in_while_the_rig_is_frozen():
@@ -263,15 +277,26 @@ def test_a_rig_that_cannot_start_is_taken_down():
         assert rig.process.wait(30) == 1 and not os.path.exists("fs")
 
 
+def test_a_reply_is_always_one_line():
+    reply = "failed: disk can't be started: ./a ok: frozen: no such file or folder"
+    with Rig([driver("disk", run=["./a\nok: frozen"])], first_reply=reply) as rig:
+        assert rig.reply() == ""
+
+
 def test_every_way_to_leave_ends_consumers_first_and_never_wakes_a_frozen_driver():
     def polite(name, needs, delay):
         script = f"trap 'sleep {delay}; echo {name} >> ended; exit' TERM; : > {name}; sleep 600 & wait"
         return driver(name, needs, ["sh", "-c", script])
 
+    # The freezer would inherit it if these were ignored, as they are in the background.
+    signal.signal(signal.SIGINT, signal.default_int_handler)
+    signal.signal(signal.SIGHUP, signal.SIG_DFL)
     ways = [
         (lambda rig: rig.ask("quit", "ok: ended"), 0),
         (lambda rig: rig.process.stdin.close(), 0),
         (lambda rig: rig.process.terminate(), -signal.SIGTERM),
+        (lambda rig: rig.process.send_signal(signal.SIGINT), -signal.SIGINT),
+        (lambda rig: rig.process.send_signal(signal.SIGHUP), -signal.SIGHUP),
         (lambda rig: (rig.process.stdout.close(), rig.send("status")), 1),
     ]
     for leave, code in ways:
@@ -286,6 +311,7 @@ def test_every_way_to_leave_ends_consumers_first_and_never_wakes_a_frozen_driver
                 assert rig.process.wait(30) == code
                 assert open("ended").read() == ("" if is_frozen else "disk\nbus\n")
                 assert all(state(pid) is None for pid in pids.values())
+                assert logged()[-1]["msg"] == "run_ended"
             os.remove("bus")
             os.remove("disk")
 
