@@ -21,6 +21,7 @@
 - When a driver's own process exits, whatever it started is killed. The exit is logged, its consumers are left alone, and it doesn't fail a freeze. Only `thaw` starts it again, whether or not the rig is frozen.
 - A second `freeze` succeeds and signals nothing, and so does a `thaw` of a rig that's all running.
 - Stops and resumes that someone else sends aren't tracked.
+- Each driver runs below a watcher process named stet-exec. If someone kills that, the driver's own process dies, but what it started runs on, and no freeze reaches it.
 - Commands run one at a time, and a signal waits for the current one to finish. A second Ctrl-C kills the freezer at once, and killing the freezer kills its drivers.
 - At the end, a running driver gets SIGTERM, and SIGKILL after `--timeout`. A frozen one is killed without running again.
 - If a driver can't be signaled, or /proc can't be read, the freeze fails and is undone, as after a timeout. Resuming and killing still work when the freezer has no file descriptor free. If the kernel refuses a resume for any other reason, the freezer exits with 101, which kills the drivers.

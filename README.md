@@ -49,17 +49,32 @@ Each run adds a JSON line to the log for every command, action and result. `repl
 The exit code is 1 if the rig didn't start, its input or output broke, or a replay found a problem. It's 2 for a bad option or file, and 3 if log lines were lost. A command that fails doesn't change it.
 
 ## What's proved
-These hold for any rig, and any answers that the drivers give. They're about the requests that src/freezer.stet makes.
+These hold for any rig, and any answers that the drivers give. They're about the requests that src/freezer.stet makes, and what's said of them.
 - A freeze asks a provider to stop only once each of its running consumers has confirmed that it has stopped or died. It succeeds only when every running driver has confirmed.
 - A freeze fails only if a stop isn't confirmed. It then asks no other driver to stop, takes that request back, and resumes exactly the drivers that it had frozen, once each and newest first.
 - A thaw resumes or starts a driver only once all its providers are running, as far as the freezer knows.
 - No series of commands leaves a consumer recorded as running on a frozen provider.
+- A shutdown ends a provider only once its consumers have gone, and resumes nothing.
+- Each stop, resume and start is handed to the log before it's made, and its true result afterward.
+- `freeze` and `thaw` are only answered with success if they got through every driver.
+- No driver is started, stopped or resumed until the dependency file has been accepted.
 
+These hold for any answers that the kernel gives. They're about how src/processes.stet and src/process_tree.stet carry a request out.
+- A driver only counts as stopped once two passes in a row have walked all of its processes, met the same ones, and found every thread still. A signal or a read that fails makes the stop fail.
+- A driver only counts as resumed if the kernel accepted a SIGCONT for its own process.
+- Every process that was sent SIGSTOP is remembered, even if the stop then fails. Resuming the driver, or taking the stop back, sends SIGCONT to just the remembered ones, latest first.
+- While it waits for a driver to stop, the freezer asks for no pause that reaches past the timeout. It doesn't call the driver too slow before then.
+
+The proofs stop at the helpers that read /proc, and at the choice of which processes belong to which driver. They don't say how Linux behaves, so they don't show that two such passes can't miss a process.
+
+## What's checked at run time
 The start order is checked on every run: a rig is only made if it has every declared driver, each after all of its providers. That this check rules out cycles and unknown drivers is proved.
 
 ## What's only tested
-- Turning those requests into signals, finding a driver's threads and descendants, confirming that they've stopped, and the timeout. The scripts in test/ try these on real processes.
-- Reading the file, accepting every valid one, and rejecting a bad one before anything starts.
-- The commands and replies, the order of a shutdown, the log and its replay.
+- Reading /proc, and telling a process that has gone from an error.
+- That nothing in a stopped driver runs, that a driver which can stop does, and that children are resumed before their parents. These are tried on a model of the kernel, src/kernel.tests, where processes fork, block and exit between any two reads, and where each call of a stop fails in turn. The scripts in test/ try the first two on real processes.
+- Starting and ending a driver's processes, noticing an exit, and that `--timeout` is the timeout that's used.
+- Reading the file, and accepting every valid one.
+- Reading commands, the wording of replies, writing the log's lines to the file, the lines for commands, replies and exits, and the replay.
 
 On four cores, a rig of 3,000 idle drivers starts in about 4 s, and freezes and thaws again in about 4 s.
