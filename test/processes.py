@@ -158,6 +158,37 @@ ctypes.CDLL(None).pthread_exit(None)  # The process now shows as a zombie, thoug
         assert rig.pids() == pids
 
 
+def test_a_freeze_is_undone_if_a_driver_is_woken_in_the_middle_of_it():
+    os.mkfifo("gate")
+    with Rig([driver("disk", run=STUCK), driver("fs", ["disk"])], timeout="3s") as rig:
+        pids = rig.pids()
+        wait_for(lambda: children(pids["disk"]))
+        rig.send("freeze")
+        wait_for(lambda: '"stopping","driver":"disk"' in open("log").read())
+        os.kill(pids["fs"], signal.SIGCONT)  # The disk driver could do this, since it's still running.
+        open("gate", "w").close()
+        rig.expect_reply("failed: fs was resumed by something else, so the freeze was undone")
+        assert all(state(pid) != "T" for pid in pids.values())
+        assert [(entry["msg"], entry["driver"]) for entry in logged()[-7:-1]] == [
+            ("stopped", "disk"), ("found_running", "fs"),
+            ("resuming", "disk"), ("resumed", "disk"), ("resuming", "fs"), ("resumed", "fs"),
+        ]
+        rig.ask("freeze", "ok: frozen")
+
+
+def test_a_second_freeze_does_not_vouch_for_a_driver_that_has_been_woken():
+    with Rig([driver("disk"), driver("fs", ["disk"], ["sh", "-c", "sleep 600 & wait"])], timeout="1s") as rig:
+        pids = rig.pids()
+        wait_for(lambda: children(pids["fs"]))
+        for woken in [pids["fs"], int(children(pids["fs"])[0])]:
+            rig.ask("freeze", "ok: frozen")
+            rig.ask("freeze", "ok: frozen")
+            os.kill(woken, signal.SIGCONT)
+            rig.ask("freeze", "failed: fs was resumed by something else, so thaw the rig first")
+            assert state(pids["disk"]) == "T"
+            rig.ask("thaw", "ok: running")
+
+
 def test_a_thaw_starts_a_driver_that_died():
     with Rig(chain(2)) as rig:
         before = rig.pids()
