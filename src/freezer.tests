@@ -4,9 +4,14 @@ import ./rig { Driver, Name }
 // Plays the processes, and records each thing that's done to them.
 shared type FakeDrivers {
   states: List<State> = [:down, :down, :down, :down],
-  stuck: Set<Int> = Set(),   // These don't stop.
-  broken: Set<Int> = Set(),  // These don't start.
+  stuck: Set<Int> = Set(),       // These don't stop.
+  broken: Set<Int> = Set(),      // These don't start.
+  wakes: List<(Int, Int)> = [],  // As the first is asked to stop, it sends SIGCONT to the second.
   actions: List<Text> = [],
+}
+
+fn FakeDrivers.wake(edit self, driver: Int) {
+  if @states[driver] is :frozen { @states[driver] = :running }
 }
 
 FakeDrivers is Drivers {
@@ -21,6 +26,10 @@ FakeDrivers is Drivers {
     @actions.push("stop {driver}")
     if @states[driver] is :down { return :dead }
     if @stuck.has(driver) { return :too_slow }
+    for (waker, woken) in copy @wakes {
+      if waker == driver { @wake(woken) }
+    }
+
     @states[driver] = :frozen
     :stopped
   }
@@ -218,4 +227,42 @@ test "whatever happens, no consumer runs on a frozen provider" (steps: List<Step
       expect not (Drivers.states[consumer] is :running and Drivers.states[provider] is :frozen)
     }
   }
+}
+
+test "whoever sends SIGCONT and whenever, a freeze succeeds just if nothing is left running" (
+  unstartable: Position?,
+  woken_before: List<Position>,
+  wakes: List<(Position, Position)>,
+) {
+  // The freeze begins on a rig that's running, frozen, or thawed as far as one driver.
+  var freezer = running_rig()
+  if each(false, true) {
+    expect freezer.freeze() is none
+    if unstartable is some(driver) {
+      Drivers.broken.add(driver)
+      expect freezer.swap(driver) and freezer.thaw()?.driver == driver
+    }
+  }
+
+  unwoken = copy Drivers.states
+  for driver in woken_before { Drivers.wake(driver) }
+  before = copy Drivers.states
+  Drivers.wakes = wakes.map(((waker, woken)) => (Int(waker), Int(woken)))
+  is_woken_meanwhile = wakes.any(((waker, woken)) => {
+    unwoken[waker] is :running and woken > waker and unwoken[woken] is not :down
+  })
+
+  _ = new_actions()
+  if freezer.freeze() is none {
+    expect not Drivers.states.has(:running)
+    return
+  }
+
+  expect before != unwoken or is_woken_meanwhile
+  for driver, state in before {
+    if state is :running { expect Drivers.states[driver] is :running }
+  }
+
+  // No provider is stopped under a consumer that was already running again.
+  if before != unwoken { expect new_actions() == "" }
 }
