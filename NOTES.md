@@ -19,8 +19,9 @@
 - A driver counts as started once its program has been launched. Nothing waits for it to be ready, so its consumers go on even if it then crashes.
 - If a driver can't be started when the run begins, those already started are ended.
 - When a driver's own process exits, whatever it started is killed. The exit is logged, its consumers are left alone, and it doesn't fail a freeze. Only `thaw` starts it again, whether or not the rig is frozen.
-- A second `freeze` succeeds and signals nothing, and so does a `thaw` of a rig that's all running.
-- Stops and resumes that someone else sends aren't tracked.
+- A second `freeze` signals nothing, and nor does a `thaw` of a rig that's all running.
+- A freeze looks at each frozen driver again, both before it begins and once all have stopped. It fails if one is running, and still is after `--timeout`. Drivers that an earlier freeze froze then stay as they are, until a `thaw`.
+- Apart from that, stops and resumes that someone else sends aren't tracked.
 - Each driver runs below a watcher process named stet-exec. If someone kills that, the driver's own process dies, but what it started runs on, and no freeze reaches it.
 - Commands run one at a time, and a signal waits for the current one to finish. A second Ctrl-C kills the freezer at once, and killing the freezer kills its drivers.
 - At the end, a running driver gets SIGTERM, and SIGKILL after `--timeout`. A frozen one is killed without running again.

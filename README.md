@@ -26,7 +26,7 @@ The dependency file gives each driver's name, its command, and the drivers that 
 
 | Command | What it does |
 |-|-|
-| `freeze` | Stops each driver, with every process that it started, and waits for the kernel to confirm. Each has `--timeout` to stop, which is 5s by default. |
+| `freeze` | Stops each driver, with every process that it started, and waits for the kernel to confirm. Each has `--timeout` to stop, which is 5s by default. It also fails if something else has resumed a driver that had stopped. |
 | `thaw` | Resumes the frozen drivers, and starts any that has exited at its turn. If one can't be started, those after it stay frozen until another `thaw`. |
 | `swap DRIVER` | Kills a frozen driver, so that the next `thaw` starts the build that's then on the disk. |
 | `status` | Lists each driver's state (running, frozen or down) and pid. |
@@ -50,8 +50,8 @@ The exit code is 1 if the rig didn't start, its input or output broke, or a repl
 
 ## What's proved
 These hold for any rig, and any answers that the drivers give. They're about the requests that src/freezer.stet makes, and what's said of them.
-- A freeze asks a provider to stop only once each of its running consumers has confirmed that it has stopped or died. It succeeds only when every running driver has confirmed.
-- A freeze fails only if a stop isn't confirmed. It then asks no other driver to stop, takes that request back, and resumes exactly the drivers that it had frozen, once each and newest first.
+- A freeze asks a provider to stop only once each of its running consumers has confirmed that it has stopped or died. It succeeds only when every running driver has confirmed, and every frozen one has been seen to be still after the last of those stops.
+- A freeze fails only if a stop isn't confirmed, or a frozen driver can't be seen to be still. It then asks no other driver to stop, takes back any unconfirmed request, and resumes exactly the drivers that it had frozen, once each and newest first.
 - A thaw resumes or starts a driver only once all its providers are running, as far as the freezer knows.
 - No series of commands leaves a consumer recorded as running on a frozen provider.
 - A shutdown ends a provider only once its consumers have gone, and resumes nothing.
@@ -73,6 +73,7 @@ The start order is checked on every run: a rig is only made if it has every decl
 ## What's only tested
 - Reading /proc, and telling a process that has gone from an error.
 - That nothing in a stopped driver runs, that a driver which can stop does, and that children are resumed before their parents. These are tried on a model of the kernel, src/kernel.tests, where processes fork, block and exit between any two reads, and where each call of a stop fails in turn. The scripts in test/ try the first two on real processes.
+- That the second look at a frozen driver finds a process that has been woken.
 - Starting and ending a driver's processes, noticing an exit, and that `--timeout` is the timeout that's used.
 - Reading the file, and accepting every valid one.
 - Reading commands, the wording of replies, writing the log's lines to the file, the lines for commands, replies and exits, and the replay.

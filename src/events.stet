@@ -16,6 +16,7 @@ pub table Event | message: LogLine | level: logging.Level = :info {
   timed_out     | "timed_out"      | :error
   stop_failed   | "stop_failed"    | :error
   stop_canceled | "stop_canceled"
+  found_running | "found_running"  | :error
   resuming      | "resuming"
   resumed       | "resumed"
   found_dead    | "found_dead"     | :warn

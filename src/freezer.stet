@@ -10,6 +10,9 @@ pub port Drivers {
   // stopped, or may stop later, until `cancel_stop` is called.
   stop(driver: Size) within forever -> stopped | dead | too_slow | failed(Text)
   cancel_stop(driver: Size)
+
+  // Looks again at a driver that has stopped, since anything may have sent it SIGCONT.
+  recheck(driver: Size) within forever -> still | running | failed(Text)
   resume(driver: Size) -> resumed | dead
 
   // Ends the driver's processes, and waits for them to go. If they're frozen, they never run again.
@@ -49,6 +52,16 @@ spec fn has_halted(driver: Size) -> Bool {
   has_frozen(driver) or Drivers.stop(driver) returned :dead
 }
 
+spec fn are_rechecked(states: [State]) -> Bool {
+  every driver in 0..states.size {
+    if states[driver] is :frozen { Drivers.recheck(driver) returned :still }
+  }
+}
+
+spec fn has_failed_recheck(driver: Size) -> Bool {
+  any Drivers.recheck(asked) returned answer { asked == driver and answer is not :still }
+}
+
 spec fn has_woken(driver: Size) -> Bool {
   Drivers.resume(driver) returned :resumed or Drivers.start(driver) returned :started(_)
 }
@@ -63,8 +76,8 @@ pub fn Freezer.new(take rig: Rig) -> Freezer {
   Freezer { rig, states }
 }
 
-// Stops the running drivers, consumers first. If one doesn't stop, this undoes its own work and
-// returns that driver.
+// Stops the running drivers, consumers first. If one doesn't stop, or doesn't stay stopped, this
+// undoes its own work and returns that driver.
 pub fn Freezer.freeze(edit self) -> Obstacle? {
   // **Consumers stop first.** A provider is only asked once its running consumers have confirmed.
   claim before Drivers.stop(provider) {
@@ -86,7 +99,10 @@ pub fn Freezer.freeze(edit self) -> Obstacle? {
       }
   }
 
-  // **Frozen means frozen.**
+  // None is asked until those that were already frozen have been seen to be still.
+  claim before Drivers.stop(_) { are_rechecked(old @states) }
+
+  // **Frozen means frozen.** Each driver has confirmed, and was still after the last had stopped.
   claim if result is none {
     Drivers.cancel_stop never called
       and not @states.has(:running)
@@ -95,16 +111,25 @@ pub fn Freezer.freeze(edit self) -> Obstacle? {
       }
   }
 
-  // **An exact rollback.** It only begins when a stop wasn't confirmed, and takes that one back.
+  claim if result is none {
+    are_rechecked(@states) and after Drivers.stop(_) returned _ { are_rechecked(@states) }
+  }
+
+  // **An exact rollback.** It only begins when a stop wasn't confirmed, and takes that one back, or
+  // when a driver hasn't stayed still.
   claim before Drivers.cancel_stop(driver) {
     Drivers.stop(driver) called and not has_halted(driver)
   }
 
-  claim if result is some(obstacle) { Drivers.cancel_stop(obstacle.driver) called }
+  claim if result is some(obstacle) {
+    Drivers.cancel_stop(obstacle.driver) called
+      or (has_failed_recheck(obstacle.driver)
+        and every Drivers.stop(driver) returned _ { has_halted(driver) })
+  }
 
   // It then resumes what this freeze froze and nothing else, once each and newest first.
   claim before Drivers.resume(driver) {
-    Drivers.cancel_stop called
+    (Drivers.cancel_stop called or any Drivers.recheck(_) returned answer { answer is not :still })
       and has_frozen(driver)
       and Drivers.resume(driver) never called
       and every newer in 0..driver {
@@ -124,8 +149,11 @@ pub fn Freezer.freeze(edit self) -> Obstacle? {
     @states[driver] == after_freeze((old @states)[driver], driver)
   }
 
+  if @find_woken() is some(woken) { return woken }
+
   proof providers_come_first(@rig)
   at_first = copy @states
+  var obstacle: Obstacle? = none
   for driver in reverse 0..at_first.size {
     invariant Drivers.resume never called and Drivers.cancel_stop never called
     invariant every at in 0..at_first.size {
@@ -148,20 +176,39 @@ pub fn Freezer.freeze(edit self) -> Obstacle? {
       :unconfirmed(reason) => {
         // This comes first, or the pending stop could take effect under a resumed consumer.
         cancel_stop(@rig, driver)
-        for later in driver + 1..at_first.size {
-          invariant every at in 0..at_first.size { @states[at] == after_freeze(at_first[at], at) }
-          invariant every at in 0..at_first.size {
-            (Drivers.resume(at) called) == (at < later and has_frozen(at))
-          }
-
-          if at_first[later] is :running and @states[later] is :frozen {
-            @states[later] = resume(@rig, later)
-          }
-        }
-
-        prove every at in 0..at_first.size { @states[at] == at_first[at] or @states[at] is :down }
-        return Obstacle { driver, reason }
+        obstacle = Obstacle { driver, reason }
+        break
       }
+    }
+  }
+
+  // Until it stopped, any driver could have woken one that had stopped before it.
+  if obstacle is none { obstacle = @find_woken() }
+  if obstacle is none { return none }
+
+  for driver in 0..at_first.size {
+    invariant every at in 0..at_first.size { @states[at] == after_freeze(at_first[at], at) }
+    invariant every at in 0..at_first.size {
+      (Drivers.resume(at) called) == (at < driver and has_frozen(at))
+    }
+
+    if at_first[driver] is :running and @states[driver] is :frozen {
+      @states[driver] = resume(@rig, driver)
+    }
+  }
+
+  prove every at in 0..at_first.size { @states[at] == at_first[at] or @states[at] is :down }
+  obstacle
+}
+
+// Returns a frozen driver that can't be seen to be still, if there is one.
+fn Freezer.find_woken(self) -> Obstacle? {
+  claim if result is none { are_rechecked(@states) }
+  claim if result is some(obstacle) { has_failed_recheck(obstacle.driver) }
+
+  for driver, state in @states {
+    if state is :frozen and recheck(@rig, driver) is some(reason) {
+      return Obstacle { driver, reason }
     }
   }
 
@@ -323,6 +370,30 @@ fn stop(rig: Rig, driver: Size) -> StopOutcome {
 
   log(rig, :stop_failed, driver, cause)
   :unconfirmed("can't be stopped: {cause}")
+}
+
+// Returns why the driver no longer counts as stopped, or none if it does.
+fn recheck(rig: Rig, driver: Size) -> Text? {
+  claim after Drivers.recheck(asked) returned answer {
+    match answer {
+      :still => true
+      :running => is_logged(:found_running, asked)
+      else => is_logged(:stop_failed, asked)
+    }
+  }
+
+  cause: Text = match Drivers.recheck(driver) {
+    :still => return none
+    :running => {
+      log(rig, :found_running, driver)
+      return "was resumed by something else"
+    }
+    :failed(reason) => reason
+    :timed_out | :canceled | :malformed => interrupted
+  }
+
+  log(rig, :stop_failed, driver, cause)
+  "can't be checked: {cause}"
 }
 
 // Returns the driver's new state.

@@ -36,6 +36,10 @@ FakeDrivers is Drivers {
 
   fn cancel_stop(edit self, driver: Size) { @actions.push("cancel {driver}") }
 
+  fn recheck(self, driver: Size) -> Drivers.recheck {
+    if @states[driver] is :running { :running } else { :still }
+  }
+
   fn resume(edit self, driver: Size) -> Drivers.resume {
     @actions.push("resume {driver}")
     if @states[driver] is :down { return :dead }
@@ -135,6 +139,14 @@ test "any stop that isn't confirmed is rolled back" {
   Drivers.stop.answer_next(each(:failed("denied"), :timed_out, :canceled, :malformed))
   expect freezer.freeze()?.driver == net
   expect new_actions() == "cancel 2, resume 3"
+}
+
+test "a freeze is rolled back if a driver can't be seen to have stayed stopped" {
+  var freezer = running_rig()
+  Drivers.recheck.answer_next(:still)
+  Drivers.recheck.answer_next(each(:running, :failed("denied"), :timed_out, :canceled, :malformed))
+  expect freezer.freeze()?.driver == disk
+  expect new_actions() == "stop 3, stop 2, stop 1, stop 0, resume 0, resume 1, resume 2, resume 3"
 }
 
 test "a driver that has died doesn't hold up a freeze, and a rollback doesn't start it" {

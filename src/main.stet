@@ -47,6 +47,7 @@ claim never uses freezer.Drivers except [
   freezer.Drivers.is_alive,
   freezer.stop,
   freezer.cancel_stop,
+  freezer.recheck,
   freezer.resume,
   freezer.start,
   freezer.end,

@@ -140,6 +140,20 @@ fn ProcessTree.stop_child(edit self, parent: Pid, pid: Pid) -> Bool {
   false
 }
 
+// Looks at all of the driver's processes, and signals none. Returns false if one is running, or
+// goes in the middle of this.
+pub fn ProcessTree.is_still(self) -> Bool {
+  claim send never called
+
+  var pending = children_of(@watcher) else []  // Without its watcher, the driver has gone.
+  while pending.pop() is some(pid) {
+    if not are_threads_still(pid) { return false }
+    pending.append(children_of(pid) else return false)
+  }
+
+  true
+}
+
 // Resumes what has stopped, and discards each SIGSTOP that's still pending. Returns false if the
 // driver's own process has exited.
 pub fn ProcessTree.release(edit self) -> Bool {

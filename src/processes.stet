@@ -91,6 +91,21 @@ pub Processes is Drivers {
     if edit @trees.get(driver) is some(tree) { _ = tree.release() }
   }
 
+  fn recheck(self, driver: Size) -> Drivers.recheck {
+    claim if result is :still { not @trees.has(driver) or ProcessTree.is_still returned true }
+
+    // One look isn't enough, since a stopped process shows as running while it's being killed, or
+    // while a debugger passes SIGSTOP on to it.
+    tree = @trees.get(driver) else return :still
+    deadline = Clock.monotonic() + @timeout
+    loop {
+      time_left = deadline - Clock.monotonic()
+      if (tree.is_still() catch e { return :failed(e.unquoted()) }) { return :still }
+      if time_left <= 0s { return :running }
+      if not pause_for(min(longest_pause, time_left)) { return :canceled }
+    }
+  }
+
   fn resume(edit self, driver: Size) -> Drivers.resume {
     // **A provider that has died doesn't count as resumed.**
     claim (result is :resumed) == (ProcessTree.release returned true)

@@ -90,6 +90,34 @@ test "a stop isn't confirmed if any read or signal fails, and it can still be ta
   expect is_free()
 }
 
+test "a recheck finds any process that has been woken, after just the timeout" {
+  var processes = started(timeout: 35ms)
+  expect processes.stop(bus) is :stopped
+  expect processes.recheck(bus) is :still
+  expect Kernel.signal_by_pid(each(leader, helper), :cont) is :done
+  Kernel.signals.clear()
+  began = Clock.monotonic()
+  expect processes.recheck(bus) is :running and Kernel.signals.is_empty()
+  expect Clock.monotonic() - began == 35ms
+}
+
+test "a recheck doesn't take a process that's on its way out for one that has been woken" {
+  var processes = started()
+  expect processes.stop(bus) is :stopped
+  Kernel.tasks[helper].threads = [:busy]
+  Kernel.moves = [Move { delay: each(0..30), action: :die, pid: helper }]
+  expect processes.recheck(bus) is :still
+}
+
+test "a recheck fails if any read does" {
+  var processes = started()
+  expect processes.stop(bus) is :stopped
+  Kernel.call_count = 0
+  expect processes.recheck(bus) is :still
+  Kernel.denied_call = Kernel.call_count + each(1..=Kernel.call_count)
+  expect processes.recheck(bus) is :failed(reason) and reason.ends_with("access is denied")
+}
+
 test "a driver that dies instead of stopping is only dead once what it started has gone" {
   var processes = started()
   Kernel.act(:block, leader)

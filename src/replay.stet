@@ -38,7 +38,7 @@ fn Replay.broken_rules(self, event: Event, name: Str) -> List<Text> {
     :stopping => driver.consumers
       .filter(consumer => @drivers[consumer].phase is :running | :stopping)
       .map(consumer => "{name} is stopped before its consumer {consumer}")
-    :resuming | :starting => driver.providers
+    :resuming | :starting | :found_running => driver.providers
       .filter(provider => @drivers[provider].phase is :frozen | :stopping)
       .map(provider => "{name} runs before its provider {provider}")
     else => []
@@ -59,7 +59,7 @@ fn Replay.apply(edit self, entry: Entry, name: Str) {
 // Returns none for an event that leaves a driver as it was.
 fn phase_after(event: Event) -> Phase? {
   match event {
-    :started | :resumed | :stop_canceled => :running
+    :started | :resumed | :stop_canceled | :found_running => :running
     :stopping => :stopping
     :stopped => :frozen
     :start_failed | :found_dead | :exited => :down

@@ -38,7 +38,7 @@ test "a provider that's stopped before its consumer has confirmed is a problem" 
 
 test "a consumer that runs while its provider is stopped, or may yet stop, is a problem" {
   last = each("stopped bus", "timed_out bus")
-  action = each("resuming", "starting")
+  action = each("resuming", "starting", "found_running")
   expect findings("stopping disk, stopped disk, stopping bus, {last}, {action} disk")[0]
     == "problem at line 9: disk runs before its provider bus"
 }

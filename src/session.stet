@@ -109,7 +109,11 @@ fn Session.perform(edit self, command: Command) -> Reply {
 fn Session.freeze(edit self) -> Reply {
   obstacle = with Drivers = edit @processes { @freezer.freeze() }
   found = obstacle else return :ok("frozen")
-  :failed("{@explain(found)}, so the freeze was undone")
+
+  // A freeze doesn't undo the work of an earlier one.
+  was_frozen = @freezer.states[found.driver] is :frozen
+  outcome = if was_frozen { "thaw the rig first" } else { "the freeze was undone" }
+  :failed("{@explain(found)}, so {outcome}")
 }
 
 fn Session.thaw(edit self) -> Reply {
