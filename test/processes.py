@@ -200,6 +200,26 @@ def test_a_thaw_starts_a_driver_that_died():
         assert after["d0"] != before["d0"] and after["d1"] == before["d1"]
 
 
+def test_a_thaw_starts_a_running_driver_that_has_only_just_died():
+    with Rig(chain(2)) as rig:
+        before = rig.pids()
+
+        # The driver's parent is what reports its exit, so this stretches the moment until it does.
+        watcher = int(open(f"/proc/{before['d0']}/stat").read().split()[3])
+        os.kill(watcher, signal.SIGSTOP)
+        try:
+            wait_for(lambda: state(watcher) == "T")
+            os.kill(before["d0"], signal.SIGKILL)
+            wait_for(lambda: state(before["d0"]) == "Z")
+            rig.send("thaw")
+            wait_for(lambda: '"found_dead"' in open("log").read() or rig.has_reply())
+        finally:
+            os.kill(watcher, signal.SIGCONT)
+        rig.expect_reply("ok: running")
+        assert [entry["driver"] for entry in logged() if entry["msg"] == "started"] == ["d0", "d1", "d0"]
+        assert state(rig.pids()["d0"]) not in ("T", "Z", None) and rig.pids()["d1"] == before["d1"]
+
+
 def test_a_provider_that_died_during_the_last_command_is_started_by_a_thaw():
     os.mkfifo("gate")
     with Rig([driver("bus"), driver("disk", ["bus"], STUCK)], timeout="2s") as rig:
