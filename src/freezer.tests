@@ -5,6 +5,7 @@ import ./rig { Driver, Name }
 shared type FakeDrivers {
   states: List<State> = [:down, :down, :down, :down],
   stuck: Set<Int> = Set(),       // These don't stop.
+  unreported: Set<Int> = Set(),  // These have died, but their watchers have yet to say so.
   broken: Set<Int> = Set(),      // These don't start.
   wakes: List<(Int, Int)> = [],  // As the first is asked to stop, it sends SIGCONT to the second.
   actions: List<Text> = [],
@@ -19,6 +20,7 @@ FakeDrivers is Drivers {
     @actions.push("start {driver}")
     if @broken.has(driver) { return :failed("no such file") }
     @states[driver] = :running
+    @unreported.swap_remove(driver)
     :started(100 + driver)
   }
 
@@ -50,10 +52,13 @@ FakeDrivers is Drivers {
   fn end(edit self, driver: Size) -> Drivers.end {
     @actions.push("end {driver}")
     @states[driver] = :down
+    @unreported.swap_remove(driver)
     :ended
   }
 
-  fn is_alive(self, driver: Size) -> Bool { @states[driver] is not :down }
+  fn is_alive(self, driver: Size) -> Bool {
+    @states[driver] is not :down or @unreported.has(driver)
+  }
 }
 
 with Drivers = FakeDrivers {}, Log = FakeLog.new()
@@ -206,7 +211,7 @@ type Step =
   | freeze
   | thaw
   | swap(Position)
-  | crash(Position)
+  | crash(Position, is_reported: Bool)
   | stick(Position)
   | break_build(Position)
   | mend
@@ -226,7 +231,10 @@ test "whatever happens, no consumer runs on a frozen provider" (steps: List<Step
         if freezer.thaw() is none { expect Drivers.states.all(state => state is :running) }
       }
       :swap(driver) => _ = freezer.swap(driver)
-      :crash(driver) => Drivers.states[driver] = :down
+      :crash(driver, is_reported) => {
+        if not is_reported and Drivers.is_alive(driver) { Drivers.unreported.add(driver) }
+        Drivers.states[driver] = :down
+      }
       :stick(driver) => Drivers.stuck.add(driver)
       :break_build(driver) => Drivers.broken.add(driver)
       :mend => {
