@@ -52,7 +52,7 @@ The exit code is 1 if the rig didn't start, its input or output broke, or a repl
 These hold for any rig, and any answers that the drivers give. They're about the requests that src/freezer.stet makes, and what's said of them.
 - A freeze asks a provider to stop only once each of its running consumers has confirmed that it has stopped or died. It succeeds only when every running driver has confirmed, and every frozen one has been seen to be still after the last of those stops.
 - A freeze fails only if a stop isn't confirmed, or a frozen driver can't be seen to be still. It then asks no other driver to stop, takes back any unconfirmed request, and resumes exactly the drivers that it had frozen, once each and newest first.
-- A thaw resumes or starts a driver only once all its providers are running, as far as the freezer knows.
+- A thaw resumes or starts a driver only once it has resumed or started each of its providers, or has looked and not found that one has exited. It only succeeds once it has done so for every driver.
 - No series of commands leaves a consumer recorded as running on a frozen provider.
 - A shutdown ends a provider only once its consumers have gone, and resumes nothing.
 - Each stop, resume and start is handed to the log before it's made, and its true result afterward.

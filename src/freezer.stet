@@ -17,7 +17,12 @@ pub port Drivers {
 
   // Ends the driver's processes, and waits for them to go. If they're frozen, they never run again.
   end(driver: Size) within forever -> ended
+
+  // A driver is alive until its exit has been reported, which waits for all of its processes to go.
   is_alive(driver: Size) readonly -> Bool
+
+  // Asks the kernel about the driver's own process, which may have exited while it counts as alive.
+  probe(driver: Size) within forever -> present | dead | unknown
 }
 
 // A driver is down if it has no process.
@@ -64,6 +69,11 @@ spec fn has_failed_recheck(driver: Size) -> Bool {
 
 spec fn has_woken(driver: Size) -> Bool {
   Drivers.resume(driver) returned :resumed or Drivers.start(driver) returned :started(_)
+}
+
+spec fn is_up(before: State, driver: Size) -> Bool {
+  has_woken(driver)
+    or (before is :running and Drivers.probe(driver) called and not is_found_dead(driver))
 }
 
 spec fn has_gone(driver: Size) -> Bool {
@@ -234,18 +244,20 @@ pub fn Freezer.thaw(edit self) -> Obstacle? {
   claim before Drivers.resume(driver) {
     driver < (old @states).size
       and (old @states)[driver] is :frozen
-      and every earlier in 0..driver { (old @states)[earlier] is :running or has_woken(earlier) }
+      and every earlier in 0..driver { is_up((old @states)[earlier], earlier) }
   }
 
   claim before Drivers.start(driver) {
     driver < (old @states).size
-      and ((old @states)[driver] is :down or Drivers.resume(driver) returned :dead)
-      and every earlier in 0..driver { (old @states)[earlier] is :running or has_woken(earlier) }
+      and ((old @states)[driver] is :down or is_found_dead(driver))
+      and every earlier in 0..driver { is_up((old @states)[earlier], earlier) }
   }
 
   // Only a driver that didn't start keeps the rest from running.
   claim if result is none {
-    every state in @states { state is :running }
+    every driver in 0..@states.size {
+      @states[driver] is :running and is_up((old @states)[driver], driver)
+    }
   }
 
   claim if result is some(obstacle) {
@@ -260,6 +272,19 @@ pub fn Freezer.thaw(edit self) -> Obstacle? {
   }
 
   for driver in 0..@states.size {
+    invariant every at in 0..@states.size {
+      if at < driver {
+        @states[at] is :running and is_up((old @states)[at], at)
+      } else {
+        Drivers.probe(at) never called
+          and Drivers.resume(at) never called
+          and Drivers.start(at) never called
+      }
+    }
+
+    invariant every at in 0..@states.size { @states[at] == after_thaw((old @states)[at], at) }
+
+    if @states[driver] is :running and has_died(@rig, driver) { @states[driver] = :down }
     if @states[driver] is :frozen { @states[driver] = resume(@rig, driver) }
     if @states[driver] is :down {
       if start(@rig, driver) is some(cause) {
@@ -273,14 +298,12 @@ pub fn Freezer.thaw(edit self) -> Obstacle? {
   none
 }
 
+spec fn is_found_dead(driver: Size) -> Bool {
+  Drivers.resume(driver) returned :dead or Drivers.probe(driver) returned :dead
+}
+
 spec fn after_thaw(before: State, driver: Size) -> State {
-  if has_woken(driver) {
-    :running
-  } else if Drivers.resume(driver) returned :dead {
-    :down
-  } else {
-    before
-  }
+  if has_woken(driver) { :running } else if is_found_dead(driver) { :down } else { before }
 }
 
 // Ends a frozen driver, so that the next thaw starts whatever build is then on the disk. Returns
@@ -394,6 +417,15 @@ fn recheck(rig: Rig, driver: Size) -> Text? {
 
   log(rig, :stop_failed, driver, cause)
   "can't be checked: {cause}"
+}
+
+// Returns false if the kernel can't be asked, since a thaw has to work with no descriptor free.
+fn has_died(rig: Rig, driver: Size) -> Bool {
+  claim after Drivers.probe(asked) returned :dead { is_logged(:found_dead, asked) }
+
+  if Drivers.probe(driver) is not :dead { return false }
+  log(rig, :found_dead, driver)
+  true
 }
 
 // Returns the driver's new state.

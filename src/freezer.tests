@@ -59,6 +59,10 @@ FakeDrivers is Drivers {
   fn is_alive(self, driver: Size) -> Bool {
     @states[driver] is not :down or @unreported.has(driver)
   }
+
+  fn probe(self, driver: Size) -> Drivers.probe {
+    if @states[driver] is :down { :dead } else { :present }
+  }
 }
 
 with Drivers = FakeDrivers {}, Log = FakeLog.new()
@@ -168,6 +172,12 @@ test "a provider that died while frozen is started before its consumers are resu
   Drivers.states[disk] = :down
   expect freezer.thaw() is none
   expect new_actions() == "resume 0, resume 1, start 1, resume 2, resume 3"
+}
+
+test "a running driver that can't be looked at isn't started again" {
+  var freezer = running_rig()
+  Drivers.probe.answer_next(each(:unknown, :timed_out, :canceled, :malformed))
+  expect freezer.thaw() is none and new_actions() == ""
 }
 
 test "consumers stay frozen while their provider can't be started, even through a rollback" {

@@ -111,7 +111,10 @@ fn FakeKernel.file(self, path: Str) -> Text? {
   thread = if names.size == 4 { try names[2].to_int() } else { 0 }
   state = try task.threads.get(thread)
   if names.last() == "stat" {
-    return "{pid} (sim) {state.letter} {task.parent}{" 0".repeat(17)} {task.start_time} 0\n"
+    // The first thread is counted until the process is reaped.
+    count = 1 + task.threads[1..].count(other => other is not :exited)
+    skipped = " 0".repeat(15)
+    return "{pid} (sim) {state.letter} {task.parent}{skipped} {count} 0 {task.start_time} 0\n"
   }
 
   is_parent = task.threads.find_last_where(other => other is not :exited) == thread

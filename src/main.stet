@@ -48,6 +48,7 @@ claim never uses freezer.Drivers except [
   freezer.stop,
   freezer.cancel_stop,
   freezer.recheck,
+  freezer.has_died,
   freezer.resume,
   freezer.start,
   freezer.end,

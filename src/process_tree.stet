@@ -33,6 +33,12 @@ pub fn ProcessTree.of(leader: Pid) -> ProcessTree? {
   ProcessTree { watcher, leader: ProcessId { pid: leader, start_time: stat.start_time } }
 }
 
+// Returns true if the driver's own process has exited.
+pub fn ProcessTree.has_exited(self) -> Bool {
+  stat = read_stat("/proc/{@leader.pid}/stat") else return true
+  stat.has_exited or stat.start_time != @leader.start_time
+}
+
 pub type Progress = stopping | stopped | dead
 
 // Sends SIGSTOP to each process that's ready for it. Call it until it no longer returns :stopping.
@@ -279,16 +285,19 @@ fn means_gone(error: io.Error) -> Bool {
   error.reason is :missing or FileInfo.take_cause(error.reason)?.name() == "ESRCH"
 }
 
-// A thread is still if it has been stopped, by a signal or a debugger, or has exited.
-data Stat { is_still: Bool, parent: Int, start_time: Int }
+// A thread is still if it has been stopped, by a signal or a debugger, or has exited. A process
+// shows as a zombie once its first thread has exited, but has only exited if no other is left.
+data Stat { is_still: Bool, has_exited: Bool, parent: Int, start_time: Int }
 
 fn parse_stat(line: [u8]) -> Stat? {
   // The program's name comes in parentheses, and may contain any byte.
   (_, after_name) = line.cut_last(')')
   fields = (try after_name).words().list()
   state = try fields.first()
+  thread_count = try (try fields.get(17)).to_int()
   Stat {
     is_still: state[0] is 'T' | 't' | 'Z' | 'X',
+    has_exited: state[0] is 'Z' | 'X' and thread_count == 1,
     parent: try (try fields.get(1)).to_int(),
     start_time: try (try fields.get(19)).to_int(),
   }

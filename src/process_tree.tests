@@ -1,5 +1,5 @@
 // test/processes.py tries this module on real processes.
-import ./kernel { Action, FakeKernel, Kernel, Move, SystemCalls, ThreadState, watcher_pid }
+import ./kernel { Action, FakeKernel, Kernel, Move, SystemCalls, Task, ThreadState, watcher_pid }
 
 with Kernel = FakeKernel {}, Fs, ProcessControl = SystemCalls {}
 
@@ -9,7 +9,8 @@ fn stat_line(name: Str, state: Str) -> Text {
 
 test "a program's name can't pass for its state" {
   name = each("sh", "", "a) T 1 (b", "two\nlines")
-  expect parse_stat(stat_line(name, "S")) == Stat { is_still: false, parent: 72, start_time: 30704 }
+  expect parse_stat(stat_line(name, "S"))
+    == Stat { is_still: false, has_exited: false, parent: 72, start_time: 30704 }
 }
 
 test "a thread that's only asleep or blocked hasn't stopped" {
@@ -102,6 +103,19 @@ test "a driver is dead once its own process is, even if its pid has been given t
   Kernel.signals.clear()
   expect not tree.release() and tree.advance_stop() == :dead
   expect Kernel.signals == ["cont 12"]
+}
+
+test "a driver has exited once all of its own threads have, reaped or not" {
+  tree = lineage([[:running, :running], [:running]])
+  first = each(0, 1)
+  Kernel.act(:exit_thread, leader, first)
+  expect not tree.has_exited()
+  Kernel.act(:exit_thread, leader, 1 - first)
+  expect tree.has_exited()
+  Kernel.act(:reap, leader)
+  expect tree.has_exited()
+  Kernel.tasks[leader] = Task { parent: 2, start_time: 2000, threads: [:running] }
+  expect tree.has_exited()
 }
 
 test "an orphan is stopped, whenever its parent and its grandparent exit" {

@@ -121,6 +121,11 @@ pub Processes is Drivers {
   }
 
   fn is_alive(self, driver: Size) -> Bool { @children.has(driver) }
+
+  fn probe(self, driver: Size) -> Drivers.probe {
+    tree = @trees.get(driver) else return :dead
+    if (tree.has_exited() catch _ { return :unknown }) { :dead } else { :present }
+  }
 }
 
 // Returns false if it was interrupted. Claims can name this function, but not `tasks.sleep`.

@@ -133,6 +133,15 @@ test "a driver that died while frozen isn't resumed, whether or not its exit has
   expect processes.resume(bus) is :dead
 }
 
+test "an exit is seen before it has been reported, but isn't assumed if /proc can't be read" {
+  processes = started()
+  expect processes.probe(bus) is :present
+  Kernel.denied_call = Kernel.call_count + 1
+  expect processes.probe(bus) is :unknown
+  Kernel.act(:die, leader)
+  expect processes.probe(bus) is :dead and processes.is_alive(bus)
+}
+
 test "a frozen driver is killed without being resumed, and a running one is asked to exit" {
   var processes = started()
   was_frozen = each(false, true)
