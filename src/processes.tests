@@ -165,6 +165,13 @@ test "a frozen driver can be resumed when no file descriptor is free, unless it 
   expect is_free()
 }
 
+test "a frozen driver can be resumed when the kernel has no memory to check its start time" {
+  var processes = started()
+  expect processes.stop(bus) is :stopped
+  Kernel.signal.answer_next(:failed(:other))
+  expect processes.resume(bus) is :resumed and is_free()
+}
+
 test "a frozen driver can be killed when no file descriptor is free, but not by its pid alone" {
   var processes = started()
   expect processes.stop(bus) is :stopped
