@@ -215,6 +215,14 @@ fn send(process: ProcessId, signal: unix.SignalKind) -> Bool {
       or ProcessControl.signal returned :failed(:missing)
   }
 
+  // **A rig isn't lost needlessly.** A resume only fails if the kernel refuses a plain SIGCONT.
+  claim if fails and signal is :cont {
+    ProcessControl.signal(process.pid, :cont) returned :failed(_)
+  }
+
+  // No other signal can reach a stranger that has been given the pid.
+  claim before ProcessControl.signal(_, sent) { sent is :cont }
+
   match ProcessControl.signal_exact(process.pid, process.start_time, signal) {
     :done => true
     :failed(:missing) => false
