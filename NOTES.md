@@ -25,6 +25,6 @@
 - Each driver runs below a watcher process named stet-exec. If someone kills that, the driver's own process dies, but what it started runs on, and no freeze reaches it.
 - Commands run one at a time, and a signal waits for the current one to finish. A second Ctrl-C kills the freezer at once, and killing the freezer kills its drivers.
 - At the end, a running driver gets SIGTERM, and SIGKILL after `--timeout`. A frozen one is killed without running again.
-- If a driver can't be signaled, or /proc can't be read, the freeze fails and is undone, as after a timeout. Resuming and killing still work when the freezer has no file descriptor free. If the kernel refuses a resume for any other reason, the freezer exits with 101, which kills the drivers.
+- If a driver can't be signaled, or /proc can't be read, the freeze fails and is undone, as after a timeout. Resuming and killing still work without /proc, as when the freezer has no file descriptor free. If the kernel refuses SIGCONT itself, the freezer exits with 101, which kills the drivers.
 - Only one rig can use a log at a time. Lines are written as things happen but aren't synced, so a power cut can lose the last ones.
 - If a log line can't be written, it goes to standard error and the command carries on, so that the rig isn't left half frozen.

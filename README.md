@@ -61,7 +61,7 @@ These hold for any rig, and any answers that the drivers give. They're about the
 
 These hold for any answers that the kernel gives. They're about how src/processes.stet and src/process_tree.stet carry a request out.
 - A driver only counts as stopped once two passes in a row have walked all of its processes, met the same ones, and found every thread still. A signal or a read that fails makes the stop fail.
-- A driver only counts as resumed if the kernel accepted a SIGCONT for its own process.
+- A driver only counts as resumed if the kernel accepted a SIGCONT for its own process. Resuming a process is only given up if the kernel refuses SIGCONT itself.
 - Every process that was sent SIGSTOP is remembered, even if the stop then fails. Resuming the driver, or taking the stop back, sends SIGCONT to just the remembered ones, latest first.
 - While it waits for a driver to stop, the freezer asks for no pause that reaches past the timeout. It doesn't call the driver too slow before then.
 

@@ -226,13 +226,13 @@ fn send(process: ProcessId, signal: unix.SignalKind) -> Bool {
   match ProcessControl.signal_exact(process.pid, process.start_time, signal) {
     :done => true
     :failed(:missing) => false
-    :failed(:too_many) if signal is :cont => resume_by_pid(process.pid)
+    :failed(_) if signal is :cont => resume_by_pid(process.pid)
     :failed(reason) => fail io.error("/proc/{process.pid}", reason)
   }
 }
 
-// Checking a start time takes a file descriptor, and a rollback has to work when none is free. If
-// the pid has been reused, a stray SIGCONT does little harm, unlike a SIGSTOP or a SIGKILL.
+// Checking a start time takes a file descriptor and some memory, and a rollback has to work without
+// them. If the pid has been reused, a stray SIGCONT does little harm, unlike SIGSTOP or SIGKILL.
 fn resume_by_pid(pid: Pid) -> Bool {
   match ProcessControl.signal(pid, :cont) {
     :done => true
