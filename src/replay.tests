@@ -43,6 +43,13 @@ test "a consumer that runs while its provider is stopped, or may yet stop, is a 
     == "problem at line 9: disk runs before its provider bus"
 }
 
+const frozen = "stopping disk, stopped disk, stopping bus, stopped bus"
+
+test "a consumer that's resumed before its swapped provider has started is a problem" {
+  expect findings("{frozen}, command, ending bus, exited bus, command, resuming disk")[0]
+    == "problem at line 13: disk runs before its provider bus"
+}
+
 test "a damaged line is a problem" {
   var replay = Replay.new()
   expect replay.step(7, each("", `{"time":"2`, `{"time":"T","msg":"melted"}`))
