@@ -62,3 +62,36 @@ test "a log can't send the terminal control characters" {
   shown = replay.step(1, log_line("started \u{1b}[2J")) + [replay.summary()]
   expect not shown.join("").contains("\u{1b}")
 }
+
+// How a driver came not to be running before a thaw.
+type Cause = frozen | swapped | died_frozen | died_running | unstarted
+
+// Returns what the log says of it before the thaw, and then at its turn.
+fn Cause.steps(self, name: Str) -> (Text, Text) {
+  stopped = "started {name}, stopping {name}, stopped {name}"
+  started = "starting {name}, started {name}"
+  match self {
+    :frozen => (stopped, "resuming {name}, resumed {name}")
+    :swapped => ("{stopped}, ending {name}, exited {name}", started)
+    :died_frozen => (stopped, "resuming {name}, found_dead {name}, exited {name}, {started}")
+    :died_running => ("started {name}, exited {name}", started)
+    :unstarted => ("start_failed {name}", started)
+  }
+}
+
+test "a thaw has a problem just if it reaches a consumer before its provider" {
+  (disk_before, disk_turn) = each(Cause.all).steps("disk")
+  (bus_before, bus_turn) = each(Cause.all).steps("bus")
+  before = "run_began, depends disk bus, {disk_before}, {bus_before}, command"
+  expect findings("{before}, {bus_turn}, {disk_turn}") == ["state: bus running, disk running"]
+  expect findings("{before}, {disk_turn}, {bus_turn}")[0]
+    .ends_with("disk runs before its provider bus")
+}
+
+test "a provider's exit is no problem in a rollback, or once its turn in a thaw has passed" {
+  steps = each(
+    "exited bus, command, stopping disk, stopped disk, resuming disk, resumed disk",
+    "{frozen}, command, resuming bus, resumed bus, exited bus, resuming disk, resumed disk",
+  )
+  expect findings(steps) == ["state: bus down, disk running"]
+}
