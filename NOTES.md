@@ -20,11 +20,12 @@
 - If a driver can't be started when the run begins, those already started are ended.
 - When a driver's own process exits, whatever it started is killed. The exit is logged, its consumers are left alone, and it doesn't fail a freeze. Only `thaw` starts it again, whether or not the rig is frozen.
 - A second `freeze` signals nothing, and nor does a `thaw` of a rig that's all running.
-- A freeze looks at each frozen driver again, both before it begins and once all have stopped. It fails if one is running, and still is after `--timeout`. Drivers that an earlier freeze froze then stay as they are, until a `thaw`.
+- A freeze looks at each frozen driver again, both before it begins and once all have stopped. It fails if one is running, and still is after `--timeout`, as is one that has been killed and takes that long to go. Drivers that an earlier freeze froze then stay as they are, until a `thaw`.
 - Apart from that, stops and resumes that someone else sends aren't tracked.
 - Each driver runs below a watcher process named stet-exec. If someone kills that, the driver's own process dies, but what it started runs on, and no freeze reaches it.
 - Commands run one at a time, and a signal waits for the current one to finish. A second Ctrl-C kills the freezer at once, and killing the freezer kills its drivers.
 - At the end, a running driver gets SIGTERM, and SIGKILL after `--timeout`. A frozen one is killed without running again.
 - If a driver can't be signaled, or /proc can't be read, the freeze fails and is undone, as after a timeout. Resuming and killing still work without /proc, as when the freezer has no file descriptor free. If the kernel refuses SIGCONT itself, the freezer exits with 101, which kills the drivers.
+- A replay reports a consumer that's started or resumed while its provider is down, except in a rollback, or if the provider was running until some time in that same command.
 - Only one rig can use a log at a time. Lines are written as things happen but aren't synced, so a power cut can lose the last ones.
 - If a log line can't be written, it goes to standard error and the command carries on, so that the rig isn't left half frozen.

@@ -10,7 +10,17 @@ type Phase = running | stopping | frozen | down
 
 type Tracked { phase: Phase = :down, providers: List<Text> = [], consumers: List<Text> = [] }
 
-pub type Replay { drivers: Map<Text, Tracked>, pub readonly problem_count: Size }
+// What the current command has seen that lets a consumer run while its provider is down.
+type Excuses {
+  is_freeze: Bool = false,         // A rollback starts nothing.
+  just_exited: Set<Text> = Set(),  // These may have been running at their turn in a thaw.
+}
+
+pub type Replay {
+  drivers: Map<Text, Tracked>,
+  excuses: Excuses = Excuses {},
+  pub readonly problem_count: Size,
+}
 
 pub fn Replay.new() -> Replay { Replay { drivers: Map(), problem_count: 0 } }
 
@@ -20,6 +30,7 @@ pub fn Replay.step(edit self, line_number: Int, line: [u8]) -> List<Text> {
   entry = json.decode<Entry>(line) catch _ { return [@problem(line_number, "it can't be read")] }
   var shown: List<Text> = [describe(entry)]
   if entry.msg is :run_began { @drivers = Map() }
+  if entry.msg is :run_began | :command { @excuses = Excuses {} }
   name = entry.driver else return shown
   for broken in @broken_rules(entry.msg, name) { shown.push(@problem(line_number, broken)) }
   @apply(entry, name)
@@ -39,13 +50,26 @@ fn Replay.broken_rules(self, event: Event, name: Str) -> List<Text> {
       .filter(consumer => @drivers[consumer].phase is :running | :stopping)
       .map(consumer => "{name} is stopped before its consumer {consumer}")
     :resuming | :starting | :found_running => driver.providers
-      .filter(provider => @drivers[provider].phase is :frozen | :stopping)
+      .filter(provider => @holds_up_consumers(provider))
       .map(provider => "{name} runs before its provider {provider}")
     else => []
   }
 }
 
+fn Replay.holds_up_consumers(self, provider: Str) -> Bool {
+  match @drivers[provider].phase {
+    :running => false
+    :stopping | :frozen => true
+    :down => not (@excuses.is_freeze or @excuses.just_exited.has(provider))
+  }
+}
+
 fn Replay.apply(edit self, entry: Entry, name: Str) {
+  if entry.msg is :stopping { @excuses.is_freeze = true }
+  if entry.msg is :exited and @drivers.get(name)?.phase == :running {
+    @excuses.just_exited.add(name)
+  }
+
   if entry.msg is :depends and entry.detail is some(provider) {
     @drivers.get_or_insert(provider, Tracked {}).consumers.push(name)
     @drivers.get_or_insert(name, Tracked {}).providers.push(provider)
