@@ -3,6 +3,8 @@ Runs a rig of simulated driver processes on Linux. On command it freezes them, c
 
 Build it with `stet release -o out/freezer`. It needs a kernel that has `/proc/PID/task/TID/children`, as the usual distributions do.
 
+Each driver takes three file descriptors, which have to fit under the hard limit, `ulimit -Hn`. With a limit of 1,024, a rig of more than about 335 drivers may start, but every freeze of it fails.
+
 ## Running a rig
 The dependency file gives each driver's name, its command, and the drivers that it needs. This is examples/rig.json:
 
@@ -34,7 +36,7 @@ The dependency file gives each driver's name, its command, and the drivers that 
 
 Each reply is one line that begins with `ok:` or `failed:`, so a script can wait for it before it takes a snapshot. The drivers print to standard error.
 
-Any program can be a driver, since it's stopped by SIGSTOP. One fails to stop if it's stuck in the kernel, as examples/stuck.py is on purpose:
+A driver needs no code of its own for this, since it's stopped by SIGSTOP. But don't wrap it in `script` or `gdb`, which react to that (see NOTES.md). One fails to stop if it's stuck in the kernel, as examples/stuck.py is on purpose:
 
     $ (sleep 2; echo freeze) | out/freezer run examples/stuck.json --log rig.log --timeout 1s
     ok: running
@@ -46,13 +48,13 @@ Each run adds a JSON line to the log for every command, action and result. `repl
     out/freezer replay rig.log
     head -n 15 rig.log | out/freezer replay -
 
-The exit code is 1 if the rig didn't start, its input or output broke, or a replay found a problem. It's 2 for a bad option or file, and 3 if log lines were lost. A command that fails doesn't change it.
+The exit code is 1 if the rig didn't start, its input or output broke, or a replay found a problem. It's 2 for a bad option or file, and 3 if log lines were lost. A command that fails doesn't change it. After a signal, the freezer ends by that signal instead.
 
 ## What's proved
 These hold for any rig, and any answers that the drivers give. They're about the requests that src/freezer.stet makes, and what's said of them.
 - A freeze asks a provider to stop only once each of its running consumers has confirmed that it has stopped or died. It succeeds only when every running driver has confirmed, and every frozen one has been seen to be still after the last of those stops.
 - A freeze fails only if a stop isn't confirmed, or a frozen driver can't be seen to be still. It then asks no other driver to stop, takes back any unconfirmed request, and resumes exactly the drivers that it had frozen, once each and newest first.
-- A thaw resumes or starts a driver only once it has resumed or started each of its providers, or has looked and not found that one has exited. It only succeeds once it has done so for every driver.
+- A thaw only resumes or starts a driver once each of its providers has been resumed, started or, if it was already running, checked for an exit. It only succeeds once that's so of every driver.
 - No series of commands leaves a consumer recorded as running on a frozen provider.
 - A shutdown ends a provider only once its consumers have gone, and resumes nothing.
 - Each stop, resume and start is handed to the log before it's made, and its true result afterward.
@@ -60,12 +62,12 @@ These hold for any rig, and any answers that the drivers give. They're about the
 - No driver is started, stopped or resumed until the dependency file has been accepted.
 
 These hold for any answers that the kernel gives. They're about how src/processes.stet and src/process_tree.stet carry a request out.
-- A driver only counts as stopped once two passes in a row have walked all of its processes, met the same ones, and found every thread still. A signal or a read that fails makes the stop fail.
+- A driver only counts as stopped once two passes in a row have walked every process that /proc lists for it, met the same ones, and found every thread still. A signal or a read that fails makes the stop fail.
 - A driver only counts as resumed if the kernel accepted a SIGCONT for its own process. Resuming a process is only given up if the kernel refuses SIGCONT itself.
 - Every process that was sent SIGSTOP is remembered, even if the stop then fails. Resuming the driver, or taking the stop back, sends SIGCONT to just the remembered ones, latest first.
 - While it waits for a driver to stop, the freezer asks for no pause that reaches past the timeout. It doesn't call the driver too slow before then.
 
-The proofs stop at the helpers that read /proc, and at the choice of which processes belong to which driver. They don't say how Linux behaves, so they don't show that two such passes can't miss a process.
+The proofs stop at the helpers that read /proc, and at the choice of which processes belong to which driver. They don't say how Linux behaves, so they don't show that two such passes can't miss a process. Nor can they keep another process from stopping, resuming or killing a driver. NOTES.md says what happens then.
 
 ## What's checked at run time
 The start order is checked on every run: a rig is only made if it has every declared driver, each after all of its providers. That this check rules out cycles and unknown drivers is proved.
@@ -73,7 +75,7 @@ The start order is checked on every run: a rig is only made if it has every decl
 ## What's only tested
 - Reading /proc, and telling a process that has gone from an error.
 - That nothing in a stopped driver runs, that a driver which can stop does, and that children are resumed before their parents. These are tried on a model of the kernel, src/kernel.tests, where processes fork, block and exit between any two reads, and where each call of a stop fails in turn. The scripts in test/ try the first two on real processes.
-- That the second look at a frozen driver finds a process that has been woken.
+- That the second look at a frozen driver finds a process that has been woken, and keeps to the timeout.
 - Starting and ending a driver's processes, noticing an exit, and that `--timeout` is the timeout that's used.
 - Reading the file, and accepting every valid one.
 - Reading commands, the wording of replies, writing the log's lines to the file, the lines for commands, replies and exits, and the replay.
