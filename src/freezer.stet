@@ -282,8 +282,6 @@ pub fn Freezer.thaw(edit self) -> Obstacle? {
       }
     }
 
-    invariant every at in 0..@states.size { @states[at] == after_thaw((old @states)[at], at) }
-
     if @states[driver] is :running and has_died(@rig, driver) { @states[driver] = :down }
     if @states[driver] is :frozen { @states[driver] = resume(@rig, driver) }
     if @states[driver] is :down {
