@@ -1,5 +1,6 @@
 """Drives the built program, $PROGRAM, for the scripts beside this file."""
 import contextlib
+import ctypes
 import json
 import os
 import resource
@@ -26,6 +27,19 @@ def state(pid):
             return file.read().rpartition(b")")[2].split()[0].decode()
     except (FileNotFoundError, ProcessLookupError):
         return None
+
+
+@contextlib.contextmanager
+def slow_to_go(pid):
+    """If the process is killed inside this block, it doesn't finish exiting until the block ends."""
+    ptrace = ctypes.CDLL(None).ptrace
+    ptrace.argtypes = [ctypes.c_long] * 4
+    detach, seize, stop_at_exit = 17, 0x4206, 0x40
+    assert ptrace(seize, pid, 0, stop_at_exit) == 0
+    try:
+        yield
+    finally:
+        wait_for(lambda: ptrace(detach, pid, 0, 0) == 0 or state(pid) in ("Z", None))
 
 
 def logged():

@@ -5,7 +5,7 @@ import signal
 import sys
 import time
 from datetime import datetime
-from harness import Rig, chain, driver, logged, replay, run_tests, state, wait_for
+from harness import Rig, chain, driver, logged, replay, run_tests, slow_to_go, state, wait_for
 
 
 def python(code):
@@ -14,6 +14,13 @@ def python(code):
 
 def children(pid):
     return open(f"/proc/{pid}/task/{pid}/children").read().split()
+
+
+def actions():
+    """Returns what the log says of the drivers since the latest command, apart from their exits."""
+    entries = logged()
+    began = max(at for at, entry in enumerate(entries) if entry["msg"] == "command")
+    return [f"{each['msg']} {each['driver']}" for each in entries[began:] if "driver" in each and each["msg"] != "exited"]
 
 
 # A process in posix_spawn can't be stopped until its child has opened the FIFO named gate.
@@ -252,6 +259,52 @@ def test_consumers_wait_for_a_provider_whose_death_has_not_been_reported():
             os.kill(watcher, signal.SIGCONT)
         rig.expect_reply("ok: running")
         assert state(rig.pids()["d0"]) not in ("T", "Z", None) and state(pids["d1"]) != "T"
+
+
+def test_a_thaw_starts_a_provider_that_was_killed_just_before_it():
+    large = python("import time; held = b'x' * (256 << 20); open('ready', 'w'); time.sleep(600)")
+    with Rig([driver("bus", run=large), driver("disk", ["bus"])]) as rig:
+        for is_frozen in [True, False] * 3:
+            wait_for(lambda: os.path.exists("ready"))
+            os.remove("ready")
+            bus = rig.pids()["bus"]
+            if is_frozen:
+                rig.ask("freeze", "ok: frozen")
+            os.kill(bus, signal.SIGKILL)
+            rig.ask("thaw", "ok: running")
+            assert [action for action in actions() if action not in ("resuming bus", "found_dead bus")] == [
+                "starting bus", "started bus", *["resuming disk", "resumed disk"] * is_frozen,
+            ], actions()
+            assert state(bus) is None
+        replay()
+
+
+def test_a_thaw_waits_for_a_killed_provider_however_long_it_takes_to_go():
+    with Rig(chain(2), timeout="500ms") as rig:
+        pids = rig.pids()
+        rig.ask("freeze", "ok: frozen")
+        with slow_to_go(pids["d0"]):
+            os.kill(pids["d0"], signal.SIGKILL)
+            rig.send("thaw")
+            wait_for(lambda: '"found_dead"' in open("log").read() or rig.has_reply())
+            time.sleep(1.5)
+            assert actions() == ["resuming d0", "found_dead d0", "starting d0"] and state(pids["d1"]) == "T"
+        rig.expect_reply("ok: running")
+        assert actions()[3:] == ["started d0", "resuming d1", "resumed d1"]
+
+
+def test_a_rollback_does_not_say_that_it_resumed_a_killed_driver():
+    os.mkfifo("gate")
+    with Rig([driver("disk", run=STUCK), driver("fs", ["disk"])], timeout="2s") as rig:
+        pids = rig.pids()
+        wait_for(lambda: children(pids["disk"]))
+        rig.send("freeze")
+        wait_for(lambda: '"stopping","driver":"disk"' in open("log").read())
+        with slow_to_go(pids["fs"]):
+            os.kill(pids["fs"], signal.SIGKILL)
+            rig.expect_reply("failed: disk didn't stop in time, so the freeze was undone")
+        assert actions()[-3:] == ["stop_canceled disk", "resuming fs", "found_dead fs"], actions()
+        replay()
 
 
 def test_a_driver_that_dies_instead_of_stopping_does_not_fail_the_freeze():
