@@ -11,10 +11,18 @@ pub table ThreadState | letter: Str {
   exited              | "Z"
 }
 
-pub data Task { parent: Int, start_time: Int, threads: List<ThreadState>, must_stop: Bool = false }
+pub data Task {
+  parent: Int,
+  start_time: Int,
+  threads: List<ThreadState>,
+  must_stop: Bool = false,
+  is_killed: Bool = false,   // SIGKILL is pending.
+  is_exiting: Bool = false,  // All of its threads are on their way out.
+}
 
 pub fn Task.is_running(self) -> Bool { @threads.any(state => state is :running | :busy) }
 pub fn Task.has_exited(self) -> Bool { @threads.all(state => state is :exited) }
+pub fn Task.is_doomed(self) -> Bool { @is_killed or @is_exiting or @has_exited() }
 
 pub type Action =
   | block   // The thread enters a long system call.
@@ -22,7 +30,9 @@ pub type Action =
   | fork
   | add_thread
   | exit_thread
-  | die   // The whole process exits or is killed, and the watcher adopts its children.
+  | kill  // Someone sends it SIGKILL, which the kernel drops if it's already exiting.
+  | begin_exit
+  | die   // The whole process has gone, and the watcher adopts its children.
   | reap  // Its parent collects it, if it has exited and the parent is running.
 
 // This happens once the freezer has made `delay` more calls, counted from the move before it.
@@ -67,6 +77,8 @@ pub fn FakeKernel.act(edit self, action: Action, pid: Int, thread: Int = 0) {
       @tasks[pid].threads.push(after_call)
     }
     :exit_thread => if is_active { @tasks[pid].threads[thread] = :exited }
+    :kill => if not task.is_exiting { @tasks[pid].is_killed = true }
+    :begin_exit => @tasks[pid].is_exiting = true
     :die => @tasks[pid].threads = [:exited]
     :reap => if task.has_exited() and @can_reap(task.parent) { @tasks.swap_remove(pid) }
   }
@@ -113,8 +125,15 @@ fn FakeKernel.file(self, path: Str) -> Text? {
   if names.last() == "stat" {
     // The first thread is counted until the process is reaped.
     count = 1 + task.threads[1..].count(other => other is not :exited)
-    skipped = " 0".repeat(15)
-    return "{pid} (sim) {state.letter} {task.parent}{skipped} {count} 0 {task.start_time} 0\n"
+    flags = if task.is_exiting or state is :exited { 0x400004 } else { 0x400000 }
+    zeros = " 0".repeat(10)
+    first_fields = "{pid} (sim) {state.letter} {task.parent} 0 0 0 0 {flags}"
+    return "{first_fields}{zeros} {count} 0 {task.start_time}{zeros}\n"
+  }
+
+  if names.last() == "status" {
+    pending = if task.is_killed { 0x100 } else { 0 }
+    return "Name:\tsim\nShdPnd:\t{pending.hex(16)}\n"
   }
 
   is_parent = task.threads.find_last_where(other => other is not :exited) == thread

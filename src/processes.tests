@@ -3,7 +3,7 @@ import exec { FakeExec, FakeStreams, Script, Scripts }
 import sim
 import system { FakeDisk, FakeLog }
 import unix { first_child_pid }
-import ./kernel { FakeKernel, Kernel, Move, SystemCalls, watcher_pid }
+import ./kernel { Action, FakeKernel, Kernel, Move, SystemCalls, watcher_pid }
 import ./rig { Driver }
 
 with Exec, Scripts = FakeExec.new(), Net = FakeStreams.new(), Log = FakeLog.new()
@@ -131,6 +131,28 @@ test "a driver that died while frozen isn't resumed, whether or not its exit has
   expect processes.stop(bus) is :stopped
   if each(false, true) { Kernel.act(:die, leader) } else { _ = processes.end(bus) }
   expect processes.resume(bus) is :dead
+}
+
+type Delay = Int where 0 <= it < 6
+type SomePid = Int where leader <= it <= helper
+type SomeThread = Int where 0 <= it < 2
+
+fn is_doomed() -> Bool { Kernel.tasks.get(leader)?.is_doomed() != false }
+
+test "at its turn in a thaw, a driver is dead if it was doomed before, and only if it's doomed" (
+  earlier: List<(Action, SomePid, SomeThread)>,
+  meanwhile: List<(Delay, Action, SomePid, SomeThread)>,
+) {
+  var processes = started()
+  Kernel.act(:add_thread, leader)
+  is_held = each(false, true)
+  if is_held { expect processes.stop(bus) is :stopped }
+  for (action, pid, thread) in earlier { Kernel.act(action, pid, thread) }
+  was_doomed = is_doomed()
+  Kernel.moves =
+    meanwhile.map(((delay, action, pid, thread)) => Move { delay, action, pid, thread })
+  is_dead = if is_held { processes.resume(bus) is :dead } else { processes.probe(bus) is :dead }
+  expect if is_dead { is_doomed() } else { not was_doomed }
 }
 
 test "an exit is seen before it has been reported, but isn't assumed if /proc can't be read" {
