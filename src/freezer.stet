@@ -4,6 +4,7 @@ import ./rig { Rig, providers_come_first }
 
 // Each operation acts on one driver, which is named by its position in the rig.
 pub port Drivers {
+  // Waits for the driver's old processes to go first.
   start(driver: Size) within forever -> started(pid: Int) | failed(Text)
 
   // Only :stopped and :dead confirm that it isn't running. After any other answer it may be partly
@@ -13,7 +14,9 @@ pub port Drivers {
 
   // Looks again at a driver that has stopped, since anything may have sent it SIGCONT.
   recheck(driver: Size) within forever -> still | running | failed(Text)
-  resume(driver: Size) -> resumed | dead
+
+  // A driver that has been killed is dead, even if its processes have yet to go.
+  resume(driver: Size) within forever -> resumed | dead
 
   // Ends the driver's processes, and waits for them to go. If they're frozen, they never run again.
   end(driver: Size) within forever -> ended
@@ -21,7 +24,8 @@ pub port Drivers {
   // A driver is alive until its exit has been reported, which waits for all of its processes to go.
   is_alive(driver: Size) readonly -> Bool
 
-  // Asks the kernel about the driver's own process, which may have exited while it counts as alive.
+  // Asks the kernel about the driver, which may have exited or been killed while it counts as
+  // alive.
   probe(driver: Size) within forever -> present | dead | unknown
 }
 
@@ -445,6 +449,7 @@ fn resume(rig: Rig, driver: Size) -> State {
       log(rig, :found_dead, driver)
       :down
     }
+    :timed_out | :canceled | :malformed => panic("nothing interrupts the resuming of a driver")
   }
 }
 

@@ -33,11 +33,8 @@ pub fn ProcessTree.of(leader: Pid) -> ProcessTree? {
   ProcessTree { watcher, leader: ProcessId { pid: leader, start_time: stat.start_time } }
 }
 
-// Returns true if the driver's own process has exited.
-pub fn ProcessTree.has_exited(self) -> Bool {
-  stat = read_stat("/proc/{@leader.pid}/stat") else return true
-  stat.has_exited or stat.start_time != @leader.start_time
-}
+// Returns true if the driver's own process has exited, or is bound to.
+pub fn ProcessTree.has_died(self) -> Bool { is_doomed(@leader) }
 
 pub type Progress = stopping | stopped | dead
 
@@ -241,6 +238,28 @@ fn resume_by_pid(pid: Pid) -> Bool {
   }
 }
 
+// A killed process may take any time to go, and accepts signals meanwhile.
+fn is_doomed(process: ProcessId) -> Bool {
+  status = read_if_there("/proc/{process.pid}/status") else return true
+  stat = read_stat("/proc/{process.pid}/stat") else return true
+  if stat.start_time != process.start_time or stat.has_exited { return true }
+  if has_pending_kill(status) else panic("a status file is as proc(5) describes") { return true }
+
+  // SIGKILL doesn't show there if it was sent to one thread, or once an exit had begun.
+  stat.is_exiting and are_threads_exiting(process.pid)
+}
+
+fn are_threads_exiting(pid: Pid) -> Bool {
+  loop {
+    threads = threads_of(pid) else return true
+    for thread in threads {
+      if read_stat("/proc/{pid}/task/{thread}/stat")?.is_exiting == false { return false }
+    }
+
+    if threads_of(pid) == threads { return true }  // One may have started another before it went.
+  }
+}
+
 fn are_threads_still(pid: Pid) -> Bool {
   claim if succeeds and result {
     last threads_of(pid) returned some(threads)
@@ -295,20 +314,33 @@ fn means_gone(error: io.Error) -> Bool {
 
 // A thread is still if it has been stopped, by a signal or a debugger, or has exited. A process
 // shows as a zombie once its first thread has exited, but has only exited if no other is left.
-data Stat { is_still: Bool, has_exited: Bool, parent: Int, start_time: Int }
+data Stat { is_still: Bool, is_exiting: Bool, has_exited: Bool, parent: Int, start_time: Int }
+
+const sigkill_bit = 0x100    // This is in a set of signals.
+const exiting_flags = 0x404  // These are the kernel's PF_SIGNALED and PF_EXITING.
 
 fn parse_stat(line: [u8]) -> Stat? {
   // The program's name comes in parentheses, and may contain any byte.
   (_, after_name) = line.cut_last(')')
   fields = (try after_name).words().list()
   state = try fields.first()
+  flags = try (try fields.get(6)).to_int()
   thread_count = try (try fields.get(17)).to_int()
+  pending = try (try fields.get(28)).to_int()
   Stat {
     is_still: state[0] is 'T' | 't' | 'Z' | 'X',
+    is_exiting: (flags & exiting_flags) != 0 or (pending & sigkill_bit) != 0,
     has_exited: state[0] is 'Z' | 'X' and thread_count == 1,
     parent: try (try fields.get(1)).to_int(),
     start_time: try (try fields.get(19)).to_int(),
   }
+}
+
+// A SIGKILL that's sent to a whole process stays in this set until the process is reaped.
+fn has_pending_kill(status: [u8]) -> Bool? {
+  line = try status.split('\n').first_where(line => line.starts_with("ShdPnd:"))
+  low_signals = try line.last_items(8).parse_digits(16)
+  (low_signals & sigkill_bit) != 0
 }
 
 fn parse_pid(word: [u8]) -> Pid? { Pid.of(try word.to_int()) }

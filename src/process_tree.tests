@@ -3,19 +3,32 @@ import ./kernel { Action, FakeKernel, Kernel, Move, SystemCalls, Task, ThreadSta
 
 with Kernel = FakeKernel {}, Fs, ProcessControl = SystemCalls {}
 
-fn stat_line(name: Str, state: Str) -> Text {
-  "73 ({name}) {state} 72 73 14 0 -1 4194304 70 22 2 0 0 0 0 0 20 0 1 0 30704 2654208 374\n"
+fn stat_line(name: Str, state: Str, flags: Int = 0x400000, pending: Int = 0) -> Text {
+  "73 ({name}) {state} 72 73 14 0 -1 {flags} 70 22 2 0 0 0 0 0 20 0 1 0 30704 2654208 374 "
+    + "18446744073709551615 4096 8192 12288 0 0 {pending} 0 0 0\n"
 }
 
 test "a program's name can't pass for its state" {
   name = each("sh", "", "a) T 1 (b", "two\nlines")
   expect parse_stat(stat_line(name, "S"))
-    == Stat { is_still: false, has_exited: false, parent: 72, start_time: 30704 }
+    == Stat { is_still: false, is_exiting: false, has_exited: false, parent: 72, start_time: 30704 }
 }
 
 test "a thread that's only asleep or blocked hasn't stopped" {
   expect parse_stat(stat_line("sh", each("R", "S", "D", "I")))?.is_still == false
   expect parse_stat(stat_line("sh", each("T", "t", "Z", "X")))?.is_still == true
+}
+
+test "a thread is exiting from when it's sent SIGKILL, and not for a signal that it may survive" {
+  (flags, pending) = each((0x400000, 0x100), (0x400400, 0), (0x400004, 0))
+  expect parse_stat(stat_line("sh", "D", flags, pending))?.is_exiting == true
+  expect parse_stat(stat_line("sh", "D", pending: 0x7fff_feff))?.is_exiting == false
+}
+
+test "a pending SIGKILL is told from every other signal, and from the program's name" {
+  name = "Name:\tShdPnd: 00000100\n"
+  expect has_pending_kill("{name}ShdPnd:\t0000000000000100\n") == true
+  expect has_pending_kill("{name}ShdPnd:\tfffffffffffffeff\n") == false
 }
 
 const leader = 11
@@ -109,13 +122,13 @@ test "a driver has exited once all of its own threads have, reaped or not" {
   tree = lineage([[:running, :running], [:running]])
   first = each(0, 1)
   Kernel.act(:exit_thread, leader, first)
-  expect not tree.has_exited()
+  expect not tree.has_died()
   Kernel.act(:exit_thread, leader, 1 - first)
-  expect tree.has_exited()
+  expect tree.has_died()
   Kernel.act(:reap, leader)
-  expect tree.has_exited()
+  expect tree.has_died()
   Kernel.tasks[leader] = Task { parent: 2, start_time: 2000, threads: [:running] }
-  expect tree.has_exited()
+  expect tree.has_died()
 }
 
 test "an orphan is stopped, whenever its parent and its grandparent exit" {

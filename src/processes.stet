@@ -27,7 +27,13 @@ const longest_pause = 20ms
 
 pub Processes is Drivers {
   fn start(edit self, driver: Size) -> Drivers.start {
-    @finish(driver)  // Its last process may have died a moment ago.
+    // The old processes go first, however long they take. The driver has died, so its watcher kills
+    // the rest, and a SIGTERM would only give them time to run on.
+    while @children.has(driver) {
+      if tasks.is_canceled() { return :canceled }
+      @watch(forever)
+    }
+
     run = @rig.drivers[driver].run
     options = exec.Start { output: :conn(@output), error: :inherit, group: :tree(0s) }
     child = match exec.start(exec.any_program(run[0], run[1..]), options) {
@@ -107,12 +113,15 @@ pub Processes is Drivers {
   }
 
   fn resume(edit self, driver: Size) -> Drivers.resume {
-    // **A provider that has died doesn't count as resumed.**
-    claim (result is :resumed) == (ProcessTree.release returned true)
+    // **A provider that has died doesn't count as resumed,** even if it can still be signaled.
+    claim (result is :resumed)
+      == (ProcessTree.release returned true and not (ProcessTree.has_died returned true))
+    claim before ProcessTree.release(_) { ProcessTree.has_died called }
     claim (ProcessTree.release called) == (old @trees).has(driver)
 
     edit tree = @trees.get(driver) else return :dead
-    if tree.release() { :resumed } else { :dead }
+    has_died = tree.has_died() catch _ { false }  // A rollback has to work without /proc.
+    if tree.release() and not has_died { :resumed } else { :dead }
   }
 
   fn end(edit self, driver: Size) -> Drivers.end {
@@ -124,7 +133,7 @@ pub Processes is Drivers {
 
   fn probe(self, driver: Size) -> Drivers.probe {
     tree = @trees.get(driver) else return :dead
-    if (tree.has_exited() catch _ { return :unknown }) { :dead } else { :present }
+    if (tree.has_died() catch _ { return :unknown }) { :dead } else { :present }
   }
 }
 
