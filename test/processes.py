@@ -16,6 +16,15 @@ def children(pid):
     return open(f"/proc/{pid}/task/{pid}/children").read().split()
 
 
+def watcher_of(pid):
+    return int(open(f"/proc/{pid}/stat").read().split()[3])
+
+
+def has_gone(pid):
+    """An orphan is left as a zombie until init reaps it, which may be never."""
+    return state(pid) in (None, "Z")
+
+
 def actions():
     """Returns what the log says of the drivers since the latest command, apart from their exits."""
     entries = logged()
@@ -212,7 +221,7 @@ def test_a_thaw_starts_a_running_driver_that_has_only_just_died():
         before = rig.pids()
 
         # The driver's parent is what reports its exit, so this stretches the moment until it does.
-        watcher = int(open(f"/proc/{before['d0']}/stat").read().split()[3])
+        watcher = watcher_of(before["d0"])
         os.kill(watcher, signal.SIGSTOP)
         try:
             wait_for(lambda: state(watcher) == "T")
@@ -246,7 +255,7 @@ def test_consumers_wait_for_a_provider_whose_death_has_not_been_reported():
         rig.ask("freeze", "ok: frozen")
 
         # The provider's parent is what reports its exit.
-        watcher = int(open(f"/proc/{pids['d0']}/stat").read().split()[3])
+        watcher = watcher_of(pids["d0"])
         os.kill(watcher, signal.SIGSTOP)
         try:
             wait_for(lambda: state(watcher) == "T")
@@ -319,6 +328,107 @@ def test_a_driver_that_dies_instead_of_stopping_does_not_fail_the_freeze():
         rig.expect_reply("ok: frozen")
         assert state(helper) is None
         rig.ask("status", f"ok: bus frozen {pids['bus']}, disk down")
+
+
+# If its group is orphaned while it's stopped, the kernel sends it SIGHUP and SIGCONT.
+HELPED = ["sh", "-c", "trap '' HUP TERM; sleep 60 & wait"]
+
+
+def helper_of(pid):
+    wait_for(lambda: children(pid))
+    return int(children(pid)[0])
+
+
+def test_a_killed_watcher_leaves_no_helper_after_any_command():
+    for is_frozen in [False, True]:
+        for command, reply in [("freeze", "ok: frozen"), ("thaw", "ok: running"), ("quit", "ok: ended")] * 5:
+            with Rig([driver("bus"), driver("disk", ["bus"], HELPED)]) as rig:
+                disk = rig.pids()["disk"]
+                helper = helper_of(disk)
+                if is_frozen:
+                    rig.ask("freeze", "ok: frozen")
+                os.kill(watcher_of(disk), signal.SIGKILL)
+                rig.ask(command, reply)
+                assert has_gone(disk) and has_gone(helper), (is_frozen, command)
+                assert ("started disk" in actions()) == (command == "thaw")
+    replay()
+
+
+def test_every_command_waits_for_a_helper_that_is_slow_to_go():
+    for command, reply in [("freeze", "ok: frozen"), ("thaw", "ok: running"), ("quit", "ok: ended")]:
+        with Rig([driver("bus"), driver("disk", ["bus"], HELPED)]) as rig:
+            pids = rig.pids()
+            with slow_to_go(helper_of(pids["disk"])):
+                os.kill(watcher_of(pids["disk"]), signal.SIGKILL)
+                rig.send(command)
+                time.sleep(0.5)
+                assert not rig.has_reply() and state(pids["bus"]) == "S" and "started disk" not in actions()
+            rig.expect_reply(reply)
+    replay()
+
+
+def test_a_freeze_gives_a_helper_just_the_timeout_to_go():
+    with Rig([driver("bus"), driver("disk", ["bus"], HELPED)], timeout="1s") as rig:
+        pids = rig.pids()
+        with slow_to_go(helper_of(pids["disk"])):
+            os.kill(watcher_of(pids["disk"]), signal.SIGKILL)
+            rig.ask("freeze", "failed: disk didn't stop in time, so the freeze was undone")
+        rig.ask("freeze", "ok: frozen")
+        assert replay()[-1] == "state: bus frozen, disk down"
+
+
+def test_a_watcher_that_is_killed_during_a_freeze_holds_up_the_providers():
+    os.mkfifo("gate")
+    with Rig([driver("bus"), driver("slow", ["bus"], STUCK), driver("disk", ["bus"], HELPED)]) as rig:
+        pids = rig.pids()
+        wait_for(lambda: children(pids["slow"]))
+        helper = helper_of(pids["disk"])
+        rig.send("freeze")
+        wait_for(lambda: '"stopping","driver":"slow"' in open("log").read())
+        with slow_to_go(helper):
+            os.kill(watcher_of(pids["disk"]), signal.SIGKILL)
+            wait_for(lambda: has_gone(pids["disk"]))
+            open("gate", "w").close()
+            time.sleep(0.5)
+            assert state(pids["bus"]) == "S"
+        rig.expect_reply("ok: frozen")
+        assert has_gone(helper) and replay()[-1] == "state: bus frozen, disk down, slow frozen"
+
+
+def test_a_killed_watcher_costs_no_process_outside_its_group():
+    script = "setsid sleep 60 & echo $! > escaped; sleep 60 & echo $! > helper; wait"
+    with Rig([driver("disk", run=["sh", "-c", script]), driver("other", run=HELPED)]) as rig:
+        pids = rig.pids()
+        wait_for(lambda: os.path.exists("helper") and os.path.getsize("helper"))
+        escaped, helper = (int(open(name).read()) for name in ["escaped", "helper"])
+        wait_for(lambda: os.getpgid(escaped) == escaped)
+        other_helper = helper_of(pids["other"])
+        try:
+            os.kill(watcher_of(pids["disk"]), signal.SIGKILL)
+            rig.ask("freeze", "ok: frozen")
+            assert has_gone(helper) and state(other_helper) == "T"
+            rig.ask("quit", "ok: ended")
+            assert rig.process.wait(30) == 0 and state(escaped) in ("S", "R")
+        finally:
+            os.kill(escaped, signal.SIGKILL)
+
+
+def test_a_driver_that_kills_its_watcher_while_the_rig_starts_leaves_no_helper():
+    # The helper removes the witness if it's still running once the rig is said to be frozen.
+    script = """
+(for n in $(seq 300); do if grep -q 'ok: frozen' log; then rm witness; exit; fi; sleep 0.01; done) &
+sleep 0.03
+kill -9 $PPID
+wait"""
+    open("witness", "w").close()
+    drivers = [driver("bus"), driver("disk", ["bus"], ["sh", "-c", script])]
+    with Rig(drivers + [driver(f"i{i}", ["disk"]) for i in range(150)]) as rig:
+        wait_for(lambda: "disk" not in rig.pids())
+        rig.ask("freeze", "ok: frozen")
+        rig.ask("quit", "ok: ended")
+        assert rig.process.wait(30) == 0
+    time.sleep(0.2)
+    assert os.path.exists("witness")
 
 
 def test_a_signal_lets_a_freeze_finish_its_rollback():
