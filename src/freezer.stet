@@ -61,9 +61,10 @@ spec fn has_halted(driver: Size) -> Bool {
   has_frozen(driver) or Drivers.stop(driver) returned :dead
 }
 
+// A driver that's down is included, since what it started may not have gone.
 spec fn are_rechecked(states: [State]) -> Bool {
   every driver in 0..states.size {
-    if states[driver] is :frozen { Drivers.recheck(driver) returned :still }
+    if states[driver] is not :running { Drivers.recheck(driver) returned :still }
   }
 }
 
@@ -113,7 +114,7 @@ pub fn Freezer.freeze(edit self) -> Obstacle? {
       }
   }
 
-  // None is asked until those that were already frozen have been seen to be still.
+  // None is asked until those that were already frozen or down have been seen to be still.
   claim before Drivers.stop(_) { are_rechecked(old @states) }
 
   // **Frozen means frozen.** Each driver has confirmed, and was still after the last had stopped.

@@ -15,6 +15,8 @@ pub data Task {
   parent: Int,
   start_time: Int,
   threads: List<ThreadState>,
+  group: Int = 0,
+  session: Int = freezer_pid,
   must_stop: Bool = false,
   is_killed: Bool = false,   // SIGKILL is pending.
   is_exiting: Bool = false,  // All of its threads are on their way out.
@@ -30,18 +32,22 @@ pub type Action =
   | fork
   | add_thread
   | exit_thread
+  | leave_group
   | kill  // Someone sends it SIGKILL, which the kernel drops if it's already exiting.
   | begin_exit
-  | die   // The whole process has gone, and the watcher adopts its children.
+  | die   // The whole process has gone, and the watcher or init adopts its children.
   | reap  // Its parent collects it, if it has exited and the parent is running.
 
 // This happens once the freezer has made `delay` more calls, counted from the move before it.
 pub data Move { delay: Int, action: Action, pid: Int, thread: Int = 0 }
 
 pub const watcher_pid = 10
+const init_pid = 1
+const freezer_pid = 4242  // This is FakeProcess's, and so is its session.
 
 pub shared type FakeKernel {
   pub tasks: Map<Int, Task> = Map(),
+  pub watcher: Task = Task { parent: freezer_pid, start_time: 1, threads: [:running] },
   pub moves: List<Move> = [],
   pub signals: List<Text> = [],  // These reached a process, and are written as in "stop 11".
   pub last_pid: Int = watcher_pid,
@@ -57,11 +63,13 @@ pub fn FakeKernel.spawn(
   take threads: List<ThreadState> = [:running],
 ) -> Int {
   @last_pid += 1
-  @tasks[@last_pid] = Task { parent, start_time: 1000 + @last_pid, threads }
+  group = @tasks.get(parent)?.group else @last_pid
+  @tasks[@last_pid] = Task { parent, start_time: 1000 + @last_pid, threads, group }
   @last_pid
 }
 
 pub fn FakeKernel.act(edit self, action: Action, pid: Int, thread: Int = 0) {
+  if pid == watcher_pid { return @act_on_watcher(action) }
   task = copy @tasks.get(pid) else return
   is_active = task.threads.get(thread) is some(:running | :busy)
   after_call: ThreadState = if task.must_stop { :stopped } else { :running }
@@ -77,6 +85,7 @@ pub fn FakeKernel.act(edit self, action: Action, pid: Int, thread: Int = 0) {
       @tasks[pid].threads.push(after_call)
     }
     :exit_thread => if is_active { @tasks[pid].threads[thread] = :exited }
+    :leave_group => if is_active and not task.is_doomed() { @tasks[pid].group = pid }
     :kill => if not task.is_exiting { @tasks[pid].is_killed = true }
     :begin_exit => @tasks[pid].is_exiting = true
     :die => @tasks[pid].threads = [:exited]
@@ -84,11 +93,44 @@ pub fn FakeKernel.act(edit self, action: Action, pid: Int, thread: Int = 0) {
   }
 
   if @tasks.get(pid)?.has_exited() == true {
-    for child in @children(pid) { @tasks[child].parent = watcher_pid }
+    adopter = if @watcher.has_exited() { init_pid } else { watcher_pid }
+    for child in @children(pid) { @tasks[child].parent = adopter }
   }
 }
 
-fn FakeKernel.can_reap(self, pid: Int) -> Bool { pid == watcher_pid or @tasks[pid].is_running() }
+// The driver's own process is killed once the watcher has gone, and nothing else is.
+fn FakeKernel.act_on_watcher(edit self, action: Action) {
+  if action is :kill { @watcher.is_killed = true }
+  if action is not :die { return }
+  @watcher.threads = [:exited]
+  for child in @children(watcher_pid) {
+    @tasks[child].parent = init_pid
+    if child == unix.first_child_pid { @act(:kill, child) }
+  }
+}
+
+// Lets the doomed processes go, and returns true once the watcher has.
+pub fn FakeKernel.pass_time(edit self) -> Bool {
+  for pid in @tasks.keys() {
+    if @tasks[pid].is_doomed() { @act(:die, pid) }
+  }
+
+  if @watcher.is_killed { @act(:die, watcher_pid) }
+  if @tasks.get(unix.first_child_pid)?.has_exited() != false { @clear_up() }
+  @watcher.has_exited()
+}
+
+// The watcher exits. Unless it has been killed, it first kills and reaps all that's below it.
+fn FakeKernel.clear_up(edit self) {
+  while not @watcher.is_killed and @children(watcher_pid).first() is some(child) {
+    @act(:die, child)
+    @act(:reap, child)
+  }
+
+  @act(:die, watcher_pid)
+}
+
+fn FakeKernel.can_reap(self, pid: Int) -> Bool { @tasks.get(pid)?.is_running() != false }
 
 fn FakeKernel.children(self, pid: Int) -> List<Int> {
   @tasks.keys().filter(child => @tasks[child].parent == pid)
@@ -108,10 +150,7 @@ fn FakeKernel.begin_call(edit self) -> system.FsError? {
 }
 
 fn FakeKernel.task(self, pid: Int) -> Task? {
-  if pid == watcher_pid {
-    return Task { parent: 2, start_time: 1, threads: [:running] }
-  }
-
+  if pid == watcher_pid { return @watcher }
   @tasks.get(pid)
 }
 
@@ -127,7 +166,8 @@ fn FakeKernel.file(self, path: Str) -> Text? {
     count = 1 + task.threads[1..].count(other => other is not :exited)
     flags = if task.is_exiting or state is :exited { 0x400004 } else { 0x400000 }
     zeros = " 0".repeat(10)
-    first_fields = "{pid} (sim) {state.letter} {task.parent} 0 0 0 0 {flags}"
+    ids = "{task.parent} {task.group} {task.session}"
+    first_fields = "{pid} (sim) {state.letter} {ids} 0 0 {flags}"
     return "{first_fields}{zeros} {count} 0 {task.start_time}{zeros}\n"
   }
 
@@ -145,6 +185,7 @@ pub port Kernel {
   list(path: Str) -> Fs.list
   signal(pid: Int, start_time: Int, what: unix.SignalKind) -> ProcessControl.signal_exact
   signal_by_pid(pid: Int, what: unix.SignalKind) -> ProcessControl.signal
+  signal_group(group: Int, what: unix.SignalKind) -> ProcessControl.signal_group
 }
 
 pub FakeKernel is Kernel {
@@ -156,6 +197,7 @@ pub FakeKernel is Kernel {
 
   fn list(edit self, path: Str) -> Fs.list {
     if @begin_call() is some(reason) { return :failed(reason) }
+    if path == "/proc" { return :ok(["1", "self"] + @tasks.map((pid, _) => "{pid}")) }
     pid = path.trim_prefix("/proc/").trim_suffix("/task").to_int() else panic("it lists threads")
     task = @task(pid) else return :failed(:missing)
     :ok(List.filled_by(task.threads.size, thread => "{thread}"))
@@ -177,6 +219,19 @@ pub FakeKernel is Kernel {
   fn signal_by_pid(edit self, pid: Int, what: unix.SignalKind) -> ProcessControl.signal {
     if not @tasks.has(pid) { return :failed(:missing) }
     @deliver(pid, what)
+    :done
+  }
+
+  fn signal_group(edit self, group: Int, what: unix.SignalKind) -> ProcessControl.signal_group {
+    // This only comes after an exit has been reported, which FakeExec does without the model.
+    @clear_up()
+    members = @tasks.keys().filter(pid => @tasks[pid].group == group)
+    if members.is_empty() { return :failed(:missing) }
+    for pid in members {
+      @signals.push("{what.name} {pid}")
+      if what is :kill { @act(:kill, pid) }
+    }
+
     :done
   }
 }
@@ -204,10 +259,14 @@ pub SystemCalls is Fs {
 }
 
 pub SystemCalls is ProcessControl {
-  forward signal_group, wait_for_exit, set_resource_limit, nice, set_affinity, lock_memory, umask
+  forward wait_for_exit, set_resource_limit, nice, set_affinity, lock_memory, umask
 
   fn signal(self, pid: Int, what: unix.SignalKind) -> ProcessControl.signal {
     Kernel.signal_by_pid(pid, what)
+  }
+
+  fn signal_group(self, group: Int, what: unix.SignalKind) -> ProcessControl.signal_group {
+    Kernel.signal_group(group, what)
   }
 
   fn signal_exact(

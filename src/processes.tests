@@ -3,7 +3,7 @@ import exec { FakeExec, FakeStreams, Script, Scripts }
 import sim
 import system { FakeDisk, FakeLog }
 import unix { first_child_pid }
-import ./kernel { Action, FakeKernel, Kernel, Move, SystemCalls, watcher_pid }
+import ./kernel { Action, FakeKernel, Kernel, Move, SystemCalls, Task, watcher_pid }
 import ./rig { Driver }
 
 with Exec, Scripts = FakeExec.new(), Net = FakeStreams.new(), Log = FakeLog.new()
@@ -224,4 +224,76 @@ test "a driver whose processes can't be looked up doesn't count as started" {
   Kernel.denied_call = 1
   expect processes.start(bus) == :failed("/proc/{leader}/stat: access is denied")
   expect not processes.is_alive(bus)
+}
+
+// Does `work` while the doomed processes go, at one step in each `tick`.
+fn as_time_passes(edit processes: Processes, tick: Duration, work: fn(edit Processes)) {
+  child = processes.children.child(bus) else panic("the driver has been started")
+  tasks.race(
+    () => work(edit processes),
+    () => while tasks.sleep(tick) is :woke {
+      if Kernel.pass_time() { _ = Exec.signal(child, :kill, group: false) }
+    },
+  )
+}
+
+type Request = stop | recheck | resume | probe | end
+type Tick = Int where 1 <= it <= 100
+type AnyPid = Int where leader <= it < leader + 4
+
+test "after a watcher is killed, no request is done until its group has gone, and no other has" (
+  tick_ms: Tick,
+  is_watcher_quick: Bool,
+  earlier: List<(Action, AnyPid)>,
+  meanwhile: List<(Delay, Action, AnyPid)>,
+) {
+  var processes = started()
+  _ = Kernel.spawn(parent: 2)  // This one is a stranger.
+  request = each(Request.all)
+  if request is :recheck | :resume or each(false, true) { expect processes.stop(bus) is :stopped }
+  for (action, pid) in earlier { Kernel.act(action, pid) }
+  Kernel.act(:kill, watcher_pid)
+  if is_watcher_quick { Kernel.act(:die, watcher_pid) }
+  Kernel.moves = meanwhile.map(((delay, action, pid)) => Move { delay, action, pid })
+  as_time_passes(edit processes, Duration.from_ms(tick_ms), (edit timed) => {
+    match request {
+      :stop => expect timed.stop(bus) is :dead
+      :recheck => expect timed.recheck(bus) is :still
+      :resume => expect timed.resume(bus) is :dead and timed.start(bus) is :started(_)
+      :probe => expect timed.probe(bus) is :dead and timed.start(bus) is :started(_)
+      :end => expect timed.end(bus) is :ended
+    }
+  })
+
+  for pid, task in Kernel.tasks {
+    expect if task.group == leader { task.has_exited() } else { not was_killed(pid) }
+  }
+}
+
+fn was_killed(pid: Int) -> Bool { Kernel.signals.has("kill {pid}") }
+
+test "a driver doesn't count as stopped while its helper runs, whenever its watcher goes" {
+  var processes = started()
+  Kernel.act(:block, helper)
+  Kernel.moves = [Move { delay: each(0..40), action: :die, pid: watcher_pid }]
+  as_time_passes(edit processes, 50ms, (edit timed) => { expect timed.stop(bus) is :dead })
+  expect Kernel.tasks.all((_, task) => task.has_exited())
+}
+
+test "a stranger's group that has been given the driver's number isn't killed" {
+  var processes = started()
+  Kernel.act(:die, watcher_pid)
+  Kernel.tasks.clear()
+  stranger = Task { parent: 2, start_time: 2000, threads: [:running], group: leader }
+
+  // It's either led by a later process, or is what a daemon's first process left behind.
+  if each(false, true) {
+    Kernel.tasks[leader] = stranger
+    Kernel.tasks[helper] = stranger
+  } else {
+    Kernel.tasks[helper] = Task { ..stranger, session: leader }
+  }
+
+  expect processes.end(bus) is :ended and not processes.is_alive(bus)
+  expect not was_killed(leader) and not was_killed(helper)
 }
