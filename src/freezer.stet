@@ -12,7 +12,8 @@ pub port Drivers {
   stop(driver: Size) within forever -> stopped | dead | too_slow | failed(Text)
   cancel_stop(driver: Size)
 
-  // Looks again at a driver that has stopped, since anything may have sent it SIGCONT.
+  // Looks again at a driver that has stopped or died. Anything may have sent it SIGCONT, or killed
+  // its watcher, and what it started may not have gone.
   recheck(driver: Size) within forever -> still | running | failed(Text)
 
   // A driver that has been killed is dead, even if its processes have yet to go.
@@ -216,13 +217,13 @@ pub fn Freezer.freeze(edit self) -> Obstacle? {
   obstacle
 }
 
-// Returns a frozen driver that can't be seen to be still, if there is one.
+// Returns a driver that's frozen or down but can't be seen to be still, if there is one.
 fn Freezer.find_woken(self) -> Obstacle? {
   claim if result is none { are_rechecked(@states) }
   claim if result is some(obstacle) { has_failed_recheck(obstacle.driver) }
 
   for driver, state in @states {
-    if state is :frozen and recheck(@rig, driver) is some(reason) {
+    if state is not :running and recheck(@rig, driver) is some(reason) {
       return Obstacle { driver, reason }
     }
   }

@@ -11,6 +11,7 @@ import unix
 import ./events
 import ./freezer { Freezer }
 import ./log_writer { LogWriter }
+import ./process_group
 import ./process_tree
 import ./processes { Processes }
 import ./replay { Replay }
@@ -40,7 +41,8 @@ RunOptions is cli.Cli {
 // Nothing is started or signaled until the dependency file has been accepted.
 claim before exec.start(_, _) { rig.parse returned _ }
 claim before process_tree.send(_, _) { rig.parse returned _ }
-claim never uses unix.ProcessControl except [process_tree.send]
+claim before process_group.send(_, _) { rig.parse returned _ }
+claim never uses unix.ProcessControl except [process_tree.send, process_group.send]
 
 // No driver is reached except by the functions that log it.
 claim never uses freezer.Drivers except [

@@ -16,7 +16,7 @@ data ProcessId { pid: Pid, start_time: Int }
 // `watcher` is the process that std/exec puts above a child with `group: :tree`. It adopts the
 // driver's orphans, so everything that the driver starts stays below it.
 pub type ProcessTree {
-  watcher: Pid,
+  watcher: ProcessId,
   leader: ProcessId,
   signaled: Set<ProcessId> = Set(),  // These were sent SIGSTOP, with parents before children.
 }
@@ -24,17 +24,24 @@ pub type ProcessTree {
 // Fails unless this kernel lists each thread's children.
 pub fn check_support() { _ = io.read("/proc/thread-self/children") }
 
-// Returns the tree of a child that has just been started, or none if it has already exited.
+// Returns the tree of a child that has just been started, or none if it or its watcher has gone.
 pub fn ProcessTree.of(leader: Pid) -> ProcessTree? {
   stat = try read_stat("/proc/{leader}/stat")
-
-  // Its parent is only init if the watcher has been killed, which kills the child too.
   watcher = try Pid.of(stat.parent)
-  ProcessTree { watcher, leader: ProcessId { pid: leader, start_time: stat.start_time } }
+  watcher_stat = try read_stat("/proc/{watcher}/stat")
+  if watcher_stat.parent != Process.pid() { return none }  // A stranger has adopted the child.
+  ProcessTree {
+    watcher: ProcessId { pid: watcher, start_time: watcher_stat.start_time },
+    leader: ProcessId { pid: leader, start_time: stat.start_time },
+  }
 }
 
+// Returns false once the watcher has been killed, or has exited. The driver's own process then
+// dies too, and what it started can't be found from here.
+pub fn ProcessTree.is_watched(self) -> Bool { not is_doomed(@watcher) }
+
 // Returns true if the driver's own process has exited, or is bound to.
-pub fn ProcessTree.has_died(self) -> Bool { is_doomed(@leader) }
+pub fn ProcessTree.has_died(self) -> Bool { is_doomed(@leader) or not @is_watched() }
 
 pub type Progress = stopping | stopped | dead
 
@@ -47,10 +54,15 @@ pub fn ProcessTree.advance_stop(edit self) -> Progress {
       and every ProcessTree.stop_pass returned other { other == met }
   }
 
-  // Only the kernel says that the driver's own process has gone, or that it hasn't.
+  // The watcher was still there afterward, so no process had been handed to init.
+  claim if succeeds and result is :stopped {
+    after ProcessTree.stop_pass(_) returned _ { ProcessTree.is_watched returned true }
+  }
+
+  // Only the kernel says that the driver has died, or that it hasn't.
   claim if succeeds {
     if result is :dead {
-      send(old @leader, :stop) returned false
+      send(old @leader, :stop) returned false or ProcessTree.is_watched returned false
     } else {
       send(old @leader, :stop) returned true
     }
@@ -69,7 +81,8 @@ pub fn ProcessTree.advance_stop(edit self) -> Progress {
   // A pass misses the orphans of a process that exits in the middle of it. The second pass finds
   // those. It can miss theirs in turn, so it only counts if it meets nothing new.
   first = @stop_pass() else return :stopping
-  if @stop_pass() == first { :stopped } else { :stopping }
+  if @stop_pass() != first { return :stopping }
+  if @is_watched() { :stopped } else { :dead }
 }
 
 spec fn has_recorded_signals(before: Set<ProcessId>, after: Set<ProcessId>) -> Bool {
@@ -85,12 +98,12 @@ spec fn has_met_no_error() -> Bool {
 fn ProcessTree.stop_pass(edit self) -> List<Pid>? {
   // A process is only signaled once its parent has stopped.
   claim before ProcessTree.stop_child(_, parent, _) {
-    parent == old @watcher or are_threads_still(parent) returned true
+    parent == old @watcher.pid or are_threads_still(parent) returned true
   }
 
   // It has gone from the watcher down through every process's children, and each one was still.
   claim if succeeds and result is some(met) {
-    children_of(old @watcher) called
+    children_of(old @watcher.pid) called
       and every children_of(_) returned children {
         children is some(pids) and every pid in pids { met.has(pid) }
       }
@@ -102,11 +115,11 @@ fn ProcessTree.stop_pass(edit self) -> List<Pid>? {
   claim has_recorded_signals(old @signaled, @signaled)
   claim if succeeds { has_met_no_error() }
 
-  var has_stopped = true, met = List<Pid>(), parents: List<Pid> = [@watcher]
+  var has_stopped = true, met = List<Pid>(), parents: List<Pid> = [@watcher.pid]
   while parents.pop() is some(parent) {
-    invariant every pid in parents { pid == @watcher or are_threads_still(pid) returned true }
+    invariant every pid in parents { pid == @watcher.pid or are_threads_still(pid) returned true }
     invariant has_recorded_signals(old @signaled, @signaled) and has_met_no_error()
-    invariant parents.has(@watcher) or children_of(@watcher) called
+    invariant parents.has(@watcher.pid) or children_of(@watcher.pid) called
     invariant every children_of(_) returned children {
       children is some(pids) and every pid in pids { met.has(pid) }
     }
@@ -144,17 +157,17 @@ fn ProcessTree.stop_child(edit self, parent: Pid, pid: Pid) -> Bool {
 }
 
 // Looks at all of the driver's processes, and signals none. Returns false if one is running, or
-// goes in the middle of this.
+// goes in the middle of this, or if they can't be found.
 pub fn ProcessTree.is_still(self) -> Bool {
   claim send never called
 
-  var pending = children_of(@watcher) else []  // Without its watcher, the driver has gone.
+  var pending = children_of(@watcher.pid) else return false
   while pending.pop() is some(pid) {
     if not are_threads_still(pid) { return false }
     pending.append(children_of(pid) else return false)
   }
 
-  true
+  @is_watched()
 }
 
 // Resumes what has stopped, and discards each SIGSTOP that's still pending. Returns false if the
@@ -297,7 +310,7 @@ fn threads_of(pid: Pid) -> List<Text>? {
   }
 }
 
-fn read_stat(path: Path) -> Stat? {
+pub fn read_stat(path: Path) -> Stat? {
   parse_stat(try read_if_there(path)) else panic("a stat file is as proc(5) describes")
 }
 
@@ -314,7 +327,15 @@ fn means_gone(error: io.Error) -> Bool {
 
 // A thread is still if it has been stopped, by a signal or a debugger, or has exited. A process
 // shows as a zombie once its first thread has exited, but has only exited if no other is left.
-data Stat { is_still: Bool, is_exiting: Bool, has_exited: Bool, parent: Int, start_time: Int }
+pub data Stat {
+  is_still: Bool,
+  is_exiting: Bool,
+  has_exited: Bool,
+  parent: Int,
+  group: Int,
+  session: Int,
+  start_time: Int,
+}
 
 const sigkill_bit = 0x100    // This is in a set of signals.
 const exiting_flags = 0x404  // These are the kernel's PF_SIGNALED and PF_EXITING.
@@ -332,6 +353,8 @@ fn parse_stat(line: [u8]) -> Stat? {
     is_exiting: (flags & exiting_flags) != 0 or (pending & sigkill_bit) != 0,
     has_exited: state[0] is 'Z' | 'X' and thread_count == 1,
     parent: try (try fields.get(1)).to_int(),
+    group: try (try fields.get(2)).to_int(),
+    session: try (try fields.get(3)).to_int(),
     start_time: try (try fields.get(19)).to_int(),
   }
 }
@@ -343,4 +366,4 @@ fn has_pending_kill(status: [u8]) -> Bool? {
   (low_signals & sigkill_bit) != 0
 }
 
-fn parse_pid(word: [u8]) -> Pid? { Pid.of(try word.to_int()) }
+pub fn parse_pid(word: [u8]) -> Pid? { Pid.of(try word.to_int()) }

@@ -1,7 +1,8 @@
 // test/processes.py tries this module on real processes.
+import unix { FakeProcess }
 import ./kernel { Action, FakeKernel, Kernel, Move, SystemCalls, Task, ThreadState, watcher_pid }
 
-with Kernel = FakeKernel {}, Fs, ProcessControl = SystemCalls {}
+with Kernel = FakeKernel {}, Fs, ProcessControl = SystemCalls {}, Process = FakeProcess.new()
 
 fn stat_line(name: Str, state: Str, flags: Int = 0x400000, pending: Int = 0) -> Text {
   "73 ({name}) {state} 72 73 14 0 -1 {flags} 70 22 2 0 0 0 0 0 20 0 1 0 30704 2654208 374 "
@@ -10,8 +11,15 @@ fn stat_line(name: Str, state: Str, flags: Int = 0x400000, pending: Int = 0) -> 
 
 test "a program's name can't pass for its state" {
   name = each("sh", "", "a) T 1 (b", "two\nlines")
-  expect parse_stat(stat_line(name, "S"))
-    == Stat { is_still: false, is_exiting: false, has_exited: false, parent: 72, start_time: 30704 }
+  expect parse_stat(stat_line(name, "S")) == Stat {
+    is_still: false,
+    is_exiting: false,
+    has_exited: false,
+    parent: 72,
+    group: 73,
+    session: 14,
+    start_time: 30704,
+  }
 }
 
 test "a thread that's only asleep or blocked hasn't stopped" {
@@ -202,4 +210,9 @@ test "a stranger that has been given a child's pid isn't signaled" {
 test "a process that was found stopped is held with the rest" {
   var tree = lineage([[:running], [:stopped]])
   expect tree.try_to_stop() == :stopped and reached_by("stop") == [leader, child]
+}
+
+test "a stranger that has adopted a driver isn't taken for its watcher" {
+  stranger = Kernel.spawn(parent: 2)
+  expect ProcessTree.of(Pid(Kernel.spawn(stranger))) is none
 }

@@ -5,20 +5,32 @@ import net
 import tasks
 import ./events
 import ./freezer { Drivers }
+import ./process_group { ProcessGroup }
 import ./process_tree { Pid, ProcessTree }
 import ./rig { Rig }
 
 pub type Processes {
   rig: Rig,
-  timeout: Duration,   // How long a driver has to stop, or to exit after SIGTERM.
-  output: net.ConnId,  // Where the drivers print.
+  timeout: Duration,                 // How long a driver has to stop, or to exit after SIGTERM.
+  output: net.ConnId,                // Where the drivers print.
+  consumers: Map<Text, List<Size>>,  // This is by the provider's name.
   children: Children<Size>,
   trees: Map<Size, ProcessTree> = Map(),
+  groups: Map<Size, ProcessGroup> = Map(),  // A driver is alive until its group has gone.
+
+  // A killed watcher looks just like a killed driver, but leaves the group behind. So an exit by a
+  // signal waits here, with that signal's number, until the group has been cleared.
+  uncleared: Map<Size, Int> = Map(),
 }
 
 pub fn Processes.new(take rig: Rig, timeout: Duration, output: net.ConnId) -> Processes {
+  var consumers = Map<Text, List<Size>>()
+  for consumer, driver in rig.drivers {
+    for provider in driver.needs { consumers.get_or_insert(provider, []).push(consumer) }
+  }
+
   // The drivers are sent no input, so they need no room to queue it.
-  Processes { rig, timeout, output, children: Children<Size>.new(0) }
+  Processes { rig, timeout, output, consumers, children: Children<Size>.new(0) }
 }
 
 // Only its parent is told when a process stops, so /proc is polled, with pauses that double.
@@ -27,13 +39,8 @@ const longest_pause = 20ms
 
 pub Processes is Drivers {
   fn start(edit self, driver: Size) -> Drivers.start {
-    // The old processes go first, however long they take. The driver has died, so its watcher kills
-    // the rest, and a SIGTERM would only give them time to run on.
-    while @children.has(driver) {
-      if tasks.is_canceled() { return :canceled }
-      @watch(forever)
-    }
-
+    // The driver has died, so its old processes are killed without being asked to exit.
+    if not @wait_until_gone(driver) { return :canceled }
     run = @rig.drivers[driver].run
     options = exec.Start { output: :conn(@output), error: :inherit, group: :tree(0s) }
     child = match exec.start(exec.any_program(run[0], run[1..]), options) {
@@ -43,11 +50,13 @@ pub Processes is Drivers {
     }
 
     pid = Exec.pid(child)
-    if Pid.of(pid) is some(leader) {
-      found = ProcessTree.of(leader) catch e { return :failed(e.unquoted()) }
-      if found is some(tree) { @trees[driver] = tree }
+    leader = Pid.of(pid) else panic("a child has a pid until it's waited for")
+    (group, found) = (ProcessGroup.of(leader), ProcessTree.of(leader)) catch e {
+      return :failed(e.unquoted())
     }
 
+    @groups[driver] = group
+    if found is some(tree) { @trees[driver] = tree }
     if not @children.add(driver, :started(child), stop: exec.StopOptions { grace: @timeout }) {
       panic("the driver's last process has been reaped")
     }
@@ -56,39 +65,13 @@ pub Processes is Drivers {
   }
 
   fn stop(edit self, driver: Size) -> Drivers.stop {
-    // **Only the kernel confirms a stop,** and an error is never taken for an answer.
-    claim (result is :stopped) == (ProcessTree.advance_stop returned :stopped)
-    claim (result is :failed(_)) == (ProcessTree.advance_stop failed _)
-    claim if result is :dead {
-      (not (old @trees).has(driver) or ProcessTree.advance_stop returned :dead)
-        and Processes.finish(_, driver) called
+    // A consumer's watcher may have been killed since it stopped, and the kernel then wakes what's
+    // left. Only those are asked, as after a stop `watch` takes time in proportion to the rig.
+    for consumer in copy @consumers.get(@rig.drivers[driver].name) else [] {
+      if @children.child(consumer) is some(child) and Exec.has_ended(child) { @finish(consumer) }
     }
 
-    // **The timeout.** No pause reaches past it, and a driver is only too slow once it has passed.
-    claim before pause_for(time) {
-      time_to_spare(old @timeout) is some(spare) and spare > 0s and time <= spare
-    }
-
-    claim if result is :too_slow { time_to_spare(old @timeout) is some(spare) and spare <= 0s }
-
-    deadline = Clock.monotonic() + @timeout
-    var pause = first_pause
-    while edit @trees.get(driver) is some(tree) {
-      // The clock is read first, so that there's always one last look after the deadline.
-      time_left = deadline - Clock.monotonic()
-      match (tree.advance_stop() catch e { return :failed(e.unquoted()) }) {
-        :stopped => return :stopped
-        :dead => break
-        :stopping => if time_left <= 0s { return :too_slow }
-      }
-
-      // `watch` would do, but after a stop it takes time in proportion to the size of the rig.
-      if not pause_for(min(pause, time_left)) { return :canceled }
-      pause = min(pause * 2, longest_pause)
-    }
-
-    @finish(driver)  // What it started may not have gone yet.
-    :dead
+    @halt(driver)
   }
 
   fn cancel_stop(edit self, driver: Size) {
@@ -97,19 +80,31 @@ pub Processes is Drivers {
     if edit @trees.get(driver) is some(tree) { _ = tree.release() }
   }
 
-  fn recheck(self, driver: Size) -> Drivers.recheck {
-    claim if result is :still { not @trees.has(driver) or ProcessTree.is_still returned true }
+  fn recheck(edit self, driver: Size) -> Drivers.recheck {
+    claim if result is :still {
+      not @groups.has(driver) or ProcessTree.is_still returned true
+    }
 
     // One look isn't enough, since a stopped process shows as running while it's being killed, or
     // while a debugger passes SIGSTOP on to it.
-    tree = @trees.get(driver) else return :still
     deadline = Clock.monotonic() + @timeout
-    loop {
+    while @groups.has(driver) {
       time_left = deadline - Clock.monotonic()
-      if (tree.is_still() catch e { return :failed(e.unquoted()) }) { return :still }
-      if time_left <= 0s { return :running }
+      tree: read ProcessTree? = @trees.get(driver)
+      {
+        if tree?.is_still() == true { return :still }
+        if time_left <= 0s {
+          return if tree?.has_died() == false { :running } else { :failed("it has yet to go") }
+        }
+      } catch e {
+        return :failed(e.unquoted())
+      }
+
       if not pause_for(min(longest_pause, time_left)) { return :canceled }
+      @watch(0s)
     }
+
+    :still
   }
 
   fn resume(edit self, driver: Size) -> Drivers.resume {
@@ -125,16 +120,74 @@ pub Processes is Drivers {
   }
 
   fn end(edit self, driver: Size) -> Drivers.end {
+    claim if result is :ended { not @groups.has(driver) }
+
     @finish(driver)
-    :ended
+    if @wait_until_gone(driver) { :ended } else { :canceled }
   }
 
-  fn is_alive(self, driver: Size) -> Bool { @children.has(driver) }
+  fn is_alive(self, driver: Size) -> Bool { @groups.has(driver) }
 
   fn probe(self, driver: Size) -> Drivers.probe {
     tree = @trees.get(driver) else return :dead
     if (tree.has_died() catch _ { return :unknown }) { :dead } else { :present }
   }
+}
+
+fn Processes.halt(edit self, driver: Size) -> Drivers.stop {
+  // **Only the kernel confirms a stop,** and an error is never taken for an answer.
+  claim (result is :stopped) == (ProcessTree.advance_stop returned :stopped)
+  claim (result is :failed(_)) == (ProcessTree.advance_stop failed _)
+  claim if result is :dead { not @groups.has(driver) }
+
+  // **The timeout.** No pause reaches past it, and a driver is only too slow once it has passed.
+  claim before pause_for(time) {
+    time_to_spare(old @timeout) is some(spare) and spare > 0s and time <= spare
+  }
+
+  claim if result is :too_slow { time_to_spare(old @timeout) is some(spare) and spare <= 0s }
+
+  deadline = Clock.monotonic() + @timeout
+  var pause = first_pause
+  while @groups.has(driver) {
+    // The clock is read first, so that there's always one last look after the deadline.
+    time_left = deadline - Clock.monotonic()
+
+    // Nothing is signaled while there's something left of a driver that may be a consumer.
+    if not @uncleared.any((other, _) => other >= driver) {
+      match (@advance_stop(driver) catch e { return :failed(e.unquoted()) }) {
+        :stopped => return :stopped
+        :stopping => {}
+        :dead => {
+          @finish(driver)
+          if tasks.is_canceled() { return :canceled }
+          continue
+        }
+      }
+    }
+
+    if time_left <= 0s { return :too_slow }
+
+    // `watch` would do, but after a stop it takes time in proportion to the size of the rig.
+    if not pause_for(min(pause, time_left)) { return :canceled }
+    pause = min(pause * 2, longest_pause)
+    @clear_groups()
+  }
+
+  :dead
+}
+
+fn Processes.advance_stop(edit self, driver: Size) -> process_tree.Progress {
+  edit tree = @trees.get(driver) else return :dead
+  progress = tree.advance_stop()
+
+  // With no watcher, nothing will kill a process that has left the group, so it isn't kept stopped.
+  if progress is :dead and not is_watched(tree) { _ = tree.release() }
+  progress
+}
+
+fn is_watched(tree: ProcessTree) -> Bool {
+  tree.is_watched() catch _ { true }
 }
 
 // Returns false if it was interrupted. Claims can name this function, but not `tasks.sleep`.
@@ -149,9 +202,9 @@ spec fn time_to_spare(timeout: Duration) -> Duration? {
   }
 }
 
-// Ends the driver's processes, if it has any, and waits for them to go.
+// Ends the driver's processes, if it has any, and waits for its watcher to go.
 fn Processes.finish(edit self, driver: Size) {
-  if edit @trees.get(driver) is some(tree) {
+  if edit @trees.get(driver) is some(tree) and is_watched(tree) {
     tree.kill_held() catch _ {
       // The watcher kills the rest once the driver's own process has gone.
       if @children.child(driver) is some(child) { _ = Exec.signal(child, :kill, group: true) }
@@ -162,22 +215,44 @@ fn Processes.finish(edit self, driver: Size) {
   while @children.has(driver) and not tasks.is_canceled() { @watch(forever) }
 }
 
-// Waits at most this long for a driver to exit, and logs those that have.
+// Waits for as long as it takes. Returns false if it was interrupted.
+fn Processes.wait_until_gone(edit self, driver: Size) -> Bool {
+  claim result == not @groups.has(driver)
+
+  while @groups.has(driver) and not tasks.is_canceled() { @watch(forever) }
+  not @groups.has(driver)
+}
+
+// Waits at most this long for a driver to exit, and logs those that have gone.
 pub fn Processes.watch(edit self, wait: Duration) {
-  tasks.limit_waits(wait, () => @children.wait())
+  limit = if @uncleared.is_empty() { wait } else { min(wait, longest_pause) }
+  tasks.limit_waits(limit, () => @children.wait())
   while @children.next() is some(event) {
     :exited(driver, result) = event else panic("a driver has no pipes")
     @trees.swap_remove(driver)
-    events.log(:exited, @rig.drivers[driver].name, describe_exit(result))
+    match (result.status, result.stop_result) {
+      (:exited(code), _) | (_, some(:exited(code))) => @note_gone(driver, "exit code {code}")
+      (:killed(signal), _) | (_, some(:killed(signal))) => @uncleared[driver] = signal
+      else => @note_gone(driver, "its exit wasn't seen")
+    }
+  }
+
+  @clear_groups()
+}
+
+fn Processes.clear_groups(edit self) {
+  // A command's arrival cancels `watch`, which mustn't keep /proc from being read.
+  groups = @uncleared.map((driver, _) => @groups[driver])
+  occupied = tasks.uncanceled(forever, () => process_group.clear(groups))
+  for driver, signal in copy @uncleared {
+    if not occupied.has(@groups[driver].id) { @note_gone(driver, "signal {signal}") }
   }
 }
 
-pub fn Processes.pid(self, driver: Size) -> Int? { Exec.pid(try @children.child(driver)) }
-
-fn describe_exit(result: exec.RunResult) -> Text {
-  match (result.status, result.stop_result) {
-    (:exited(code), _) | (_, some(:exited(code))) => "exit code {code}"
-    (:killed(signal), _) | (_, some(:killed(signal))) => "signal {signal}"
-    else => "its exit wasn't seen"
-  }
+fn Processes.note_gone(edit self, driver: Size, cause: Str) {
+  @groups.swap_remove(driver)
+  @uncleared.swap_remove(driver)
+  events.log(:exited, @rig.drivers[driver].name, cause)
 }
+
+pub fn Processes.pid(self, driver: Size) -> Int? { @groups.get(driver)?.id }

@@ -2,13 +2,13 @@
 import exec { FakeExec, FakeStreams, Script, Scripts }
 import sim
 import system { FakeDisk, FakeLog }
-import unix { first_child_pid }
+import unix { FakeProcess, first_child_pid }
 import ./kernel { Action, FakeKernel, Kernel, Move, SystemCalls, Task, watcher_pid }
 import ./rig { Driver }
 
 with Exec, Scripts = FakeExec.new(), Net = FakeStreams.new(), Log = FakeLog.new()
 with Kernel = FakeKernel { last_pid: first_child_pid - 1 }, Fs, ProcessControl = SystemCalls {}
-with FileInfo = FakeDisk.new()
+with FileInfo = FakeDisk.new(), Process = FakeProcess.new()
 
 const bus = 0
 const leader = first_child_pid
@@ -296,4 +296,20 @@ test "a stranger's group that has been given the driver's number isn't killed" {
 
   expect processes.end(bus) is :ended and not processes.is_alive(bus)
   expect not was_killed(leader) and not was_killed(helper)
+}
+
+test "a killed watcher's group is killed, and waited for, even if /proc can't be read" {
+  var processes = started()
+  Kernel.act(:die, watcher_pid)
+  Kernel.calls_until_shortage = 0
+  (answer, _) = tasks.all(
+    () => processes.end(bus),
+    () => {
+      _ = tasks.sleep(1s)
+      expect was_killed(helper) and Log.lines.is_empty()
+      Kernel.tasks.clear()
+    },
+  )
+
+  expect answer is :ended and not processes.is_alive(bus) and Log.lines.size == 1
 }

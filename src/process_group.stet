@@ -1,0 +1,55 @@
+// Kills what's left in a driver's process group, for when its watcher was killed before it could.
+import io
+import unix
+import ./process_tree { Pid, Stat, parse_pid, read_stat }
+
+// The group's id is the pid of the driver's own process, which is its leader.
+pub type ProcessGroup { pub readonly id: Pid, leader_start_time: Int? }
+
+// Returns the group of a child that has just been started, even if it has already exited.
+pub fn ProcessGroup.of(leader: Pid) -> ProcessGroup {
+  ProcessGroup { id: leader, leader_start_time: read_stat("/proc/{leader}/stat")?.start_time }
+}
+
+// Kills whatever is in these groups, and returns the ids of those in which something has yet to go.
+// It takes many at once, because finding a group's processes means reading all of /proc.
+pub fn clear(groups: [ProcessGroup]) -> List<Pid> {
+  // A group is nearly always empty by now. SIGURG finds that out, and is ignored by default.
+  occupied = groups.filter(group => send(group.id, :urg))
+  if occupied.is_empty() { return [] }
+
+  // Killing has to work without /proc.
+  before = list_processes() catch _ { Map<Pid, Stat>() }
+  var killed = List<Pid>()
+  for group in occupied {
+    if not group.is_reused(before) and send(group.id, :kill) { killed.push(group.id) }
+  }
+
+  // Nothing can fork once its group has been killed, so this misses none. Zombies have to be left
+  // out, since init may never reap them.
+  after = list_processes() catch _ { return killed }
+  killed.filter(id => after.any((_, stat) => stat.group == id and not stat.has_exited))
+}
+
+// Once a group is empty, its id may be given to a stranger. A process can't change its session
+// without leaving its group, and a driver starts in the freezer's.
+fn ProcessGroup.is_reused(self, processes: Map<Pid, Stat>) -> Bool {
+  if processes.get(@id) is some(leader) { return leader.start_time != @leader_start_time }
+  session = Process.identity().session
+  processes.any((_, stat) => stat.group == @id and stat.session != session)
+}
+
+// Returns false if the group has no process that the freezer may signal.
+pub fn send(group: Pid, signal: unix.SignalKind) -> Bool {
+  ProcessControl.signal_group(group, signal) is :done
+}
+
+fn list_processes() -> Map<Pid, Stat> {
+  var processes = Map<Pid, Stat>()
+  for name in io.list_names("/proc") {
+    pid = parse_pid(name) else continue
+    if read_stat("/proc/{pid}/stat") is some(stat) { processes[pid] = stat }
+  }
+
+  processes
+}
