@@ -5,6 +5,7 @@ import os
 import resource
 import signal
 import subprocess
+import tempfile
 from harness import PROGRAM, Rig, chain, driver, logged, replay, run_tests, state, wait_for
 
 
@@ -72,6 +73,52 @@ def test_a_log_that_cannot_be_written_does_not_stop_a_freeze():
     # Neither the earlier run's torn line nor this one's spoils the line after it.
     torn = [line for line in open("log") if not (line.startswith("{") and line.endswith("}\n"))]
     assert torn == ["x" * 10_000 + "\n", '{"time":"2\n'], torn
+
+
+def run_with_meddler(command, commands):
+    """Runs a rig whose first driver does something to the log. Returns how the freezer ended."""
+    drivers = [driver("meddler", run=["sh", "-c", f"{command}; : > done"])]
+    with Rig(drivers + [driver(f"i{i}", ["meddler"]) for i in range(150)]) as rig:
+        wait_for(lambda: os.path.exists("done"))
+        for line in commands:
+            rig.ask(line, {"freeze": "ok: frozen", "thaw": "ok: running", "quit": "ok: ended"}[line])
+        return rig.process.wait(30), open("errors").read()
+
+
+def test_the_lines_of_a_removed_log_go_to_standard_error():
+    code, errors = run_with_meddler("rm -f log", ["freeze", "thaw", "quit"])
+    assert code == 3 and errors.endswith("freezer: the log is incomplete\n"), (code, errors)
+    assert errors.count('"msg":"resumed","driver":"i') == 150 and not os.path.exists("log")
+
+
+def test_a_file_that_is_moved_over_the_log_is_left_as_it_is():
+    open("other", "w").close()
+    code, errors = run_with_meddler("mv other log", ["freeze", "quit"])
+    assert code == 3 and "run_ended" in errors and os.path.getsize("log") == 0, (code, errors)
+
+
+def test_a_renamed_log_holds_every_line():
+    assert run_with_meddler("mv log old", ["freeze", "quit"]) == (0, "") and not os.path.exists("log")
+    os.rename("old", "log")
+    messages = [entry["msg"] for entry in logged()]
+    assert (messages[0], messages[-1], messages.count("started")) == ("run_began", "run_ended", 151)
+    replay()
+
+
+def test_an_emptied_log_goes_on():
+    assert run_with_meddler(": > log", ["freeze", "quit"]) == (0, "")
+    assert logged()[-1]["msg"] == "run_ended"
+
+
+def test_a_log_that_never_had_a_name_is_written():
+    with open("rig.json", "w") as file:
+        json.dump({"drivers": chain(1)}, file)
+    with tempfile.TemporaryFile(dir=".") as log:
+        for path in [f"/dev/fd/{log.fileno()}", "/dev/null"]:
+            result = subprocess.run(
+                [PROGRAM, "run", "rig.json", "--log", path], input=b"", capture_output=True, pass_fds=[log.fileno()])
+            assert (result.returncode, result.stderr) == (0, b""), result
+        assert b"run_ended" in log.read()
 
 
 run_tests(globals())
