@@ -64,7 +64,7 @@ test "a log can't send the terminal control characters" {
 }
 
 // How a driver came not to be running before a thaw.
-type Cause = frozen | swapped | died_frozen | died_running | unstarted
+type Cause = frozen | swapped | died_frozen | just_killed | died_running | unstarted
 
 // Returns what the log says of it before the thaw, and then at its turn.
 fn Cause.steps(self, name: Str) -> (Text, Text) {
@@ -74,6 +74,10 @@ fn Cause.steps(self, name: Str) -> (Text, Text) {
     :frozen => (stopped, "resuming {name}, resumed {name}")
     :swapped => ("{stopped}, ending {name}, exited {name}", started)
     :died_frozen => (stopped, "resuming {name}, found_dead {name}, exited {name}, {started}")
+    :just_killed => (
+      stopped,
+      "resuming {name}, found_dead {name}, starting {name}, exited {name}, started {name}",
+    )
     :died_running => ("started {name}, exited {name}", started)
     :unstarted => ("start_failed {name}", started)
   }
