@@ -14,6 +14,11 @@ pub fn ProcessGroup.of(leader: Pid) -> ProcessGroup {
 // Kills whatever is in these groups, and returns the ids of those in which something has yet to go.
 // It takes many at once, because finding a group's processes means reading all of /proc.
 pub fn clear(groups: [ProcessGroup]) -> List<Pid> {
+  // A group is only killed just after it has been checked for a stranger.
+  claim before send(id, signal) {
+    signal is :urg or (last ProcessGroup.is_reused(group, _) returned false and group.id == id)
+  }
+
   // A group is nearly always empty by now. SIGURG finds that out, and is ignored by default.
   occupied = groups.filter(group => send(group.id, :urg))
   if occupied.is_empty() { return [] }

@@ -39,6 +39,8 @@ const longest_pause = 20ms
 
 pub Processes is Drivers {
   fn start(edit self, driver: Size) -> Drivers.start {
+    claim before exec.start(_, _) { Processes.wait_until_gone(_, driver) returned true }
+
     // The driver has died, so its old processes are killed without being asked to exit.
     if not @wait_until_gone(driver) { return :canceled }
     run = @rig.drivers[driver].run
@@ -65,6 +67,8 @@ pub Processes is Drivers {
   }
 
   fn stop(edit self, driver: Size) -> Drivers.stop {
+    claim last Processes.halt(_, driver) returned answer and answer == result
+
     // A consumer's watcher may have been killed since it stopped, and the kernel then wakes what's
     // left. Only those are asked, as after a stop `watch` takes time in proportion to the rig.
     for consumer in copy @consumers.get(@rig.drivers[driver].name) else [] {
@@ -129,6 +133,9 @@ pub Processes is Drivers {
   fn is_alive(self, driver: Size) -> Bool { @groups.has(driver) }
 
   fn probe(self, driver: Size) -> Drivers.probe {
+    claim (result is :present) == (ProcessTree.has_died returned false)
+    claim (result is :unknown) == (ProcessTree.has_died failed _)
+
     tree = @trees.get(driver) else return :dead
     if (tree.has_died() catch _ { return :unknown }) { :dead } else { :present }
   }

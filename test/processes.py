@@ -395,6 +395,24 @@ def test_a_watcher_that_is_killed_during_a_freeze_holds_up_the_providers():
         assert has_gone(helper) and replay()[-1] == "state: bus frozen, disk down, slow frozen"
 
 
+def test_a_freeze_waits_for_what_is_left_of_a_driver_that_a_rollback_found_dead():
+    os.mkfifo("gate")
+    with Rig([driver("disk", run=STUCK), driver("fs", ["disk"], HELPED)], timeout="2s") as rig:
+        pids = rig.pids()
+        wait_for(lambda: children(pids["disk"]))
+        helper = helper_of(pids["fs"])
+        rig.send("freeze")
+        wait_for(lambda: '"stopping","driver":"disk"' in open("log").read())
+        with slow_to_go(helper):
+            os.kill(watcher_of(pids["fs"]), signal.SIGKILL)
+            rig.expect_reply("failed: disk didn't stop in time, so the freeze was undone")
+            open("gate", "w").close()
+            rig.ask("freeze", "failed: fs can't be checked: it has yet to go, so the freeze was undone")
+            assert actions() == ["stop_failed fs"]
+        rig.ask("freeze", "ok: frozen")
+        assert has_gone(helper) and replay()[-1] == "state: disk frozen, fs down"
+
+
 def test_a_killed_watcher_costs_no_process_outside_its_group():
     script = "setsid sleep 60 & echo $! > escaped; sleep 60 & echo $! > helper; wait"
     with Rig([driver("disk", run=["sh", "-c", script]), driver("other", run=HELPED)]) as rig:
