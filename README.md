@@ -29,12 +29,16 @@ The dependency file gives each driver's name, its command, and the drivers that 
 | Command | What it does |
 |-|-|
 | `freeze` | Stops each driver, with every process that it started, and waits for the kernel to confirm. Each has `--timeout` to stop, which is 5s by default. It also fails if something else has resumed a driver that had stopped. |
-| `thaw` | Resumes the frozen drivers, and starts any that has exited at its turn. If one can't be started, those after it stay frozen until another `thaw`. |
+| `thaw` | Resumes the frozen drivers, and starts any that has exited or been killed, at its turn and once its old processes have gone. If one can't be started, those after it stay frozen until another `thaw`. |
 | `swap DRIVER` | Kills a frozen driver, so that the next `thaw` starts the build that's then on the disk. |
 | `status` | Lists each driver's state (running, frozen or down) and pid. |
 | `quit` | Ends the drivers, consumers first. So do the end of the input, SIGINT, SIGTERM and SIGHUP. |
 
 Each reply is one line that begins with `ok:` or `failed:`, so a script can wait for it before it takes a snapshot. The drivers print to standard error.
+
+A thaw or a rollback also resumes a process that someone else had stopped, such as a driver that you had paused.
+
+Each driver runs below a watcher, a process named stet-exec. If that's killed, the driver dies, and the freezer kills whatever is left in its process group. A process that had left the group, as under `setsid` or `timeout`, can't be told from a stranger, so it's left. It may run on after `ok: frozen` and `quit`, or stay stopped if the rig was frozen. So may a helper whose watcher is killed in the instant that the driver starts (see NOTES.md).
 
 A driver needs no code of its own for this, since it's stopped by SIGSTOP. But don't wrap it in `script` or `gdb`, which react to that (see NOTES.md). One fails to stop if it's stuck in the kernel, as examples/stuck.py is on purpose:
 
@@ -48,12 +52,14 @@ Each run adds a JSON line to the log for every command, action and result. `repl
     out/freezer replay rig.log
     head -n 15 rig.log | out/freezer replay -
 
+If the log's file is removed during a run, or another is moved over it, each later line goes to standard error and counts as lost. No new file is made. A log that's renamed or emptied goes on, and so does one that had no name when the run began.
+
 The exit code is 1 if the rig didn't start, its input or output broke, or a replay found a problem. It's 2 for a bad option or file, and 3 if log lines were lost. A command that fails doesn't change it. After a signal, the freezer ends by that signal instead.
 
 ## What's proved
 These hold for any rig, and any answers that the drivers give. They're about the requests that src/freezer.stet makes, and what's said of them.
-- A freeze asks a provider to stop only once each of its running consumers has confirmed that it has stopped or died. It succeeds only when every running driver has confirmed, and every frozen one has been seen to be still after the last of those stops.
-- A freeze fails only if a stop isn't confirmed, or a frozen driver can't be seen to be still. It then asks no other driver to stop, takes back any unconfirmed request, and resumes exactly the drivers that it had frozen, once each and newest first.
+- A freeze asks a provider to stop only once each of its running consumers has confirmed that it has stopped or died. It succeeds only when every running driver has confirmed, and every one that's frozen or down has been seen to be still or gone after the last of those stops.
+- A freeze fails only if a stop isn't confirmed, or such a driver can't be seen to be still or gone. It then asks no other driver to stop, takes back any unconfirmed request, and resumes exactly the drivers that it had frozen, once each and newest first.
 - A thaw only resumes or starts a driver once each of its providers has been resumed, started or, if it was already running, checked for an exit. It only succeeds once that's so of every driver.
 - No series of commands leaves a consumer recorded as running on a frozen provider.
 - A shutdown ends a provider only once its consumers have gone, and resumes nothing.
@@ -61,11 +67,12 @@ These hold for any rig, and any answers that the drivers give. They're about the
 - `freeze` and `thaw` are only answered with success if they got through every driver.
 - No driver is started, stopped or resumed until the dependency file has been accepted.
 
-These hold for any answers that the kernel gives. They're about how src/processes.stet and src/process_tree.stet carry a request out.
-- A driver only counts as stopped once two passes in a row have walked every process that /proc lists for it, met the same ones, and found every thread still. A signal or a read that fails makes the stop fail.
-- A driver only counts as resumed if the kernel accepted a SIGCONT for its own process. Resuming a process is only given up if the kernel refuses SIGCONT itself.
+These hold for any answers that the kernel gives. They're about how src/processes.stet, src/process_tree.stet and src/process_group.stet carry a request out.
+- A driver only counts as stopped once two passes in a row have walked every process that /proc lists for it, met the same ones, and found every thread still, and its watcher has then been seen to be alive. A signal or a read that fails makes the stop fail.
+- A driver only counts as resumed if the kernel accepted a SIGCONT for its own process, and a look just before hadn't found it dead. Resuming a process is only given up if the kernel refuses SIGCONT itself.
 - Every process that was sent SIGSTOP is remembered, even if the stop then fails. Resuming the driver, or taking the stop back, sends SIGCONT to just the remembered ones, latest first.
-- While it waits for a driver to stop, the freezer asks for no pause that reaches past the timeout. It doesn't call the driver too slow before then.
+- While it polls for a driver to stop, the freezer asks for no pause that reaches past the timeout. It doesn't call the driver too slow before then. Waiting for the watcher of a driver that has died isn't covered.
+- A driver is only started again once its old processes are recorded as gone. A process group is only killed after a check that its id hasn't been reused. That the record and the check are right is only tested.
 
 The proofs stop at the helpers that read /proc, and at the choice of which processes belong to which driver. They don't say how Linux behaves, so they don't show that two such passes can't miss a process. Nor can they keep another process from stopping, resuming or killing a driver. NOTES.md says what happens then.
 
@@ -76,8 +83,10 @@ The start order is checked on every run: a rig is only made if it has every decl
 - Reading /proc, and telling a process that has gone from an error.
 - That nothing in a stopped driver runs, that a driver which can stop does, and that children are resumed before their parents. These are tried on a model of the kernel, src/kernel.tests, where processes fork, block and exit between any two reads, and where each call of a stop fails in turn. The scripts in test/ try the first two on real processes.
 - That the second look at a frozen driver finds a process that has been woken, and keeps to the timeout.
+- That a driver which has been killed is found dead, and that a healthy one isn't.
+- That a killed watcher's group has gone before a freeze, a thaw or a shutdown goes on, and that nothing outside it is killed. This and the last are tried on the model and on real processes. Reused ids are only tried on the model.
 - Starting and ending a driver's processes, noticing an exit, and that `--timeout` is the timeout that's used.
 - Reading the file, and accepting every valid one.
-- Reading commands, the wording of replies, writing the log's lines to the file, the lines for commands, replies and exits, and the replay.
+- Reading commands, the wording of replies, writing the log's lines to the file, noticing that it has been removed, the lines for commands, replies and exits, and the replay.
 
-On four cores, a rig of 3,000 idle drivers starts in about 4 s, and freezes and thaws again in about 4 s.
+On four cores, a rig of 3,000 idle drivers starts in about 6 s, and freezes and thaws again in about 4.5 s.
