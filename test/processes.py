@@ -435,7 +435,7 @@ def test_a_driver_that_kills_its_watcher_while_the_rig_starts_leaves_no_helper()
     # The helper removes the witness if it's still running once the rig is said to be frozen.
     script = """
 (for n in $(seq 300); do if grep -q 'ok: frozen' log; then rm witness; exit; fi; sleep 0.01; done) &
-sleep 0.03
+until grep -q '"started","driver":"disk"' log; do sleep 0.01; done
 kill -9 $PPID
 wait"""
     open("witness", "w").close()
