@@ -145,7 +145,10 @@ fn Processes.halt(edit self, driver: Size) -> Drivers.stop {
   // **Only the kernel confirms a stop,** and an error is never taken for an answer.
   claim (result is :stopped) == (ProcessTree.advance_stop returned :stopped)
   claim (result is :failed(_)) == (ProcessTree.advance_stop failed _)
-  claim if result is :dead { not @groups.has(driver) }
+  claim if result is :dead {
+    not @groups.has(driver)
+      and ((old self).has_exited(driver) or ProcessTree.advance_stop returned :dead)
+  }
 
   // **The timeout.** No pause reaches past it, and a driver is only too slow once it has passed.
   claim before pause_for(time) {
@@ -157,6 +160,10 @@ fn Processes.halt(edit self, driver: Size) -> Drivers.stop {
   deadline = Clock.monotonic() + @timeout
   var pause = first_pause
   while @groups.has(driver) {
+    invariant if @has_exited(driver) {
+      (old self).has_exited(driver) or ProcessTree.advance_stop returned :dead
+    }
+
     // The clock is read first, so that there's always one last look after the deadline.
     time_left = deadline - Clock.monotonic()
 
@@ -182,6 +189,10 @@ fn Processes.halt(edit self, driver: Size) -> Drivers.stop {
   }
 
   :dead
+}
+
+spec fn Processes.has_exited(self, driver: Size) -> Bool {
+  not @groups.has(driver) or not @trees.has(driver) or @uncleared.has(driver)
 }
 
 fn Processes.advance_stop(edit self, driver: Size) -> process_tree.Progress {
@@ -248,6 +259,10 @@ pub fn Processes.watch(edit self, wait: Duration) {
 }
 
 fn Processes.clear_groups(edit self) {
+  claim every driver: Size {
+    if @has_exited(driver) { (old self).has_exited(driver) }
+  }
+
   // A command's arrival cancels `watch`, which mustn't keep /proc from being read.
   groups = @uncleared.map((driver, _) => @groups[driver])
   occupied = tasks.uncanceled(forever, () => process_group.clear(groups))
