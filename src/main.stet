@@ -15,7 +15,7 @@ import ./process_group
 import ./process_tree
 import ./processes { Processes }
 import ./replay { Replay }
-import ./rig { Rig }
+import ./rig { Rig, Timeout }
 import ./session
 
 // Freezes and thaws a rig of driver processes in dependency order.
@@ -28,8 +28,6 @@ data RunOptions {
   log: cli.File,          // the file to add the log to
   timeout: Timeout = 5s,  // how long each driver has to stop
 }
-
-type Timeout = Duration where it > 0s
 
 Command is cli.Cli
 

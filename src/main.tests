@@ -1,6 +1,6 @@
 // These tests run the real main on a simulated machine. The scripts in test/ use real processes.
 import exec
-import server/scenarios { CommandResult, read_file, run_command }
+import server/scenarios { CommandResult, read_file, run_command, write_file }
 
 const good = `
   {"drivers": [
@@ -62,6 +62,63 @@ test "a timeout that no driver could meet is refused" with scenarios {
   with_tool(() => {
     expect run_command("run good --log log --timeout 0s").exit_code == 2
     expect read_file("log") is none
+  })
+}
+
+fn write_rig(fields: Str) {
+  write_file("rig", "\{\"drivers\": [\{\"name\": \"bus\", \"run\": [\"sim\"], {fields}}]}")
+}
+
+test "check runs no ready command" with scenarios {
+  with_tool(() => {
+    write_rig(`"ready": ["ping"], "ready_within": "1m30s"`)
+    expect run_command("check rig") == CommandResult { stdout: "bus\n" }
+    expect Exec.calls.is_empty()
+  })
+}
+
+test "a bad ready or ready_within rejects the file, and is named" with scenarios {
+  (fields, reason) = each(
+    (`"ready": []`, `"drivers[0].ready": must name a program`),
+    (`"ready": null`, `"drivers[0].ready": is null`),
+    (`"ready_within": "10s"`, `"drivers[0]": has ready_within without ready`),
+    (`"ready": ["ping"], "ready_within": 10`, `"drivers[0].ready_within": must be a string`),
+    (`"ready": ["ping"], "ready_within": null`, `"drivers[0].ready_within": is null`),
+    (
+      `"ready": ["ping"], "ready_within": "0s"`,
+      `"drivers[0].ready_within": must be a time above zero, such as 250ms or 30s`,
+    ),
+  )
+
+  with_tool(() => {
+    write_rig(fields)
+    expect run_command("check rig")
+      == CommandResult { exit_code: 2, stderr: "freezer: rig: {reason}\n" }
+  })
+}
+
+test "ready_within takes just the times that --timeout does" with scenarios {
+  time = each(
+    "1us",
+    "1.5s",
+    "1h30m",
+    "PT1S",
+    "1000y",
+    "0s",
+    "0",
+    "5",
+    "-1s",
+    "1ns",
+    "1500ns",
+    "30000y",
+    "40000y",
+    "100000y",
+    "soon",
+  )
+  with_tool(() => {
+    write_rig("\"ready\": [\"ping\"], \"ready_within\": \"{time}\"")
+    is_refused = run_command("run missing --log log --timeout={time}") != Rejected.missing.result()
+    expect run_command("check rig").exit_code == if is_refused { 2 } else { 0 }
   })
 }
 

@@ -1,4 +1,5 @@
 // The dependency file, and the order that it puts the drivers in.
+import cli
 import graph
 import json { Json }
 
@@ -12,8 +13,32 @@ fn is_name(text: Str) -> Bool {
 // A program, and then its arguments.
 pub type CommandLine = List<Text> where it.size > 0, "must name a program"
 
-// `needs` names the driver's providers.
-pub data Driver { name: Name, run: CommandLine, needs: List<Name> = [] }
+pub type Timeout = Duration where it > 0s
+
+pub type TimeoutText = Text
+  where parse_timeout(it) is not none, "must be a time above zero, such as 250ms or 30s"
+
+data TimeoutOption is cli.Cli { timeout: Timeout }
+
+// The command line's own parser reads it, so that it's written just as `--timeout` is.
+fn parse_timeout(text: Str) -> Timeout? {
+  cli.parse<TimeoutOption>("freezer", ["--timeout={text}"]).timeout catch _ { none }
+}
+
+pub data Driver {
+  name: Name,
+  run: CommandLine,
+  needs: List<Name> = [],      // These are its providers.
+  ready: CommandLine? = none,  // This exits with 0 once the driver can serve its consumers.
+  ready_within: TimeoutText? = none,
+} where ready is not none or ready_within is none, "has ready_within without ready"
+
+pub Driver is Json { null_is_none = false }
+
+pub fn Driver.time_to_get_ready(self) -> Duration {
+  written = @ready_within else return 30s
+  parse_timeout(written) else panic("it was checked as it was read")
+}
 
 data DependencyFile is Json { drivers: List<Driver> }
 

@@ -36,6 +36,18 @@ test "a malformed driver is rejected" {
   expect parse("\{\"drivers\": [{entry}]}") fails json.Error { .. }
 }
 
+fn parse_one(fields: Str) -> Driver {
+  parse("\{\"drivers\": [\{\"name\": \"a\", \"run\": [\"sim\"], {fields}}]}").drivers[0]
+}
+
+test "a driver has 30 s to get ready, unless the file gives a time" {
+  expect parse_one(`"needs": []`).ready is none
+  expect parse_one(`"ready": ["ping", "a"]`).ready == ["ping", "a"]
+  expect parse_one(`"ready": ["ping"]`).time_to_get_ready() == 30s
+  expect parse_one(`"ready": ["ping"], "ready_within": "300ms"`).time_to_get_ready() == 300ms
+  expect parse_one(`"ready": ["ping"], "ready_within": "1m30s"`).time_to_get_ready() == 90s
+}
+
 test "a name can be as long as the log keeps, and no longer" {
   expect is_name("a".repeat(1000)) and not is_name("a".repeat(1001))
 }
