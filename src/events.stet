@@ -11,6 +11,9 @@ pub table Event | message: LogLine | level: logging.Level = :info {
   starting      | "starting"
   started       | "started"
   start_failed  | "start_failed"   | :error
+  awaiting      | "awaiting"
+  ready         | "ready"
+  not_ready     | "not_ready"      | :error
   stopping      | "stopping"
   stopped       | "stopped"
   timed_out     | "timed_out"      | :error

@@ -6,9 +6,14 @@ import ./events { Event }
 
 data Entry is Json { time: Text, msg: Event, driver: Text?, detail: Text? }
 
-type Phase = running | stopping | frozen | down
+type Phase = starting | running | stopping | frozen | down
 
-type Tracked { phase: Phase = :down, providers: List<Text> = [], consumers: List<Text> = [] }
+type Tracked {
+  phase: Phase = :down,
+  is_awaited: Bool = false,  // It has had no `ready` since `awaiting`, whatever else has happened.
+  providers: List<Text> = [],
+  consumers: List<Text> = [],
+}
 
 // What the current command has seen that lets a consumer run while its provider is down.
 type Excuses {
@@ -47,7 +52,7 @@ fn Replay.broken_rules(self, event: Event, name: Str) -> List<Text> {
   driver = @drivers.get(name) else return []
   match event {
     :stopping => driver.consumers
-      .filter(consumer => @drivers[consumer].phase is :running | :stopping)
+      .filter(consumer => @drivers[consumer].phase is :starting | :running | :stopping)
       .map(consumer => "{name} is stopped before its consumer {consumer}")
     :resuming | :starting | :found_running => driver.providers
       .filter(provider => @holds_up_consumers(provider))
@@ -57,8 +62,9 @@ fn Replay.broken_rules(self, event: Event, name: Str) -> List<Text> {
 }
 
 fn Replay.holds_up_consumers(self, provider: Str) -> Bool {
+  if @drivers[provider].is_awaited and not @excuses.is_freeze { return true }
   match @drivers[provider].phase {
-    :running => false
+    :starting | :running => false
     :stopping | :frozen => true
     :down => not (@excuses.is_freeze or @excuses.just_exited.has(provider))
   }
@@ -75,6 +81,10 @@ fn Replay.apply(edit self, entry: Entry, name: Str) {
     @drivers.get_or_insert(name, Tracked {}).providers.push(provider)
   }
 
+  if entry.msg is :awaiting | :ready {
+    @drivers.get_or_insert(name, Tracked {}).is_awaited = entry.msg is :awaiting
+  }
+
   if phase_after(entry.msg) is some(phase) {
     @drivers.get_or_insert(name, Tracked {}).phase = phase
   }
@@ -83,11 +93,12 @@ fn Replay.apply(edit self, entry: Entry, name: Str) {
 // Returns none for an event that leaves a driver as it was.
 fn phase_after(event: Event) -> Phase? {
   match event {
-    :started | :resumed | :stop_canceled | :found_running => :running
+    :awaiting => :starting
+    :started | :ready | :resumed | :stop_canceled | :found_running => :running
     :stopping => :stopping
     :stopped => :frozen
     :start_failed | :found_dead | :exited => :down
-    :starting | :resuming | :ending | :timed_out | :stop_failed => none
+    :starting | :not_ready | :resuming | :ending | :timed_out | :stop_failed => none
     :run_began | :depends | :command | :reply | :run_ended => none
   }
 }

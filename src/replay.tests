@@ -99,3 +99,48 @@ test "a provider's exit is no problem in a rollback, or once its turn in a thaw 
   )
   expect findings(steps) == ["state: bus down, disk running"]
 }
+
+const awaited = "{frozen}, ending bus, exited bus, command, starting bus, started bus, awaiting bus"
+
+test "a driver is starting from when it's awaited until it's ready or down" {
+  expect findings(awaited) == ["state: bus starting, disk frozen"]
+  expect findings("{awaited}, ready bus, resuming disk, resumed disk")
+    == ["state: bus running, disk running"]
+  expect findings("{awaited}, not_ready bus, ending bus") == ["state: bus starting, disk frozen"]
+  expect findings("{awaited}, {each("not_ready bus, exited bus", "exited bus, not_ready bus")}")
+    == ["state: bus down, disk frozen"]
+}
+
+test "a consumer that runs before its provider is ready is a problem, even if that has exited" {
+  // In the second, the provider's earlier build was running during this same command.
+  before = each(awaited, "command, exited bus, starting bus, started bus, awaiting bus")
+  meanwhile = each("", ", not_ready bus", ", exited bus", ", exited bus, not_ready bus, command")
+  found = findings("{before}{meanwhile}, {each("starting", "resuming")} disk")
+  expect found.size == 2 and found[0].ends_with("disk runs before its provider bus")
+}
+
+test "a provider that wasn't ready is no problem in a rollback, or once a later start is ready" {
+  failed = "exited bus, command, started bus, awaiting bus, exited bus, not_ready bus, command"
+  expect findings("{failed}, stopping disk, stopped disk, resuming disk, resumed disk")
+    == ["state: bus down, disk running"]
+  expect findings("{failed}, started bus, awaiting bus, ready bus, exited bus, starting disk")
+    == ["state: bus down, disk running"]
+}
+
+test "a provider that's stopped while its consumer is starting is a problem" {
+  expect findings("awaiting disk, stopping bus")[0]
+    == "problem at line 6: bus is stopped before its consumer disk"
+}
+
+test "a replay follows a chain of drivers through their waits" {
+  steps = [
+    "run_began", "depends bus power", "depends disk bus",
+    "starting power", "started power", "awaiting power", "ready power",
+    "starting bus", "started bus", "awaiting bus", "exited bus", "not_ready bus",
+    "starting disk", "started disk", "awaiting disk",
+  ]
+  expect findings(steps.join(", ")) == [
+    "problem at line 17: disk runs before its provider bus",
+    "state: bus down, disk starting, power running",
+  ]
+}
