@@ -1,7 +1,22 @@
-// Kills what's left in a driver's process group, for when its watcher was killed before it could.
+// Starts a driver or a try in a process group, and kills what's left in that, for when its watcher
+// was killed before it could.
+import exec
 import io
 import unix
 import ./process_tree { Pid, Stat, parse_pid, read_stat }
+import ./rig { CommandLine }
+
+pub data Unstartable { reason: Text }
+
+// The watcher kills whatever the child started, as soon as the child has exited.
+pub fn launch(command: CommandLine, output: exec.Stdio, error: exec.Stdio) -> exec.Child {
+  options = exec.Start { output, error, group: :tree(0s) }
+  match exec.start(exec.any_program(command[0], command[1..]), options) {
+    :started(child) => child
+    :not_runnable => fail Unstartable { reason: "{command[0]}: it isn't a program" }
+    :failed(reason) => fail Unstartable { reason: "{command[0]}: {reason}" }
+  }
+}
 
 // The group's id is the pid of the driver's own process, which is its leader.
 pub type ProcessGroup { pub readonly id: Pid, leader_start_time: Int? }
@@ -9,6 +24,11 @@ pub type ProcessGroup { pub readonly id: Pid, leader_start_time: Int? }
 // Returns the group of a child that has just been started, even if it has already exited.
 pub fn ProcessGroup.of(leader: Pid) -> ProcessGroup {
   ProcessGroup { id: leader, leader_start_time: read_stat("/proc/{leader}/stat")?.start_time }
+}
+
+// This is for when /proc can't be read. The group can still be cleared once its leader has gone.
+pub fn ProcessGroup.of_unknown(leader: Pid) -> ProcessGroup {
+  ProcessGroup { id: leader, leader_start_time: none }
 }
 
 // Kills whatever is in these groups, and returns the ids of those in which something has yet to go.

@@ -44,11 +44,8 @@ pub Processes is Drivers {
     // The driver has died, so its old processes are killed without being asked to exit.
     if not @wait_until_gone(driver) { return :canceled }
     run = @rig.drivers[driver].run
-    options = exec.Start { output: :conn(@output), error: :inherit, group: :tree(0s) }
-    child = match exec.start(exec.any_program(run[0], run[1..]), options) {
-      :started(started) => started
-      :not_runnable => return :failed("{run[0]}: it isn't a program")
-      :failed(reason) => return :failed("{run[0]}: {reason}")
+    child = process_group.launch(run, output: :conn(@output), error: :inherit) catch e {
+      return :failed(e.reason)
     }
 
     pid = Exec.pid(child)
