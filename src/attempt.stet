@@ -10,6 +10,25 @@ pub unique type Attempt { child: exec.Child, group: ProcessGroup } must finish
 
 pub type Ending = exited(Int) | killed(signal: Int) | cut_short | unseen
 
+fn Ending.text(self) -> Text {
+  match self {
+    :exited(code) => "ended with exit code {code}"
+    :killed(signal) => "ended with signal {signal}"
+    :cut_short => "was cut short"
+    :unseen => "wasn't seen to end"
+  }
+}
+
+// Says how the last try ended. If it was cut short, the one before it says more about the driver.
+pub fn describe(last: Ending?, previous: Ending?) -> Text {
+  match (last, previous) {
+    (none, _) => "no try was made"
+    (some(:cut_short), some(earlier)) =>
+      "the last try was cut short, after one that {earlier.text()}"
+    (some(ending), _) => "the last try {ending.text()}"
+  }
+}
+
 pub fn Attempt.start(command: CommandLine) -> Attempt {
   child = process_group.launch(command, output: :discard, error: :discard)
   leader = Pid.of(Exec.pid(child)) else panic("a child has a pid until it's waited for")

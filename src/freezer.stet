@@ -7,6 +7,10 @@ pub port Drivers {
   // Waits for the driver's old processes to go first.
   start(driver: Size) within forever -> started(pid: Int) | failed(Text)
 
+  // Tries the ready command of a driver that has just been started, until it passes. Every try has
+  // gone by the time that this returns. `last_try` says how the last one ended.
+  await_ready(driver: Size) within forever -> ready | not_ready(Setback, last_try: Text)
+
   // Only :stopped and :dead confirm that it isn't running. After any other answer it may be partly
   // stopped, or may stop later, until `cancel_stop` is called.
   stop(driver: Size) within forever -> stopped | dead | too_slow | failed(Text)
@@ -28,6 +32,18 @@ pub port Drivers {
   // Asks the kernel about the driver, which may have exited or been killed while it counts as
   // alive.
   probe(driver: Size) within forever -> present | dead | unknown
+}
+
+// Why a wait for a driver to be ready was given up.
+pub type Setback = exited | too_slow | unstartable(reason: Text)
+
+// This follows the driver's name.
+fn Setback.reason(self) -> Text {
+  match self {
+    :exited => "exited before it was ready"
+    :too_slow => "wasn't ready in time"
+    :unstartable(cause) => "has a ready command that can't be started: {cause}"
+  }
 }
 
 // A driver is down if it has no process.
@@ -244,7 +260,8 @@ spec fn after_freeze(before: State, driver: Size) -> State {
 }
 
 // Gets every driver running, providers first, by resuming those that are frozen and starting those
-// that are down. If one can't be started, this returns it, and leaves the later ones as they are.
+// that are down. If one can't be started or doesn't get ready, this returns it, and leaves the
+// later ones as they are.
 pub fn Freezer.thaw(edit self) -> Obstacle? {
   // **Providers resume first.** So does every other driver that's earlier in the start order.
   claim before Drivers.resume(driver) {
@@ -270,7 +287,13 @@ pub fn Freezer.thaw(edit self) -> Obstacle? {
     Drivers.start(obstacle.driver) called and not has_woken(obstacle.driver)
   }
 
-  claim Drivers.stop never called and Drivers.cancel_stop never called and Drivers.end never called
+  claim Drivers.stop never called and Drivers.cancel_stop never called
+
+  // It only ends a driver that it has started, and that didn't get ready.
+  claim before Drivers.end(driver) {
+    Drivers.start(driver) returned :started(_)
+      and Drivers.await_ready(driver) returned :not_ready(_, _)
+  }
 
   claim @rig == old @rig
   claim every driver in 0..@states.size {
@@ -293,6 +316,11 @@ pub fn Freezer.thaw(edit self) -> Obstacle? {
     if @states[driver] is :down {
       if start(@rig, driver) is some(cause) {
         return Obstacle { driver, reason: "can't be started: {cause}" }
+      }
+
+      if @rig.drivers[driver].ready is not none and await_ready(@rig, driver) is some(setback) {
+        if Drivers.is_alive(driver) { end(@rig, driver) }
+        return Obstacle { driver, reason: setback.reason() }
       }
 
       @states[driver] = :running
@@ -476,6 +504,22 @@ fn start(rig: Rig, driver: Size) -> Text? {
 
   log(rig, :start_failed, driver, cause)
   cause
+}
+
+// Returns why the driver didn't get ready, or none if it did.
+fn await_ready(rig: Rig, driver: Size) -> Setback? {
+  log(rig, :awaiting, driver)
+  match Drivers.await_ready(driver) {
+    :ready => {
+      log(rig, :ready, driver)
+      none
+    }
+    :not_ready(setback, last_try) => {
+      log(rig, :not_ready, driver, "it {setback.reason()}, and {last_try}")
+      setback
+    }
+    :timed_out | :canceled | :malformed => panic("nothing cancels the wait for a driver")
+  }
 }
 
 fn cancel_stop(rig: Rig, driver: Size) {

@@ -7,6 +7,8 @@ shared type FakeDrivers {
   stuck: Set<Int> = Set(),       // These don't stop.
   unreported: Set<Int> = Set(),  // These have died, but their watchers have yet to say so.
   broken: Set<Int> = Set(),      // These don't start.
+  unready: Set<Int> = Set(),     // These never pass their ready commands.
+  unchecked: Set<Int> = Set(),   // These haven't passed one since they were last started.
   wakes: List<(Int, Int)> = [],  // As the first is asked to stop, it sends SIGCONT to the second.
   actions: List<Text> = [],
 }
@@ -21,7 +23,15 @@ FakeDrivers is Drivers {
     if @broken.has(driver) { return :failed("no such file") }
     @states[driver] = :running
     @unreported.swap_remove(driver)
+    @unchecked.add(driver)
     :started(100 + driver)
+  }
+
+  fn await_ready(edit self, driver: Size) -> Drivers.await_ready {
+    @actions.push("await {driver}")
+    if @unready.has(driver) { return :not_ready(:too_slow, "the last try failed") }
+    @unchecked.swap_remove(driver)
+    :ready
   }
 
   fn stop(edit self, driver: Size) -> Drivers.stop {
@@ -75,13 +85,23 @@ const fs = 3
 // These are (consumer, provider).
 const dependencies = [(disk, bus), (net, bus), (fs, disk), (fs, net)]
 
-fn running_rig() -> Freezer {
-  var freezer = Freezer.new(Rig.of([
+// The drivers in `awaited` have ready commands.
+fn new_rig(awaited: [Position] = []) -> Freezer {
+  var drivers: List<Driver> = [
     Driver { name: "bus", run: ["sim"] },
     Driver { name: "disk", run: ["sim"], needs: ["bus"] },
     Driver { name: "net", run: ["sim"], needs: ["bus"] },
     Driver { name: "fs", run: ["sim"], needs: ["disk", "net"] },
-  ]))
+  ]
+  for driver in awaited {
+    drivers[driver] = Driver { ..drivers[driver], ready: ["ping"] }
+  }
+
+  Freezer.new(Rig.of(drivers))
+}
+
+fn running_rig() -> Freezer {
+  var freezer = new_rig()
   expect freezer.thaw() is none
   expect new_actions() == "start 0, start 1, start 2, start 3"
   Log.lines.clear()
@@ -215,6 +235,47 @@ test "shutting down ends consumers first, and resumes nothing" {
   expect new_actions() == "end 3, end 1, end 0"
 }
 
+test "a driver with a ready command is awaited whenever it's started, and not when it's resumed" {
+  var freezer = new_rig([bus, net])
+  expect freezer.thaw() is none
+  expect new_actions() == "start 0, await 0, start 1, start 2, await 2, start 3"
+  expect Log.lines[..4] == [
+    `info: starting driver="bus"`,
+    `info: started driver="bus" detail="pid 100"`,
+    `info: awaiting driver="bus"`,
+    `info: ready driver="bus"`,
+  ]
+
+  expect freezer.freeze() is none and freezer.swap(net) and new_actions() != ""
+  expect freezer.thaw() is none
+  expect new_actions() == "resume 0, resume 1, start 2, await 2, resume 3"
+}
+
+test "a driver that doesn't get ready is ended, and later ones stay frozen until it does" {
+  var freezer = new_rig([disk])
+  expect freezer.thaw() is none and freezer.freeze() is none and freezer.swap(disk)
+  _ = new_actions()
+  (setback, reason) = each(
+    (Setback.exited, "exited before it was ready"),
+    (Setback.too_slow, "wasn't ready in time"),
+    (
+      Setback.unstartable("no such file"),
+      "has a ready command that can't be started: no such file",
+    ),
+  )
+  Drivers.await_ready.answer_next(:not_ready(setback, "no try was made"))
+  expect freezer.thaw() == Obstacle { driver: disk, reason }
+  expect new_actions() == "resume 0, start 1, end 1"
+  expect freezer.states == [:running, :down, :frozen, :frozen]
+  expect Log.lines.last_items(2) == [
+    "error: not_ready driver=\"disk\" detail=\"it {reason}, and no try was made\"",
+    `info: ending driver="disk"`,
+  ]
+
+  expect freezer.thaw() is none
+  expect new_actions() == "start 1, await 1, resume 2, resume 3"
+}
+
 type Position = Int where 0 <= it < 4
 
 type Step =
@@ -224,10 +285,15 @@ type Step =
   | crash(Position, is_reported: Bool)
   | stick(Position)
   | break_build(Position)
+  | spoil_readiness(Position)
   | mend
 
-test "whatever happens, no consumer runs on a frozen provider" (steps: List<Step>) {
-  var freezer = running_rig()
+test "whatever happens, no consumer runs on a provider that's frozen or has yet to be ready" (
+  awaited: List<Position>,
+  steps: List<Step>,
+) {
+  var freezer = new_rig(awaited)
+  expect freezer.thaw() is none
   for step in steps {
     before = copy Drivers.states
     match step {
@@ -239,6 +305,11 @@ test "whatever happens, no consumer runs on a frozen provider" (steps: List<Step
       :thaw => {
         freezer.note_exits()
         if freezer.thaw() is none { expect Drivers.states.all(state => state is :running) }
+        for (consumer, provider) in dependencies {
+          if before[consumer] is not :running and Drivers.states[consumer] is :running {
+            expect not (awaited.has(provider) and Drivers.unchecked.has(provider))
+          }
+        }
       }
       :swap(driver) => _ = freezer.swap(driver)
       :crash(driver, is_reported) => {
@@ -247,7 +318,9 @@ test "whatever happens, no consumer runs on a frozen provider" (steps: List<Step
       }
       :stick(driver) => Drivers.stuck.add(driver)
       :break_build(driver) => Drivers.broken.add(driver)
+      :spoil_readiness(driver) => Drivers.unready.add(driver)
       :mend => {
+        Drivers.unready.clear()
         Drivers.stuck.clear()
         Drivers.broken.clear()
       }

@@ -224,7 +224,8 @@ pub FakeKernel is Kernel {
 
   fn signal_group(edit self, group: Int, what: unix.SignalKind) -> ProcessControl.signal_group {
     // This only comes after an exit has been reported, which FakeExec does without the model.
-    @clear_up()
+    // The model's one watcher is the first child's.
+    if group == unix.first_child_pid { @clear_up() }
     members = @tasks.keys().filter(pid => @tasks[pid].group == group)
     if members.is_empty() { return :failed(:missing) }
     for pid in members {

@@ -51,6 +51,7 @@ claim never uses freezer.Drivers except [
   freezer.has_died,
   freezer.resume,
   freezer.start,
+  freezer.await_ready,
   freezer.end,
 ]
 

@@ -3,8 +3,9 @@ import children { Children }
 import exec
 import net
 import tasks
+import ./attempt { Attempt, Ending, describe }
 import ./events
-import ./freezer { Drivers }
+import ./freezer { Drivers, Setback }
 import ./process_group { ProcessGroup }
 import ./process_tree { Pid, ProcessTree }
 import ./rig { Rig }
@@ -61,6 +62,30 @@ pub Processes is Drivers {
     }
 
     :started(pid)
+  }
+
+  fn await_ready(edit self, driver: Size) -> Drivers.await_ready {
+    command = copy @rig.drivers[driver].ready else panic("only a driver that has one is awaited")
+    deadline = Clock.monotonic() + @rig.drivers[driver].time_to_get_ready()
+    var setback = @find_setback(driver, deadline), last: Ending? = none, previous: Ending? = none
+    loop {
+      if setback is some(found) { return :not_ready(found, describe(last, previous)) }
+      current = Attempt.start(command) catch e {
+        return :not_ready(:unstartable(e.reason), describe(last, previous))
+      }
+
+      while setback is none and not current.wait(next_look(deadline)) {
+        @watch(0s)
+        setback = @find_setback(driver, deadline)
+      }
+
+      previous = last
+      last = current.finish()
+      if setback is not none { continue }
+      if last is some(:exited(0)) and @look_at(driver) is :present { return :ready }
+      @watch(next_look(deadline))
+      setback = @find_setback(driver, deadline)
+    }
   }
 
   fn stop(edit self, driver: Size) -> Drivers.stop {
@@ -133,9 +158,24 @@ pub Processes is Drivers {
     claim (result is :present) == (ProcessTree.has_died returned false)
     claim (result is :unknown) == (ProcessTree.has_died failed _)
 
-    tree = @trees.get(driver) else return :dead
-    if (tree.has_died() catch _ { return :unknown }) { :dead } else { :present }
+    @look_at(driver)
   }
+}
+
+fn Processes.look_at(self, driver: Size) -> Drivers.probe {
+  tree = @trees.get(driver) else return :dead
+  if (tree.has_died() catch _ { return :unknown }) { :dead } else { :present }
+}
+
+// Returns why it's no use waiting any longer for the driver to be ready, if that's so.
+fn Processes.find_setback(self, driver: Size, deadline: MonotonicTime) -> Setback? {
+  if @look_at(driver) is :dead { return :exited }
+  if Clock.monotonic() >= deadline { :too_slow } else { none }
+}
+
+// A driver that has been killed is dead before its exit is reported, so a wait polls for that.
+fn next_look(deadline: MonotonicTime) -> Duration {
+  min(longest_pause, deadline - Clock.monotonic())
 }
 
 fn Processes.halt(edit self, driver: Size) -> Drivers.stop {

@@ -20,7 +20,7 @@ fn unstarted(timeout: Duration = 5s, script: Script = idle) -> Processes {
   Exec.register("sim", script)
   Exec.streams = ["output"]
   :ok(output) = Exec.open_stream("output", :writes) else panic("the fake has that stream")
-  rig = Rig.of([Driver { name: "bus", run: ["sim"] }])
+  rig = Rig.of([Driver { name: "bus", run: ["sim"], ready: ["ping"], ready_within: "1s" }])
   _ = Kernel.spawn(Kernel.spawn(watcher_pid))
   Processes.new(rig, timeout, output.into_id())
 }
@@ -312,4 +312,85 @@ test "a killed watcher's group is killed, and waited for, even if /proc can't be
   )
 
   expect answer is :ended and not processes.is_alive(bus) and Log.lines.size == 1
+}
+
+const refusing = Script { code: 1, steps: [:sleep(3ms)] }
+
+test "a ready command is tried until it passes, with short pauses" {
+  var processes = started()
+  failures = each(0, 1, 8)
+  for _ in 0..failures { Exec.register_once("ping", refusing) }
+  Exec.register("ping", Script {})
+  began = Clock.monotonic()
+  expect processes.await_ready(bus) is :ready and Exec.calls.size == 1 + failures + 1
+  expect Clock.monotonic() - began <= 25ms * failures
+}
+
+test "a driver has just its time to get ready, even in the middle of a try" {
+  var processes = started()
+  (first, later, last_try) = each(
+    (idle, idle, "the last try was cut short"),
+    (refusing, idle, "the last try was cut short, after one that ended with exit code 1"),
+    (refusing, Script { code: 2 }, "the last try ended with exit code 2"),
+  )
+  Exec.register_once("ping", first)
+  Exec.register("ping", later)
+  began = Clock.monotonic()
+  expect processes.await_ready(bus) == :not_ready(:too_slow, last_try)
+  expect 1s <= Clock.monotonic() - began <= 1s + 1ms
+}
+
+test "a wait ends soon after the driver or its watcher is killed, and before that's reported" {
+  var processes = started()
+  Exec.register("ping", each(idle, refusing))
+  (victim, delay) = (each(leader, watcher_pid), each(1ms, 110ms, 500ms))
+  began = Clock.monotonic()
+  (answer, _) = tasks.all(
+    () => processes.await_ready(bus),
+    () => {
+      _ = tasks.sleep(delay)
+      Kernel.act(:kill, victim)
+    },
+  )
+
+  expect answer is :not_ready(:exited, _) and Clock.monotonic() - began <= delay + 25ms
+}
+
+test "a pass doesn't count if the driver has died by the end of it" {
+  var processes = started()
+  Exec.register("ping", Script { steps: [:sleep(5ms)] })
+  action = each(Action.kill, Action.begin_exit, Action.die)
+  (answer, _) = tasks.all(
+    () => processes.await_ready(bus),
+    () => {
+      _ = tasks.sleep(4ms)
+      Kernel.act(action, leader)
+    },
+  )
+
+  expect answer == :not_ready(:exited, "the last try ended with exit code 0")
+}
+
+test "a pass doesn't count if the driver can't be seen to be alive" {
+  var processes = started()
+  Exec.register_once("ping", Script { steps: [:sleep(5ms)] })
+  Exec.register("ping", Script {})
+  (answer, _) = tasks.all(
+    () => processes.await_ready(bus),
+    () => {
+      _ = tasks.sleep(4ms)
+      Kernel.denied_call = Kernel.call_count + 1
+    },
+  )
+
+  expect answer is :ready and Exec.calls.size == 3
+}
+
+test "a ready command that can't be started ends the wait, even after other tries" {
+  var processes = started()
+  was_there = each(false, true)
+  if was_there { Exec.register_once("ping", refusing) }
+  last_try = if was_there { "the last try ended with exit code 1" } else { "no try was made" }
+  expect processes.await_ready(bus)
+    == :not_ready(:unstartable("ping: no such file or folder"), last_try)
 }
