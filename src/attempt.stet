@@ -54,6 +54,7 @@ pub fn Attempt.finish(take self) -> Ending {
   tasks.uncanceled(forever, () => {
     is_going = not Exec.has_ended(child)
     if is_going { _ = Exec.signal(child, :kill, group: true) }
+    _ = exec.wait_and_kill_leftovers(child)  // Unless it's asked, the runtime warns of them.
     status = exec.wait_for_end(child)
 
     // The watcher has seen to this, unless it was killed or gave up waiting.

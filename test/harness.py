@@ -12,8 +12,8 @@ PROGRAM = os.environ["PROGRAM"]
 IDLE = ["sleep", "600"]
 
 
-def driver(name, needs=(), run=IDLE):
-    return {"name": name, "run": run, "needs": list(needs)}
+def driver(name, needs=(), run=IDLE, **fields):
+    return {"name": name, "run": run, "needs": list(needs), **fields}
 
 
 def chain(length):
@@ -27,6 +27,15 @@ def state(pid):
             return file.read().rpartition(b")")[2].split()[0].decode()
     except (FileNotFoundError, ProcessLookupError):
         return None
+
+
+def watcher_of(pid):
+    return int(open(f"/proc/{pid}/stat").read().split()[3])
+
+
+def has_gone(pid):
+    """An orphan is left as a zombie until init reaps it, which may be never."""
+    return state(pid) in (None, "Z")
 
 
 @contextlib.contextmanager
@@ -71,7 +80,8 @@ class Rig:
             self.process = subprocess.Popen(
                 [PROGRAM, "run", "rig.json", "--log", "log", "--timeout", timeout],
                 stdin=subprocess.PIPE, stdout=subprocess.PIPE, stderr=errors, text=True)
-        self.expect_reply(first_reply)
+        if first_reply is not None:
+            self.expect_reply(first_reply)
 
     def __enter__(self):
         return self

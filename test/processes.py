@@ -5,7 +5,7 @@ import signal
 import sys
 import time
 from datetime import datetime
-from harness import Rig, chain, driver, logged, replay, run_tests, slow_to_go, state, wait_for
+from harness import Rig, chain, driver, has_gone, logged, replay, run_tests, slow_to_go, state, wait_for, watcher_of
 
 
 def python(code):
@@ -14,15 +14,6 @@ def python(code):
 
 def children(pid):
     return open(f"/proc/{pid}/task/{pid}/children").read().split()
-
-
-def watcher_of(pid):
-    return int(open(f"/proc/{pid}/stat").read().split()[3])
-
-
-def has_gone(pid):
-    """An orphan is left as a zombie until init reaps it, which may be never."""
-    return state(pid) in (None, "Z")
 
 
 def actions():
