@@ -35,7 +35,7 @@ pub port Drivers {
 }
 
 // Why a wait for a driver to be ready was given up.
-pub type Setback = exited | too_slow | unstartable(reason: Text)
+pub type Setback = exited | too_slow | unstartable(reason: Text) | signaled
 
 // This follows the driver's name.
 fn Setback.reason(self) -> Text {
@@ -43,10 +43,11 @@ fn Setback.reason(self) -> Text {
     :exited => "exited before it was ready"
     :too_slow => "wasn't ready in time"
     :unstartable(cause) => "has a ready command that can't be started: {cause}"
+    :signaled => "wasn't ready when a signal came"
   }
 }
 
-// A driver is down if it has no process.
+// A driver is down if it has no process, or is only waiting to be ended.
 pub type State = running | frozen | down
 
 // The driver that a freeze or a thaw couldn't get past.
@@ -319,7 +320,8 @@ pub fn Freezer.thaw(edit self) -> Obstacle? {
       }
 
       if @rig.drivers[driver].ready is not none and await_ready(@rig, driver) is some(setback) {
-        if Drivers.is_alive(driver) { end(@rig, driver) }
+        // After a signal it's left for the shutdown, which ends its consumers first.
+        if setback is not :signaled and Drivers.is_alive(driver) { end(@rig, driver) }
         return Obstacle { driver, reason: setback.reason() }
       }
 

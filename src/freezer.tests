@@ -276,6 +276,16 @@ test "a driver that doesn't get ready is ended, and later ones stay frozen until
   expect new_actions() == "start 1, await 1, resume 2, resume 3"
 }
 
+test "after a signal, the awaited driver is ended with the rest, and nothing later is resumed" {
+  var freezer = new_rig([disk])
+  expect freezer.thaw() is none and freezer.freeze() is none and freezer.swap(disk)
+  _ = new_actions()
+  Drivers.await_ready.answer_next(:not_ready(:signaled, "no try was made"))
+  expect freezer.thaw()?.driver == disk
+  freezer.shut_down()
+  expect new_actions() == "resume 0, start 1, end 3, end 2, end 1, end 0"
+}
+
 type Position = Int where 0 <= it < 4
 
 type Step =

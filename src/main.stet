@@ -6,10 +6,10 @@ import exec
 import io
 import json
 import net
-import sockets
 import unix
 import ./events
 import ./freezer { Freezer }
+import ./interrupt { until_signal }
 import ./log_writer { LogWriter }
 import ./process_group
 import ./process_tree
@@ -107,8 +107,8 @@ fn supervise(loaded: Rig, timeout: Duration, output: net.ConnId) -> Text? {
     for provider in driver.needs { events.log(:depends, driver.name, provider) }
   }
 
-  (problem, received) = sockets.until_signal([:int, :term, :hup], forever, () => {
-    session.run(Freezer.new(loaded), Processes.new(loaded, timeout, output))
+  (problem, received) = until_signal(interrupt => {
+    session.run(Freezer.new(loaded), Processes.new(loaded, timeout, output, interrupt), interrupt)
   })
 
   if received is some(signal) {

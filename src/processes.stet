@@ -6,14 +6,16 @@ import tasks
 import ./attempt { Attempt, Ending, describe }
 import ./events
 import ./freezer { Drivers, Setback }
+import ./interrupt { Interrupt }
 import ./process_group { ProcessGroup }
 import ./process_tree { Pid, ProcessTree }
 import ./rig { Rig }
 
 pub type Processes {
   rig: Rig,
-  timeout: Duration,                 // How long a driver has to stop, or to exit after SIGTERM.
-  output: net.ConnId,                // Where the drivers print.
+  timeout: Duration,   // How long a driver has to stop, or to exit after SIGTERM.
+  output: net.ConnId,  // Where the drivers print.
+  interrupt: Interrupt,
   consumers: Map<Text, List<Size>>,  // This is by the provider's name.
   children: Children<Size>,
   trees: Map<Size, ProcessTree> = Map(),
@@ -24,14 +26,19 @@ pub type Processes {
   uncleared: Map<Size, Int> = Map(),
 }
 
-pub fn Processes.new(take rig: Rig, timeout: Duration, output: net.ConnId) -> Processes {
+pub fn Processes.new(
+  take rig: Rig,
+  timeout: Duration,
+  output: net.ConnId,
+  interrupt: Interrupt,
+) -> Processes {
   var consumers = Map<Text, List<Size>>()
   for consumer, driver in rig.drivers {
     for provider in driver.needs { consumers.get_or_insert(provider, []).push(consumer) }
   }
 
   // The drivers are sent no input, so they need no room to queue it.
-  Processes { rig, timeout, output, consumers, children: Children<Size>.new(0) }
+  Processes { rig, timeout, output, interrupt, consumers, children: Children<Size>.new(0) }
 }
 
 // Only its parent is told when a process stops, so /proc is polled, with pauses that double.
@@ -82,7 +89,8 @@ pub Processes is Drivers {
       previous = last
       last = current.finish()
       if setback is not none { continue }
-      if last is some(:exited(0)) and @look_at(driver) is :present { return :ready }
+      has_passed = last is some(:exited(0)) and @look_at(driver) is :present
+      if has_passed and not @interrupt.has_come() { return :ready }
       @watch(next_look(deadline))
       setback = @find_setback(driver, deadline)
     }
@@ -169,6 +177,7 @@ fn Processes.look_at(self, driver: Size) -> Drivers.probe {
 
 // Returns why it's no use waiting any longer for the driver to be ready, if that's so.
 fn Processes.find_setback(self, driver: Size, deadline: MonotonicTime) -> Setback? {
+  if @interrupt.has_come() { return :signaled }
   if @look_at(driver) is :dead { return :exited }
   if Clock.monotonic() >= deadline { :too_slow } else { none }
 }

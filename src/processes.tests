@@ -1,33 +1,44 @@
 // These tests run one driver on a model of the kernel, and in simulated time.
 import exec { FakeExec, FakeStreams, Script, Scripts }
 import sim
+import sockets { FakeSignals }
 import system { FakeDisk, FakeLog }
-import unix { FakeProcess, first_child_pid }
+import unix { FakeProcess, SignalKind, first_child_pid }
+import ./interrupt { Interrupt, until_signal }
 import ./kernel { Action, FakeKernel, Kernel, Move, SystemCalls, Task, watcher_pid }
 import ./rig { Driver }
 
 with Exec, Scripts = FakeExec.new(), Net = FakeStreams.new(), Log = FakeLog.new()
 with Kernel = FakeKernel { last_pid: first_child_pid - 1 }, Fs, ProcessControl = SystemCalls {}
-with FileInfo = FakeDisk.new(), Process = FakeProcess.new()
+with FileInfo = FakeDisk.new(), Process = FakeProcess.new(), Signals = FakeSignals.new()
 
 const bus = 0
 const leader = first_child_pid
 const helper = leader + 1
 const idle = Script { steps: [:sleep(24h)] }
+const no_signals = Interrupt { level: none }
 
-fn unstarted(timeout: Duration = 5s, script: Script = idle) -> Processes {
+fn unstarted(
+  timeout: Duration = 5s,
+  script: Script = idle,
+  interrupt: Interrupt = no_signals,
+) -> Processes {
   sim.set_max_delay(0ms)  // Only its own pauses take time, so the deadline can be checked exactly.
   Exec.register("sim", script)
   Exec.streams = ["output"]
   :ok(output) = Exec.open_stream("output", :writes) else panic("the fake has that stream")
   rig = Rig.of([Driver { name: "bus", run: ["sim"], ready: ["ping"], ready_within: "1s" }])
   _ = Kernel.spawn(Kernel.spawn(watcher_pid))
-  Processes.new(rig, timeout, output.into_id())
+  Processes.new(rig, timeout, output.into_id(), interrupt)
 }
 
 // Starts a driver that has one process below its own.
-fn started(timeout: Duration = 5s, script: Script = idle) -> Processes {
-  var processes = unstarted(timeout, script)
+fn started(
+  timeout: Duration = 5s,
+  script: Script = idle,
+  interrupt: Interrupt = no_signals,
+) -> Processes {
+  var processes = unstarted(timeout, script, interrupt)
   expect processes.start(bus) == :started(leader)
   Kernel.call_count = 0
   processes
@@ -393,4 +404,22 @@ test "a ready command that can't be started ends the wait, even after other trie
   last_try = if was_there { "the last try ended with exit code 1" } else { "no try was made" }
   expect processes.await_ready(bus)
     == :not_ready(:unstartable("ping: no such file or folder"), last_try)
+}
+
+test "a signal cuts a wait short inside a command, even if it came earlier" {
+  Exec.register("ping", each(idle, refusing, Script { steps: [:sleep(15ms)] }))
+  signal = each(SignalKind.int, SignalKind.term, SignalKind.hup)
+  is_early = each(false, true)
+  (answer, received) = until_signal(interrupt => tasks.uncanceled(forever, () => {
+    var processes = started(interrupt: interrupt)
+    began = Clock.monotonic()
+    Signals.after(10ms, signal)
+    if is_early { expect tasks.sleep(12ms) is :woke }
+    found = processes.await_ready(bus)
+    expect Clock.monotonic() - began <= 10ms + 25ms
+    found
+  }))
+
+  expect answer is :not_ready(:signaled, _) and received == signal
+  expect Exec.calls.size == if is_early { 1 } else { 2 }
 }

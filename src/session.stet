@@ -5,6 +5,7 @@ import system
 import tasks
 import ./events
 import ./freezer { Drivers, Freezer, Obstacle }
+import ./interrupt { Interrupt }
 import ./processes { Processes }
 
 type Command = freeze | thaw | swap(Text) | status | quit
@@ -25,12 +26,12 @@ expect parse_command(each("swap", "swap a b", "freeze disk", "Freeze")) is none
 
 type Reply = ok(Text) | failed(Text)
 
-type Session { freezer: Freezer, processes: Processes }
+type Session { freezer: Freezer, processes: Processes, interrupt: Interrupt }
 
 // Starts the rig, and serves it until `quit`, the end of the input or a cancel. It then ends the
 // drivers, and returns what went wrong, if anything did.
-pub fn run(take freezer: Freezer, take processes: Processes) -> Text? {
-  var session = Session { freezer, processes }
+pub fn run(take freezer: Freezer, take processes: Processes, interrupt: Interrupt) -> Text? {
+  var session = Session { freezer, processes, interrupt }
   problem: Text? = session.start_and_serve() catch e { e.unquoted() }
   session.shut_down()
   problem
@@ -81,7 +82,8 @@ fn Session.answer(edit self, line: Str) -> Bool {
   command is not :quit
 }
 
-// A signal waits for the command to finish, so it can't interrupt a freeze or its rollback.
+// A signal waits for the command to finish, so it can't interrupt a freeze or its rollback. Only a
+// wait for a driver to be ready is cut short.
 fn Session.perform(edit self, command: Command) -> Reply {
   // **The reply is true.** It's only ok if the freeze or the thaw got through every driver.
   claim if command is :freeze { (result is :ok(_)) == (Freezer.freeze returned none) }
@@ -90,7 +92,7 @@ fn Session.perform(edit self, command: Command) -> Reply {
   // A provider that has exited mustn't be taken for running.
   claim before Freezer.thaw(_) { Freezer.note_exits called }
 
-  tasks.uncanceled(forever, () => {
+  reply: Reply = tasks.uncanceled(forever, () => {
     @processes.watch(0s)
     with Drivers = edit @processes { @freezer.note_exits() }
     match command {
@@ -104,6 +106,9 @@ fn Session.perform(edit self, command: Command) -> Reply {
       }
     }
   })
+
+  @interrupt.catch_up()
+  reply
 }
 
 fn Session.freeze(edit self) -> Reply {

@@ -162,4 +162,72 @@ def test_a_driver_that_dies_once_it_is_ready_is_logged_and_does_not_fail_a_later
         assert replay()[-1] == "state: bus down, disk running, fs running"
 
 
+def test_a_signal_cuts_a_wait_short_and_the_run_ends_as_after_any_signal():
+    # The freezer would inherit it if these were ignored, as they are in the background.
+    signal.signal(signal.SIGINT, signal.default_int_handler)
+    signal.signal(signal.SIGHUP, signal.SIG_DFL)
+    bus = driver("bus", ready=sh(f"[ ! -e good ] || exit 0; {HANGS}"), ready_within="1h")
+    for number in [signal.SIGINT, signal.SIGTERM, signal.SIGHUP]:
+        for is_thaw in [False, True]:
+            if is_thaw:
+                open("good", "w").close()
+            with Rig([bus, driver("disk", ["bus"])], first_reply="ok: running" if is_thaw else None) as rig:
+                if is_thaw:
+                    os.remove("good")
+                    rig.ask("freeze", "ok: frozen")
+                    rig.ask("swap bus", "ok: the next thaw starts bus again")
+                    rig.send("thaw")
+                processes = pids_in("try", 3)
+                rig.process.send_signal(number)
+                assert rig.process.wait(30) == -number and rig.reply() == ""
+            assert [state(pid) for pid in processes] == [None] * 3
+            expected = [
+                "awaiting bus", "not_ready bus (it wasn't ready when a signal came, and the last try was cut short)",
+                "reply (failed: bus wasn't ready when a signal came)",
+                *["ending disk", "exited disk (signal 9)"] * is_thaw,
+                "ending bus", "exited bus (signal 15)", f"run_ended (signal {int(number)})", "bus down, disk down",
+            ]
+            assert [line.split(" ", 1)[1] for line in replay()[-len(expected):]] == expected, replay()
+            os.remove("try")
+
+
+def test_a_signal_from_earlier_in_a_thaw_only_cuts_it_short_at_a_wait():
+    for fields in [{}, {"ready": ["touch", "tried"]}]:
+        with Rig([driver("power"), driver("bus", ["power"], **fields), driver("disk", ["bus"])]) as rig:
+            power = rig.pids()["power"]
+            rig.ask("freeze", "ok: frozen")
+            rig.ask("swap bus", "ok: the next thaw starts bus again")
+            if fields:
+                os.remove("tried")
+            with slow_to_go(power):
+                os.kill(power, signal.SIGKILL)
+                rig.send("thaw")
+                wait_for(lambda: '"found_dead"' in open("log").read())
+                rig.process.terminate()
+                time.sleep(0.2)
+            assert rig.process.wait(30) == -signal.SIGTERM
+        assert ("resumed" in said_of("disk")) == (not fields) and not os.path.exists("tried")
+        assert why_not_ready() == ["it wasn't ready when a signal came, and no try was made"] * len(fields)
+        os.remove("log")
+
+
+def test_a_pass_does_not_count_if_a_signal_came_just_before_it():
+    ready = sh("read _ _ _ freezer _ < /proc/$PPID/stat; kill $freezer")
+    for _ in range(20):
+        with Rig([driver("bus", ready=ready), driver("disk", ["bus"])], first_reply="") as rig:
+            assert rig.process.wait(30) == -signal.SIGTERM
+    assert said_of("disk") == []
+
+
+def test_no_command_is_begun_after_a_signal_has_cut_a_wait_short():
+    ready = sh("mkdir first || { read _ _ _ freezer _ < /proc/$PPID/stat; kill $freezer; }")
+    for _ in range(20):
+        with Rig([driver("bus", ready=ready), driver("disk", ["bus"])]) as rig:
+            rig.send("freeze\nswap bus\nthaw\nthaw")
+            assert rig.process.wait(30) == -signal.SIGTERM
+            assert rig.process.stdout.read() == "ok: frozen\nok: the next thaw starts bus again\n"
+        os.rmdir("first")
+    assert [each["detail"] for each in logged() if each["msg"] == "command"] == ["freeze", "swap bus", "thaw"] * 20
+
+
 run_tests(globals())
