@@ -50,6 +50,15 @@ const pause = 5ms
 
 // Kills the try if it's still going, and waits for as long as it and what it started take to go.
 pub fn Attempt.finish(take self) -> Ending {
+  // **Nothing is left.** It waits for the watcher, and then until its group is seen to be empty.
+  claim exec.wait_for_end called
+  claim last process_group.clear(groups) returned occupied
+    and groups == [old @group]
+    and occupied.is_empty()
+
+  // Only the try's own exit gives an exit code.
+  claim if result is :exited(code) { exec.wait_for_end returned :exited(code) }
+
   Attempt { child, group } = take self
   tasks.uncanceled(forever, () => {
     is_going = not Exec.has_ended(child)

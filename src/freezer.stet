@@ -90,12 +90,18 @@ spec fn has_failed_recheck(driver: Size) -> Bool {
   any Drivers.recheck(asked) returned answer { asked == driver and answer is not :still }
 }
 
-spec fn has_woken(driver: Size) -> Bool {
-  Drivers.resume(driver) returned :resumed or Drivers.start(driver) returned :started(_)
+spec fn has_ready_command(rig: Rig, driver: Size) -> Bool {
+  driver < rig.drivers.size and rig.drivers[driver].ready is not none
 }
 
-spec fn is_up(before: State, driver: Size) -> Bool {
-  has_woken(driver)
+spec fn has_woken(rig: Rig, driver: Size) -> Bool {
+  Drivers.resume(driver) returned :resumed
+    or (Drivers.start(driver) returned :started(_)
+      and (not has_ready_command(rig, driver) or Drivers.await_ready(driver) returned :ready))
+}
+
+spec fn is_up(rig: Rig, before: State, driver: Size) -> Bool {
+  has_woken(rig, driver)
     or (before is :running and Drivers.probe(driver) called and not is_found_dead(driver))
 }
 
@@ -268,24 +274,41 @@ pub fn Freezer.thaw(edit self) -> Obstacle? {
   claim before Drivers.resume(driver) {
     driver < (old @states).size
       and (old @states)[driver] is :frozen
-      and every earlier in 0..driver { is_up((old @states)[earlier], earlier) }
+      and every earlier in 0..driver { is_up(old @rig, (old @states)[earlier], earlier) }
   }
 
   claim before Drivers.start(driver) {
     driver < (old @states).size
       and ((old @states)[driver] is :down or is_found_dead(driver))
-      and every earlier in 0..driver { is_up((old @states)[earlier], earlier) }
+      and every earlier in 0..driver { is_up(old @rig, (old @states)[earlier], earlier) }
   }
 
-  // Only a driver that didn't start keeps the rest from running.
+  // **No consumer meets a provider that isn't ready.** A pass always follows the latest start.
+  claim before Drivers.resume(consumer) { are_providers_ready(old @rig, consumer) }
+  claim before Drivers.start(consumer) { are_providers_ready(old @rig, consumer) }
+  claim before Drivers.start(driver) { Drivers.await_ready(driver) never called }
+
+  // A driver is awaited once, and only if it has a ready command and has just been started.
+  claim before Drivers.await_ready(driver) {
+    has_ready_command(old @rig, driver)
+      and Drivers.start(driver) returned :started(_)
+      and Drivers.await_ready(driver) never called
+  }
+
+  // One that doesn't get ready has gone by the end, unless a signal came.
+  claim after Drivers.await_ready(driver) returned answer {
+    answer is :ready | :not_ready(:signaled, _) or has_gone(driver)
+  }
+
+  // Only a driver that didn't start or get ready keeps the rest from running.
   claim if result is none {
     every driver in 0..@states.size {
-      @states[driver] is :running and is_up((old @states)[driver], driver)
+      @states[driver] is :running and is_up(old @rig, (old @states)[driver], driver)
     }
   }
 
   claim if result is some(obstacle) {
-    Drivers.start(obstacle.driver) called and not has_woken(obstacle.driver)
+    Drivers.start(obstacle.driver) called and not has_woken(old @rig, obstacle.driver)
   }
 
   claim Drivers.stop never called and Drivers.cancel_stop never called
@@ -298,17 +321,21 @@ pub fn Freezer.thaw(edit self) -> Obstacle? {
 
   claim @rig == old @rig
   claim every driver in 0..@states.size {
-    @states[driver] == after_thaw((old @states)[driver], driver)
+    @states[driver] == after_thaw(old @rig, (old @states)[driver], driver)
   }
 
+  proof providers_come_first(@rig)
   for driver in 0..@states.size {
+    invariant every Drivers.await_ready(_) returned answer { answer is :ready }
+    invariant every at in 0..driver { not is_unready(old @rig, at) }
     invariant every at in 0..@states.size {
       if at < driver {
-        @states[at] is :running and is_up((old @states)[at], at)
+        @states[at] is :running and is_up(old @rig, (old @states)[at], at)
       } else {
         Drivers.probe(at) never called
           and Drivers.resume(at) never called
           and Drivers.start(at) never called
+          and Drivers.await_ready(at) never called
       }
     }
 
@@ -336,8 +363,20 @@ spec fn is_found_dead(driver: Size) -> Bool {
   Drivers.resume(driver) returned :dead or Drivers.probe(driver) returned :dead
 }
 
-spec fn after_thaw(before: State, driver: Size) -> State {
-  if has_woken(driver) { :running } else if is_found_dead(driver) { :down } else { before }
+spec fn are_providers_ready(rig: Rig, consumer: Size) -> Bool {
+  every provider in 0..rig.drivers.size {
+    if rig.depends(consumer, provider) { not is_unready(rig, provider) }
+  }
+}
+
+spec fn is_unready(rig: Rig, driver: Size) -> Bool {
+  has_ready_command(rig, driver)
+    and Drivers.start(driver) called
+    and not (Drivers.await_ready(driver) returned :ready)
+}
+
+spec fn after_thaw(rig: Rig, before: State, driver: Size) -> State {
+  if has_woken(rig, driver) { :running } else if is_found_dead(driver) { :down } else { before }
 }
 
 // Ends a frozen driver, so that the next thaw starts whatever build is then on the disk. Returns
@@ -510,6 +549,13 @@ fn start(rig: Rig, driver: Size) -> Text? {
 
 // Returns why the driver didn't get ready, or none if it did.
 fn await_ready(rig: Rig, driver: Size) -> Setback? {
+  claim before Drivers.await_ready(asked) { is_logged(:awaiting, asked) }
+  claim after Drivers.await_ready(asked) returned answer {
+    if answer is :ready { is_logged(:ready, asked) } else { is_logged(:not_ready, asked) }
+  }
+
+  claim log.calls.size == 2
+
   log(rig, :awaiting, driver)
   match Drivers.await_ready(driver) {
     :ready => {

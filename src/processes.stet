@@ -72,6 +72,25 @@ pub Processes is Drivers {
   }
 
   fn await_ready(edit self, driver: Size) -> Drivers.await_ready {
+    // **Ready means that the last try passed,** and that the driver was alive once it had gone.
+    claim if result is :ready {
+      last Attempt.finish returned :exited(0)
+        and last Processes.look_at(_, driver) returned :present
+    }
+
+    claim if result is :ready {
+      after Attempt.finish(_) returned _ { Processes.look_at(_, driver) called }
+    }
+
+    claim if result is :ready { last Interrupt.has_come returned false }
+
+    // Tries come one at a time, and each that has started is finished.
+    claim before Attempt.start(_) { Attempt.finish.calls.size == Attempt.start.calls.size }
+    claim Attempt.start failed _ or Attempt.finish.calls.size == Attempt.start.calls.size
+
+    // No pause is longer than 100 ms.
+    claim before Processes.watch(_, wait) { wait <= 100ms }
+
     command = copy @rig.drivers[driver].ready else panic("only a driver that has one is awaited")
     deadline = Clock.monotonic() + @rig.drivers[driver].time_to_get_ready()
     var setback = @find_setback(driver, deadline), last: Ending? = none, previous: Ending? = none
