@@ -326,7 +326,6 @@ pub fn Freezer.thaw(edit self) -> Obstacle? {
 
   proof providers_come_first(@rig)
   for driver in 0..@states.size {
-    invariant every Drivers.await_ready(_) returned answer { answer is :ready }
     invariant every at in 0..driver { not is_unready(old @rig, at) }
     invariant every at in 0..@states.size {
       if at < driver {
