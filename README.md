@@ -3,7 +3,7 @@ Runs a rig of simulated driver processes on Linux. On command it freezes them, c
 
 Build it with `stet release -o out/freezer`. It needs a kernel that has `/proc/PID/task/TID/children`, as the usual distributions do.
 
-Each driver takes three file descriptors, which have to fit under the hard limit, `ulimit -Hn`. With a limit of 1,024, a rig of more than about 335 drivers may start, but every freeze of it fails.
+Each driver takes three file descriptors, which have to fit under the hard limit, `ulimit -Hn`. With a limit of 1,024, a rig of more than about 335 drivers may start, but every freeze of it fails. A try of a ready command takes a few more while it runs.
 
 ## Running a rig
 The dependency file gives each driver's name, its command, and the drivers that it needs. This is examples/rig.json:
@@ -29,7 +29,7 @@ The dependency file gives each driver's name, its command, and the drivers that 
 | Command | What it does |
 |-|-|
 | `freeze` | Stops each driver, with every process that it started, and waits for the kernel to confirm. Each has `--timeout` to stop, which is 5s by default. It also fails if something else has resumed a driver that had stopped. |
-| `thaw` | Resumes the frozen drivers, and starts any that has exited or been killed, at its turn and once its old processes have gone. If one can't be started, those after it stay frozen until another `thaw`. |
+| `thaw` | Resumes the frozen drivers, and starts any that has exited or been killed, at its turn and once its old processes have gone. If one can't be started or doesn't get ready, those after it stay frozen until another `thaw`. |
 | `swap DRIVER` | Kills a frozen driver, so that the next `thaw` starts the build that's then on the disk. |
 | `status` | Lists each driver's state (running, frozen or down) and pid. |
 | `quit` | Ends the drivers, consumers first. So do the end of the input, SIGINT, SIGTERM and SIGHUP. |
@@ -38,13 +38,42 @@ Each reply is one line that begins with `ok:` or `failed:`, so a script can wait
 
 A thaw or a rollback also resumes a process that someone else had stopped, such as a driver that you had paused.
 
-Each driver runs below a watcher, a process named stet-exec. If that's killed, the driver dies, and the freezer kills whatever is left in its process group. A process that had left the group, as under `setsid` or `timeout`, can't be told from a stranger, so it's left. It may run on after `ok: frozen` and `quit`, or stay stopped if the rig was frozen. So may a helper whose watcher is killed in the instant that the driver starts (see NOTES.md).
+Each driver runs below a watcher, a process named stet-exec. If that's killed, the driver dies, and the freezer kills whatever is left in its process group. A process that had left the group, as under `setsid` or `timeout`, can't be told from a stranger, so it's left. It may run on after `ok: frozen` and `quit`, or stay stopped if the rig was frozen. So may a helper whose watcher is killed in the instant that the driver starts, before the freezer has learned its group. Each try of a ready command has a watcher too, with the same two limits.
 
 A driver needs no code of its own for this, since it's stopped by SIGSTOP. But don't wrap it in `script` or `gdb`, which react to that (see NOTES.md). One fails to stop if it's stuck in the kernel, as examples/stuck.py is on purpose:
 
     $ (sleep 2; echo freeze) | out/freezer run examples/stuck.json --log rig.log --timeout 1s
     ok: running
     failed: disk didn't stop in time, so the freeze was undone
+
+## Waiting until a driver is ready
+A driver counts as started once it's launched, unless it has a `ready` command. That's run as `run` is, but what it prints is dropped. Whenever the driver is started, the command is tried, one try at a time, until it exits with 0 and the driver is still alive. Until then no later driver is started or resumed, and there's no reply. A driver that's only resumed isn't tried again. Whatever a try started is killed when the try ends.
+
+In examples/ready.json, bus takes half a second to open its socket, and disk dies if it can't connect:
+
+    {"drivers": [
+      {"name": "disk", "run": ["python3", "examples/bus.py", "use"], "needs": ["bus"]},
+      {"name": "bus",  "run": ["python3", "examples/bus.py", "serve"],
+       "ready": ["python3", "examples/bus.py", "ping"], "ready_within": "10s"}
+    ]}
+
+    $ printf 'freeze\nswap bus\nthaw\n' | out/freezer run examples/ready.json --log rig.log
+    ok: running
+    ok: frozen
+    ok: the next thaw starts bus again
+    ok: running
+
+**A socket or a file that an old build left can fool a ready command.** After that swap, `test -S bus.sock` would pass at once, before the new build is listening. So have the command talk to the driver, as the example's does.
+
+`ready_within` is written like `--timeout`, and is 30s by default. A wait that fails gives one of these replies:
+
+    failed: bus exited before it was ready
+    failed: bus wasn't ready in time
+    failed: bus has a ready command that can't be started: ./ping-bus: no such file or folder
+
+By then the driver has been ended, as at the end of a run. Later drivers stay as they were, and the next `thaw` starts it again. If the run was beginning, it ends with exit code 1. SIGINT, SIGTERM or SIGHUP cuts a wait short, and ends the run.
+
+The log has `awaiting` after `started`, and then `ready` or `not_ready`, whose detail gives the reason and how the last try ended. A replay shows the driver as `starting` meanwhile, and reports a consumer that's started or resumed before `ready`, except in a rollback.
 
 ## Replaying the log
 Each run adds a JSON line to the log for every command, action and result. `replay` shows them, reports any that's damaged or breaks the dependency order, and prints the state that the log ends in. It sends no signals. To see an earlier state, give it part of the log.
@@ -61,18 +90,21 @@ These hold for any rig, and any answers that the drivers give. They're about the
 - A freeze asks a provider to stop only once each of its running consumers has confirmed that it has stopped or died. It succeeds only when every running driver has confirmed, and every one that's frozen or down has been seen to be still or gone after the last of those stops.
 - A freeze fails only if a stop isn't confirmed, or such a driver can't be seen to be still or gone. It then asks no other driver to stop, takes back any unconfirmed request, and resumes exactly the drivers that it had frozen, once each and newest first.
 - A thaw only resumes or starts a driver once each of its providers has been resumed, started or, if it was already running, checked for an exit. It only succeeds once that's so of every driver.
+- A driver with a ready command only counts as started once it has been found ready since that start. Until then no later driver is started or resumed, as the run begins or in a thaw. If it doesn't get ready, it has gone before the thaw returns, unless a signal came. A thaw ends no other driver, and doesn't wait for one that it hasn't started.
 - No series of commands leaves a consumer recorded as running on a frozen provider.
 - A shutdown ends a provider only once its consumers have gone, and resumes nothing.
-- Each stop, resume and start is handed to the log before it's made, and its true result afterward.
+- Each stop, resume, start and wait for readiness is handed to the log before it's made, and its true result afterward.
 - `freeze` and `thaw` are only answered with success if they got through every driver.
 - No driver is started, stopped or resumed until the dependency file has been accepted.
 
-These hold for any answers that the kernel gives. They're about how src/processes.stet, src/process_tree.stet and src/process_group.stet carry a request out.
+These hold for any answers that the kernel gives. They're about how src/processes.stet, src/attempt.stet, src/process_tree.stet and src/process_group.stet carry a request out.
 - A driver only counts as stopped once two passes in a row have walked every process that /proc lists for it, met the same ones, and found every thread still, and its watcher has then been seen to be alive. A signal or a read that fails makes the stop fail.
 - A driver only counts as resumed if the kernel accepted a SIGCONT for its own process, and a look just before hadn't found it dead. Resuming a process is only given up if the kernel refuses SIGCONT itself.
 - Every process that was sent SIGSTOP is remembered, even if the stop then fails. Resuming the driver, or taking the stop back, sends SIGCONT to just the remembered ones, latest first.
 - While it polls for a driver to stop, the freezer asks for no pause that reaches past the timeout. It doesn't call the driver too slow before then. Waiting for the watcher of a driver that has died isn't covered.
 - A driver is only started again once its old processes are recorded as gone. A process group is only killed after a check that its id hasn't been reused. That the record and the check are right is only tested.
+- A driver is only found ready if the last try exited with 0, a look after that try had finished found the driver alive, and the latest check for a signal found none.
+- Each try that starts is finished before the next begins, and before the wait returns. It's only finished once its watcher has been waited for, and the last look at its process group found nothing left to wait for. That this leaves nothing running is only tested.
 
 The proofs stop at the helpers that read /proc, and at the choice of which processes belong to which driver. They don't say how Linux behaves, so they don't show that two such passes can't miss a process. Nor can they keep another process from stopping, resuming or killing a driver. NOTES.md says what happens then.
 
@@ -85,8 +117,9 @@ The start order is checked on every run: a rig is only made if it has every decl
 - That the second look at a frozen driver finds a process that has been woken, and keeps to the timeout.
 - That a driver which has been killed is found dead, and that a healthy one isn't.
 - That a killed watcher's group has gone before a freeze, a thaw or a shutdown goes on, and that nothing outside it is killed. This and the last are tried on the model and on real processes. Reused ids are only tried on the model.
+- That a wait for readiness succeeds once it can, keeps to `ready_within` and to short pauses, and ends soon after a death or a signal, with the right reason. That the right command is tried, and that nothing it started outlives it. These are tried on the model and on real processes.
 - Starting and ending a driver's processes, noticing an exit, and that `--timeout` is the timeout that's used.
 - Reading the file, and accepting every valid one.
 - Reading commands, the wording of replies, writing the log's lines to the file, noticing that it has been removed, the lines for commands, replies and exits, and the replay.
 
-On four cores, a rig of 3,000 idle drivers starts in about 6 s, and freezes and thaws again in about 4.5 s.
+On four cores, a rig of 3,000 idle drivers starts in about 6 s, and freezes and thaws again in about 4.5 s. A ready command that passes at once adds about 2.5 ms to a driver's start.

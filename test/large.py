@@ -1,5 +1,7 @@
 #!/usr/bin/env python3
-"""Freezes and thaws a large rig, of 500 drivers or as many as the argument says, and times it."""
+"""Freezes and thaws a large rig, of 500 drivers or as many as the argument says, and times it.
+
+With `ready` as a second argument, every driver has a ready command."""
 import random
 import sys
 import time
@@ -9,6 +11,8 @@ count = int(sys.argv[1]) if len(sys.argv) > 1 else 500
 rng = random.Random(1)
 drivers = [driver(f"d{i}", [f"d{j}" for j in rng.sample(range(i), min(i, 3))]) for i in range(count)]
 rng.shuffle(drivers)
+if "ready" in sys.argv[2:]:
+    drivers = [{**each, "ready": ["true"]} for each in drivers]
 
 
 def timed(name, action):

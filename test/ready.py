@@ -1,9 +1,12 @@
 #!/usr/bin/env python3
 """Waits for real drivers to be ready."""
+import json
 import os
 import signal
 import time
 from harness import Rig, driver, has_gone, logged, replay, run_tests, slow_to_go, state, wait_for, watcher_of
+
+EXAMPLES = os.path.abspath(f"{__file__}/../../examples")
 
 
 def sh(script):
@@ -228,6 +231,18 @@ def test_no_command_is_begun_after_a_signal_has_cut_a_wait_short():
             assert rig.process.stdout.read() == "ok: frozen\nok: the next thaw starts bus again\n"
         os.rmdir("first")
     assert [each["detail"] for each in logged() if each["msg"] == "command"] == ["freeze", "swap bus", "thaw"] * 20
+
+
+def test_the_example_is_not_fooled_by_the_socket_of_an_old_build():
+    os.symlink(EXAMPLES, "examples")
+    with Rig(json.load(open("examples/ready.json"))["drivers"]) as rig:
+        rig.ask("freeze", "ok: frozen")
+        rig.ask("swap bus", "ok: the next thaw starts bus again")
+        rig.ask("swap disk", "ok: the next thaw starts disk again")
+        assert os.path.exists("bus.sock")
+        rig.ask("thaw", "ok: running")
+        time.sleep(0.5)
+        assert replay()[-1] == "state: bus running, disk running" and open("errors").read() == ""
 
 
 run_tests(globals())
