@@ -1,7 +1,7 @@
 # Notes
 
 ## Open questions
-None.
+- Should `thaw DRIVER` look further than the driver's own `needs`? If fs needs disk, and disk is running but its bus has since died, `thaw fs` goes ahead today, since rules 2 and 8 are only about a driver's own providers.
 
 ## Rules that always hold
 1. No provider is stopped while any of its consumers is still running.
@@ -14,6 +14,7 @@ None.
 8. Neither a thaw nor the beginning of a run starts or resumes a consumer until each of its providers with a ready command has passed it since last being started.
 9. When I get a reply, nothing that a ready command started is still running, within the same two limits.
 10. A rig with no ready command never waits for a driver to be ready, and a signal doesn't cut its thaw short.
+11. `thaw DRIVER` never starts, resumes, stops or ends any other driver.
 
 If the watcher of a driver or a try is killed, two kinds of process may escape: one that had left the process group, and a helper whose watcher was killed in the instant that it started, before the freezer had learned the group.
 
@@ -30,11 +31,13 @@ If the watcher of a driver or a try is killed, two kinds of process may escape: 
 - If the last try had to be killed, `not_ready` also says how the one before it ended.
 - The signal is SIGSTOP, and the kernel confirms it. So a driver gets no warning, and can't finish a request first.
 - The driver that timed out gets one SIGCONT, to take its stop back, before the others are resumed. Drivers that the freeze hadn't reached get no signal.
-- A thaw starts an exited provider. A rollback starts nothing, and resumes all that it froze, even if a provider has exited.
+- To keep rules 2, 8 and 11, `thaw DRIVER` refuses to resume or start a driver while one of its providers is frozen or down. The reply names the first of those in the start order. A running provider is looked at first, and one that has been killed is logged as `found_dead` and is down from then on.
+- `thaw DRIVER` of a driver that's running succeeds even if one of its providers is down.
+- A plain `thaw` starts an exited provider. A rollback starts nothing, and resumes all that it froze, even if a provider has exited.
 - A thaw or a rollback also resumes a process that someone else had stopped. A driver that's stopped after a thaw still counts as running, and only another freeze and thaw resumes it.
 - `script` and debuggers needn't work as wrappers. `script` stops itself after each thaw, and `gdb -batch` quits. With `strace -p` attached, a driver can finish one more system call after it counts as stopped.
 - The limit on descriptors is as README.md gives it.
-- When a driver's own process exits, whatever it started is killed. The exit is logged, its consumers are left alone, and it doesn't fail a freeze. Only `thaw` starts it again, whether or not the rig is frozen.
+- When a driver's own process exits, whatever it started is killed. The exit is logged, its consumers are left alone, and it doesn't fail a freeze. Only `thaw` or `thaw DRIVER` starts it again, whether or not the rig is frozen.
 - A driver is dead from when it or its watcher is sent SIGKILL, or it begins to exit. A thaw or a rollback that reaches it then logs `found_dead` or its exit, and never `resumed`. A thaw waits for the old processes with no limit. One that dies after its turn stays down until the next thaw.
 - After a watcher is killed, what's left in the driver's process group is killed, and the exit is logged once that has gone. Until then `status` lists the driver's pid. A freeze waits `--timeout` for it and then fails, while a swap and the end of the run wait with no limit. A zombie has gone, and a group that the freezer isn't allowed to signal isn't waited for.
 - After an exit by a signal, the driver's group is sent SIGURG, to see whether anything is left in it. It's spared if its id has been given to a later process, or to another session.
