@@ -338,23 +338,33 @@ pub fn Freezer.thaw(edit self) -> Obstacle? {
       }
     }
 
-    if @states[driver] is :running and has_died(@rig, driver) { @states[driver] = :down }
-    if @states[driver] is :frozen { @states[driver] = resume(@rig, driver) }
-    if @states[driver] is :down {
-      if start(@rig, driver) is some(cause) {
-        return Obstacle { driver, reason: "can't be started: {cause}" }
-      }
-
-      if @rig.drivers[driver].ready is not none and await_ready(@rig, driver) is some(setback) {
-        // After a signal it's left for the shutdown, which ends its consumers first.
-        if setback is not :signaled and Drivers.is_alive(driver) { end(@rig, driver) }
-        return Obstacle { driver, reason: setback.reason() }
-      }
-
-      @states[driver] = :running
-    }
+    @note_death(driver)
+    if @wake(driver) is some(obstacle) { return obstacle }
   }
 
+  none
+}
+
+// Marks a running driver as down if it has died, even if its exit has yet to be reported.
+fn Freezer.note_death(edit self, driver: Size) {
+  if @states[driver] is :running and has_died(@rig, driver) { @states[driver] = :down }
+}
+
+// Resumes the driver if it's frozen, or starts it if it's down. Its providers have to be running.
+fn Freezer.wake(edit self, driver: Size) -> Obstacle? {
+  if @states[driver] is :frozen { @states[driver] = resume(@rig, driver) }
+  if @states[driver] is :running { return none }
+  if start(@rig, driver) is some(cause) {
+    return Obstacle { driver, reason: "can't be started: {cause}" }
+  }
+
+  if @rig.drivers[driver].ready is not none and await_ready(@rig, driver) is some(setback) {
+    // After a signal it's left for the shutdown, which ends its consumers first.
+    if setback is not :signaled and Drivers.is_alive(driver) { end(@rig, driver) }
+    return Obstacle { driver, reason: setback.reason() }
+  }
+
+  @states[driver] = :running
   none
 }
 
