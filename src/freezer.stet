@@ -55,22 +55,12 @@ pub data Obstacle { driver: Size, reason: Text }
 
 pub type Freezer { pub readonly rig: Rig, pub readonly states: List<State> }
   where states.size == rig.drivers.size
-  claim are_frozen_last(@states)
-
-// No running driver comes after a frozen one in the start order.
-spec fn are_frozen_last(states: [State]) -> Bool {
-  every later in 0..states.size {
-    every earlier in 0..later {
-      not (states[earlier] is :frozen and states[later] is :running)
+  // Whatever commands came before, no consumer is left running on a frozen provider.
+  claim every consumer: Size, provider: Size {
+    if @rig.depends(consumer, provider) {
+      not (@states[consumer] is :running and @states[provider] is :frozen)
     }
   }
-}
-
-// Whatever commands came before, no consumer is left running on a frozen provider.
-pub proof fn no_consumer_is_stranded(freezer: Freezer, consumer: Size, provider: Size) {
-  require freezer.rig.depends(consumer, provider)
-  claim not (freezer.states[consumer] is :running and freezer.states[provider] is :frozen)
-}
 
 // These say what the drivers have answered during the current command.
 spec fn has_frozen(driver: Size) -> Bool { Drivers.stop(driver) returned :stopped }
@@ -343,6 +333,26 @@ pub fn Freezer.thaw(edit self) -> Obstacle? {
   }
 
   none
+}
+
+// Gives one driver its turn in a thaw, and leaves the others as they are. So it's refused if the
+// driver would have to be resumed or started while one of its providers isn't running.
+pub fn Freezer.thaw_one(edit self, driver: Size) -> Obstacle? {
+  require driver < @states.size
+
+  @note_death(driver)
+  if @states[driver] is :running { return none }
+
+  for provider in 0..driver {
+    name = @rig.drivers[provider].name
+    if not @rig.drivers[driver].needs.has(name) { continue }
+    @note_death(provider)
+    if @states[provider] is not :running {
+      return Obstacle { driver, reason: "needs {name}, which is {@states[provider].name}" }
+    }
+  }
+
+  @wake(driver)
 }
 
 // Marks a running driver as down if it has died, even if its exit has yet to be reported.

@@ -108,6 +108,13 @@ fn running_rig() -> Freezer {
   freezer
 }
 
+fn frozen_rig(awaited: [Position] = []) -> Freezer {
+  var freezer = new_rig(awaited)
+  expect freezer.thaw() is none and freezer.freeze() is none and new_actions() != ""
+  Log.lines.clear()
+  freezer
+}
+
 // Returns what has been done since the last call.
 fn new_actions() -> Text {
   actions = Drivers.actions.join(", ")
@@ -286,11 +293,96 @@ test "after a signal, the awaited driver is ended with the rest, and nothing lat
   expect new_actions() == "resume 0, start 1, end 3, end 2, end 1, end 0"
 }
 
+test "drivers are thawed one at a time, and unrelated ones in either order" {
+  var freezer = frozen_rig([bus])
+  (first, second) = each((disk, net), (net, disk))
+  for driver in [bus, first, second, fs] {
+    expect freezer.thaw_one(driver) is none and new_actions() == "resume {driver}"
+    expect freezer.thaw_one(driver) is none and new_actions() == ""
+  }
+}
+
+test "a driver that's thawed by itself is started and awaited if it was swapped or has died" {
+  var freezer = frozen_rig([bus])
+  expect freezer.swap(bus) and freezer.thaw_one(bus) is none
+  expect new_actions() == "end 0, start 0, await 0"
+
+  is_frozen = each(false, true)
+  if is_frozen {
+    expect freezer.freeze() is none and new_actions() == "stop 0"
+  }
+
+  Drivers.states[bus] = :down
+  expect freezer.thaw_one(bus) is none
+  expect new_actions() == if is_frozen { "resume 0, start 0, await 0" } else { "start 0, await 0" }
+  expect freezer.states == [:running, :frozen, :frozen, :frozen]
+}
+
+test "a driver isn't resumed or started by itself until each of its providers is running" {
+  var freezer = frozen_rig()
+  if each(false, true) { expect freezer.swap(fs) }
+  (up, behind, name) = each((disk, net, "net"), (net, disk, "disk"))
+  expect freezer.thaw_one(bus) is none and freezer.thaw_one(up) is none and new_actions() != ""
+  expect freezer.thaw_one(fs) == Obstacle { driver: fs, reason: "needs {name}, which is frozen" }
+  expect freezer.swap(behind)
+  expect freezer.thaw_one(fs) == Obstacle { driver: fs, reason: "needs {name}, which is down" }
+  expect new_actions() == "end {behind}"
+}
+
+test "a provider that has just died holds up its consumer, unless that's still running" {
+  var freezer = running_rig()
+  Drivers.states[bus] = :down
+  expect freezer.thaw_one(disk) is none and Log.lines.is_empty()
+
+  Drivers.states[disk] = :down
+  expect freezer.thaw_one(disk) == Obstacle { driver: disk, reason: "needs bus, which is down" }
+  expect Log.lines == [`warn: found_dead driver="disk"`, `warn: found_dead driver="bus"`]
+  expect new_actions() == "" and freezer.states == [:down, :down, :running, :running]
+}
+
+test "only a driver's own providers hold it up" {
+  var freezer = frozen_rig()
+  for driver in [bus, disk, net] { expect freezer.thaw_one(driver) is none }
+  Drivers.states[bus] = :down
+  freezer.note_exits()
+  expect freezer.thaw_one(fs) is none
+}
+
+test "a driver that fails when it's thawed by itself is down, and holds up its consumers" {
+  var freezer = frozen_rig([bus])
+  expect freezer.swap(bus) and new_actions() != ""
+  is_broken = each(false, true)
+  if is_broken { Drivers.broken.add(bus) } else { Drivers.unready.add(bus) }
+  reason = if is_broken { "can't be started: no such file" } else { "wasn't ready in time" }
+  expect freezer.thaw_one(bus) == Obstacle { driver: bus, reason }
+  expect freezer.thaw_one(disk) == Obstacle { driver: disk, reason: "needs bus, which is down" }
+  expect new_actions() == if is_broken { "start 0" } else { "start 0, await 0, end 0" }
+  expect freezer.states == [:down, :frozen, :frozen, :frozen]
+}
+
+test "the other commands work on a rig with a running driver after a frozen one" {
+  var freezer = frozen_rig()
+  expect freezer.thaw_one(bus) is none and freezer.thaw_one(net) is none and new_actions() != ""
+  expect not freezer.swap(net)
+
+  Drivers.stuck.add(bus)
+  expect freezer.freeze()?.driver == bus
+  expect new_actions() == "stop 2, stop 0, cancel 0, resume 2"
+
+  Drivers.stuck.clear()
+  if each(false, true) {
+    expect freezer.freeze() is none and new_actions() == "stop 2, stop 0"
+  } else {
+    expect freezer.thaw() is none and new_actions() == "resume 1, resume 3"
+  }
+}
+
 type Position = Int where 0 <= it < 4
 
 type Step =
   | freeze
   | thaw
+  | thaw_one(Position)
   | swap(Position)
   | crash(Position, is_reported: Bool)
   | stick(Position)
@@ -321,6 +413,21 @@ test "whatever happens, no consumer runs on a provider that's frozen or has yet 
           }
         }
       }
+      :thaw_one(driver) => {
+        freezer.note_exits()
+        _ = new_actions()
+        has_thawed = freezer.thaw_one(driver) is none
+        expect Drivers.actions.all(action => action.ends_with(" {driver}"))
+        expect has_thawed == (Drivers.states[driver] is :running)
+
+        providers = dependencies.filter(pair => pair.0 == driver).map(pair => pair.1)
+        if before[driver] is :running or providers.any(at => before[at] is not :running) {
+          expect Drivers.actions.is_empty()
+        } else {
+          expect providers.all(at => not (awaited.has(at) and Drivers.unchecked.has(at)))
+          expect has_thawed or Drivers.broken.has(driver) or Drivers.unready.has(driver)
+        }
+      }
       :swap(driver) => _ = freezer.swap(driver)
       :crash(driver, is_reported) => {
         if not is_reported and Drivers.is_alive(driver) { Drivers.unreported.add(driver) }
@@ -344,10 +451,11 @@ test "whatever happens, no consumer runs on a provider that's frozen or has yet 
 
 test "whoever sends SIGCONT and whenever, a freeze succeeds just if nothing is left running" (
   unstartable: Position?,
+  thawed: List<Position>,
   woken_before: List<Position>,
   wakes: List<(Position, Position)>,
 ) {
-  // The freeze begins on a rig that's running, frozen, or thawed as far as one driver.
+  // The freeze begins on a rig that's running, frozen, or partly thawed.
   var freezer = running_rig()
   if each(false, true) {
     expect freezer.freeze() is none
@@ -355,6 +463,8 @@ test "whoever sends SIGCONT and whenever, a freeze succeeds just if nothing is l
       Drivers.broken.add(driver)
       expect freezer.swap(driver) and freezer.thaw()?.driver == driver
     }
+
+    for driver in thawed { _ = freezer.thaw_one(driver) }
   }
 
   unwoken = copy Drivers.states
