@@ -377,6 +377,14 @@ test "the other commands work on a rig with a running driver after a frozen one"
   }
 }
 
+test "a freeze is undone if a thawed driver wakes an earlier one that had stayed frozen" {
+  var freezer = frozen_rig()
+  expect freezer.thaw_one(bus) is none and freezer.thaw_one(net) is none and new_actions() != ""
+  Drivers.wakes = [(net, disk)]
+  expect freezer.freeze() == Obstacle { driver: disk, reason: "was resumed by something else" }
+  expect new_actions() == "stop 2, stop 0, resume 0, resume 2"
+}
+
 type Position = Int where 0 <= it < 4
 
 type Step =
@@ -472,7 +480,8 @@ test "whoever sends SIGCONT and whenever, a freeze succeeds just if nothing is l
   before = copy Drivers.states
   Drivers.wakes = wakes.map(((waker, woken)) => (Int(waker), Int(woken)))
   is_woken_meanwhile = wakes.any(((waker, woken)) => {
-    unwoken[waker] is :running and woken > waker and unwoken[woken] is not :down
+    is_frozen_by_then = unwoken[woken] is :frozen or (unwoken[woken] is :running and woken > waker)
+    unwoken[waker] is :running and is_frozen_by_then
   })
 
   _ = new_actions()
