@@ -8,12 +8,13 @@ import ./freezer { Drivers, Freezer, Obstacle }
 import ./interrupt { Interrupt }
 import ./processes { Processes }
 
-type Command = freeze | thaw | swap(Text) | status | quit
+type Command = freeze | thaw | thaw_one(Text) | swap(Text) | status | quit
 
 fn parse_command(line: Str) -> Command? {
   match line.words().list() {
     ["freeze"] => :freeze
     ["thaw"] => :thaw
+    ["thaw", name] => :thaw_one(name)
     ["swap", name] => :swap(name)
     ["status"] => :status
     ["quit"] => :quit
@@ -22,7 +23,8 @@ fn parse_command(line: Str) -> Command? {
 }
 
 expect parse_command("swap \t disk") == :swap("disk")
-expect parse_command(each("swap", "swap a b", "freeze disk", "Freeze")) is none
+expect parse_command("thaw bus") == :thaw_one("bus")
+expect parse_command(each("swap", "swap a b", "thaw a b", "freeze disk", "Freeze")) is none
 
 type Reply = ok(Text) | failed(Text)
 
@@ -74,7 +76,7 @@ fn Session.answer(edit self, line: Str) -> Bool {
   if line.is_empty() { return true }
   events.log(:command, detail: line)
   command = parse_command(line) else {
-    send(:failed("the commands are freeze, thaw, swap DRIVER, status and quit"))
+    send(:failed("the commands are freeze, thaw, thaw DRIVER, swap DRIVER, status and quit"))
     return true
   }
 
@@ -98,6 +100,7 @@ fn Session.perform(edit self, command: Command) -> Reply {
     match command {
       :freeze => @freeze()
       :thaw => @thaw()
+      :thaw_one(name) => @thaw_one(name)
       :swap(name) => @swap(name)
       :status => :ok(@status())
       :quit => {
@@ -127,8 +130,15 @@ fn Session.thaw(edit self) -> Reply {
   :failed(@explain(found))
 }
 
+fn Session.thaw_one(edit self, name: Str) -> Reply {
+  driver = @freezer.rig.find(name) else return no_such_driver(name)
+  obstacle = with Drivers = edit @processes { @freezer.thaw_one(driver) }
+  found = obstacle else return :ok("{name} is running")
+  :failed(@explain(found))
+}
+
 fn Session.swap(edit self, name: Str) -> Reply {
-  driver = @freezer.rig.find(name) else return :failed("there's no driver named {name}")
+  driver = @freezer.rig.find(name) else return no_such_driver(name)
   is_down = with Drivers = edit @processes { @freezer.swap(driver) }
   if not is_down { return :failed("{name} is running, so freeze the rig first") }
   :ok("the next thaw starts {name} again")
@@ -153,6 +163,8 @@ fn Session.status(self) -> Text {
 
   parts.join(", ")
 }
+
+fn no_such_driver(name: Str) -> Reply { :failed("there's no driver named {name}") }
 
 fn send(reply: Reply) {
   line: Text = match reply {

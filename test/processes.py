@@ -560,7 +560,7 @@ def test_drivers_share_neither_the_commands_nor_the_replies():
     with Rig([noisy]) as rig:
         wait_for(lambda: os.path.exists("ready"))
         rig.ask("\n  freeze \r", "ok: frozen")
-        rig.ask("melt", "failed: the commands are freeze, thaw, swap DRIVER, status and quit")
+        rig.ask("melt", "failed: the commands are freeze, thaw, thaw DRIVER, swap DRIVER, status and quit")
         assert open("errors").read() == "one\ntwo\nthree\n"
 
 
