@@ -29,6 +29,9 @@ with timed("start", lambda: Rig(drivers)) as rig:
     assert all(state(pid) == "T" for pid in pids)
     timed("thaw", lambda: rig.ask("thaw", "ok: running"))
     assert all(state(pid) not in ("T", None) for pid in pids)
+    rig.ask("freeze", "ok: frozen")
+    timed("thaw each", lambda: [rig.ask(f"thaw d{i}", f"ok: d{i} is running") for i in range(count)])
+    assert all(state(pid) not in ("T", None) for pid in pids)
     timed("quit", lambda: rig.ask("quit", "ok: ended"))
     assert all(state(pid) is None for pid in pids)
     timed("replay", replay)

@@ -1,6 +1,8 @@
 #!/usr/bin/env python3
 """Thaws real drivers one at a time."""
-from harness import Rig, driver, logged, replay, run_tests, state
+import os
+import signal
+from harness import Rig, driver, logged, replay, run_tests, slow_to_go, state, wait_for, watcher_of
 
 STACK = [driver("fs", ["disk"]), driver("disk", ["bus"]), driver("bus")]
 BAD_COMMAND = "failed: the commands are freeze, thaw, thaw DRIVER, swap DRIVER, status and quit"
@@ -137,6 +139,86 @@ def test_a_thaw_takes_just_one_name_that_is_in_the_rig():
         rig.ask("freeze bus", BAD_COMMAND)
         swap(rig, "bus")
         finish(rig)
+
+
+def test_a_consumer_is_not_resumed_or_started_ahead_of_its_provider():
+    with Rig(STACK) as rig:
+        pids = rig.pids()
+        freeze(rig)
+        swap(rig, "fs")
+        rig.ask("thaw disk", "failed: disk needs bus, which is frozen")
+        swap(rig, "bus")
+        rig.ask("thaw disk", "failed: disk needs bus, which is down")
+        thaw(rig, "bus")
+        rig.ask("thaw fs", "failed: fs needs disk, which is frozen")
+        assert latest_lines() == [] and state(pids["disk"]) == "T"
+        thaw(rig, "disk")
+        thaw(rig, "fs")
+        finish(rig)
+
+
+def test_a_consumer_is_not_resumed_on_a_provider_that_has_just_been_killed():
+    for victim in [lambda pid: pid, watcher_of]:
+        with Rig(STACK) as rig:
+            pids = rig.pids()
+            freeze(rig)
+            thaw(rig, "bus")
+            with slow_to_go(pids["bus"]):
+                os.kill(victim(pids["bus"]), signal.SIGKILL)
+                rig.ask("thaw disk", "failed: disk needs bus, which is down")
+                assert latest_lines() == ["found_dead bus"] and state(pids["disk"]) == "T"
+            thaw(rig, "bus")
+            assert state(pids["bus"]) in ("Z", None)
+            thaw(rig, "disk")
+            finish(rig)
+
+
+def test_a_killed_driver_is_started_and_no_other_is_signaled():
+    # These block SIGCONT, so that any that's sent to them stays pending.
+    def witness(name, needs=()):
+        code = "import signal, time; signal.pthread_sigmask(signal.SIG_BLOCK, [signal.SIGCONT])"
+        run = ["python3", "-c", f"{code}; open('{name}.up', 'w'); time.sleep(600)"]
+        return driver(name, needs, run, ready=["rm", f"{name}.up"])
+
+    with Rig([witness("bus"), driver("disk", ["bus"]), witness("fs", ["disk"])]) as rig:
+        before = rig.pids()
+        os.kill(before["disk"], signal.SIGKILL)
+        thaw(rig, "fs")
+        thaw(rig, "disk")
+        thaw(rig, "bus")
+        after = rig.pids()
+        assert after == {**before, "disk": after["disk"]} and after["disk"] != before["disk"]
+        for name in ["bus", "fs"]:
+            assert "ShdPnd:\t0000000000000000" in open(f"/proc/{after[name]}/status").read()
+        finish(rig)
+
+
+def test_a_driver_that_cannot_be_started_is_down():
+    os.symlink("/bin/sh", "bus")
+    with Rig([driver("bus", run=["./bus", "-c", "exec sleep 600"]), driver("disk", ["bus"])]) as rig:
+        disk = rig.pids()["disk"]
+        freeze(rig)
+        swap(rig, "bus")
+        os.remove("bus")
+        rig.ask("thaw bus", "failed: bus can't be started: ./bus: no such file or folder")
+        rig.ask("status", f"ok: bus down, disk frozen {disk}")
+        finish(rig)
+
+
+def test_a_signal_cuts_the_wait_short():
+    ready = ["sh", "-c", "mkdir first || { touch tried; exec sleep 600; }"]
+    with Rig([driver("bus", ready=ready, ready_within="1h"), driver("disk", ["bus"])]) as rig:
+        freeze(rig)
+        swap(rig, "bus")
+        rig.send("thaw bus\nthaw disk")  # The second isn't begun after the signal.
+        wait_for(lambda: os.path.exists("tried"))
+        rig.process.terminate()
+        assert rig.process.wait(30) == -signal.SIGTERM and rig.reply() == ""
+    assert [line.split(" ", 1)[1] for line in replay()[-7:]] == [
+        "reply (failed: bus wasn't ready when a signal came)",
+        "ending disk", "exited disk (signal 9)", "ending bus", "exited bus (signal 15)",
+        "run_ended (signal 15)", "bus down, disk down",
+    ]
 
 
 run_tests(globals())
