@@ -340,10 +340,57 @@ pub fn Freezer.thaw(edit self) -> Obstacle? {
 pub fn Freezer.thaw_one(edit self, driver: Size) -> Obstacle? {
   require driver < @states.size
 
+  // **No other driver is touched.** This one gets what it would at its turn in a thaw.
+  claim before Drivers.resume(asked) { asked == driver and (old @states)[driver] is :frozen }
+  claim before Drivers.start(asked) {
+    asked == driver and ((old @states)[driver] is :down or is_found_dead(driver))
+  }
+
+  claim before Drivers.end(asked) {
+    asked == driver and Drivers.await_ready(driver) returned :not_ready(_, _)
+  }
+
+  claim Drivers.stop never called and Drivers.cancel_stop never called
+
+  // **No consumer meets a provider that's frozen, dead or has yet to be ready.**
+  claim before Drivers.resume(consumer) { are_providers_up(old self, consumer) }
+  claim before Drivers.start(consumer) { are_providers_up(old self, consumer) }
+
+  // It's only awaited once it has been started, and has gone by the end if it doesn't get ready.
+  claim before Drivers.start(_) { Drivers.await_ready never called }
+  claim before Drivers.await_ready(asked) {
+    has_ready_command(old @rig, asked) and Drivers.start(asked) returned :started(_)
+  }
+
+  claim after Drivers.await_ready(asked) returned answer {
+    answer is :ready | :not_ready(:signaled, _) or has_gone(asked)
+  }
+
+  // It succeeds just if the driver is up. Only a provider keeps it from being tried.
+  claim (result is none) == is_up(old @rig, (old @states)[driver], driver)
+  claim if result is some(obstacle) {
+    obstacle.driver == driver
+      and (Drivers.start(driver) called or any provider in 0..@states.size {
+        @rig.depends(driver, provider) and @states[provider] is not :running
+      })
+  }
+
+  claim @rig == old @rig
+  claim every at in 0..@states.size { @states[at] == after_thaw(old @rig, (old @states)[at], at) }
+
+  proof providers_come_first(@rig)
   @note_death(driver)
   if @states[driver] is :running { return none }
 
   for provider in 0..driver {
+    invariant every at in 0..@states.size {
+      @states[at] == if Drivers.probe(at) returned :dead { :down } else { (old @states)[at] }
+    }
+
+    invariant every at in 0..provider {
+      if @rig.depends(driver, at) { @states[at] is :running and Drivers.probe(at) called }
+    }
+
     name = @rig.drivers[provider].name
     if not @rig.drivers[driver].needs.has(name) { continue }
     @note_death(provider)
@@ -360,8 +407,12 @@ fn Freezer.note_death(edit self, driver: Size) {
   if @states[driver] is :running and has_died(@rig, driver) { @states[driver] = :down }
 }
 
-// Resumes the driver if it's frozen, or starts it if it's down. Its providers have to be running.
+// Resumes the driver if it's frozen, or starts it if it's down.
 fn Freezer.wake(edit self, driver: Size) -> Obstacle? {
+  proved require every provider in 0..@states.size {
+    if @rig.depends(driver, provider) { @states[provider] is :running }
+  }
+
   if @states[driver] is :frozen { @states[driver] = resume(@rig, driver) }
   if @states[driver] is :running { return none }
   if start(@rig, driver) is some(cause) {
@@ -385,6 +436,14 @@ spec fn is_found_dead(driver: Size) -> Bool {
 spec fn are_providers_ready(rig: Rig, consumer: Size) -> Bool {
   every provider in 0..rig.drivers.size {
     if rig.depends(consumer, provider) { not is_unready(rig, provider) }
+  }
+}
+
+spec fn are_providers_up(before: Freezer, consumer: Size) -> Bool {
+  every provider in 0..before.states.size {
+    if before.rig.depends(consumer, provider) {
+      is_up(before.rig, before.states[provider], provider)
+    }
   }
 }
 

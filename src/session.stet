@@ -87,12 +87,15 @@ fn Session.answer(edit self, line: Str) -> Bool {
 // A signal waits for the command to finish, so it can't interrupt a freeze or its rollback. Only a
 // wait for a driver to be ready is cut short.
 fn Session.perform(edit self, command: Command) -> Reply {
-  // **The reply is true.** It's only ok if the freeze or the thaw got through every driver.
+  // **The reply is true.** It's only ok if the freeze or the thaw got through every driver that
+  // it's for.
   claim if command is :freeze { (result is :ok(_)) == (Freezer.freeze returned none) }
   claim if command is :thaw { (result is :ok(_)) == (Freezer.thaw returned none) }
+  claim if command is :thaw_one(_) { (result is :ok(_)) == (Freezer.thaw_one returned none) }
 
   // A provider that has exited mustn't be taken for running.
   claim before Freezer.thaw(_) { Freezer.note_exits called }
+  claim before Freezer.thaw_one(_, _) { Freezer.note_exits called }
 
   reply: Reply = tasks.uncanceled(forever, () => {
     @processes.watch(0s)
@@ -131,6 +134,8 @@ fn Session.thaw(edit self) -> Reply {
 }
 
 fn Session.thaw_one(edit self, name: Str) -> Reply {
+  claim before Freezer.thaw_one(_, thawed) { (old @freezer).rig.drivers[thawed].name == name }
+
   driver = @freezer.rig.find(name) else return no_such_driver(name)
   obstacle = with Drivers = edit @processes { @freezer.thaw_one(driver) }
   found = obstacle else return :ok("{name} is running")
