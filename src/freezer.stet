@@ -211,6 +211,11 @@ pub fn Freezer.freeze(edit self) -> Obstacle? {
     }
   }
 
+  // With nothing running, no consumer can be left on a frozen provider.
+  prove if obstacle is none {
+    every at in 0..at_first.size { @states[at] is not :running }
+  }
+
   // Until it stopped, any driver could have woken one that had stopped before it.
   if obstacle is none { obstacle = @find_woken() }
   if obstacle is none { return none }
