@@ -30,6 +30,7 @@ The dependency file gives each driver's name, its command, and the drivers that 
 |-|-|
 | `freeze` | Stops each driver, with every process that it started, and waits for the kernel to confirm. Each has `--timeout` to stop, which is 5s by default. It also fails if something else has resumed a driver that had stopped. |
 | `thaw` | Resumes the frozen drivers, and starts any that has exited or been killed, at its turn and once its old processes have gone. If one can't be started or doesn't get ready, those after it stay frozen until another `thaw`. |
+| `thaw DRIVER` | Does for that driver what `thaw` does at its turn, and leaves the others as they are. Its providers have to be running first. |
 | `swap DRIVER` | Kills a frozen driver, so that the next `thaw` starts the build that's then on the disk. |
 | `status` | Lists each driver's state (running, frozen or down) and pid. |
 | `quit` | Ends the drivers, consumers first. So do the end of the input, SIGINT, SIGTERM and SIGHUP. |
@@ -45,6 +46,21 @@ A driver needs no code of its own for this, since it's stopped by SIGSTOP. But d
     $ (sleep 2; echo freeze) | out/freezer run examples/stuck.json --log rig.log --timeout 1s
     ok: running
     failed: disk didn't stop in time, so the freeze was undone
+
+## Thawing one driver
+To try a new build before its consumers meet it, thaw it by name:
+
+    $ printf 'freeze\nswap bus\nthaw bus\nthaw fs\nthaw\n' | out/freezer run examples/rig.json --log rig.log
+    ok: running
+    ok: frozen
+    ok: the next thaw starts bus again
+    ok: bus is running
+    failed: fs needs disk, which is frozen
+    ok: running
+
+A frozen driver is resumed, and a running one gets no signal. One that has been swapped, has exited or has been killed is started, and waited for if it has a ready command. If it can't be started or doesn't get ready, the reply is as in a `thaw`, and it's down.
+
+A driver isn't resumed or started while one that it needs is frozen or down, so thaw its providers first. Unrelated drivers can be thawed in either order. On a partly thawed rig, `thaw` brings up the rest, and `freeze` stops those that are running.
 
 ## Waiting until a driver is ready
 A driver counts as started once it's launched, unless it has a `ready` command. That's run as `run` is, but what it prints is dropped. Whenever the driver is started, the command is tried, one try at a time, until it exits with 0 and the driver is still alive. Until then no later driver is started or resumed, and there's no reply. A driver that's only resumed isn't tried again. Whatever a try started is killed when the try ends.
@@ -89,12 +105,14 @@ The exit code is 1 if the rig didn't start, its input or output broke, or a repl
 These hold for any rig, and any answers that the drivers give. They're about the requests that src/freezer.stet makes, and what's said of them.
 - A freeze asks a provider to stop only once each of its running consumers has confirmed that it has stopped or died. It succeeds only when every running driver has confirmed, and every one that's frozen or down has been seen to be still or gone after the last of those stops.
 - A freeze fails only if a stop isn't confirmed, or such a driver can't be seen to be still or gone. It then asks no other driver to stop, takes back any unconfirmed request, and resumes exactly the drivers that it had frozen, once each and newest first.
-- A thaw only resumes or starts a driver once each of its providers has been resumed, started or, if it was already running, checked for an exit. It only succeeds once that's so of every driver.
+- A plain `thaw` only resumes or starts a driver once each of its providers has been resumed, started or, if it was already running, checked for an exit. It only succeeds once that's so of every driver.
 - A driver with a ready command only counts as started once it has been found ready since that start. Until then no later driver is started or resumed, as the run begins or in a thaw. If it doesn't get ready, it has gone before the thaw returns, unless a signal came. A thaw ends no other driver, and doesn't wait for one that it hasn't started.
+- `thaw DRIVER` resumes, starts or ends no other driver, and stops none. It only resumes that one if it was frozen, and only starts it if it was down or is found dead. It does neither until each of its providers, which has to be recorded as running, has been checked for a death and not found dead. One with a ready command is only recorded as running once it has been found ready.
+- `thaw DRIVER` is answered with success just if the driver was resumed, was started and passed any ready command, or was running and was checked for a death and not found dead. If the driver is in the rig, it only fails after trying to start it, or when one of its providers is frozen or down.
 - No series of commands leaves a consumer recorded as running on a frozen provider.
 - A shutdown ends a provider only once its consumers have gone, and resumes nothing.
 - Each stop, resume, start and wait for readiness is handed to the log before it's made, and its true result afterward.
-- `freeze` and `thaw` are only answered with success if they got through every driver.
+- `freeze` and a plain `thaw` are only answered with success if they got through every driver.
 - No driver is started, stopped or resumed until the dependency file has been accepted.
 
 These hold for any answers that the kernel gives. They're about how src/processes.stet, src/attempt.stet, src/process_tree.stet and src/process_group.stet carry a request out.
@@ -119,7 +137,8 @@ The start order is checked on every run: a rig is only made if it has every decl
 - That a killed watcher's group has gone before a freeze, a thaw or a shutdown goes on, and that nothing outside it is killed. This and the last are tried on the model and on real processes. Reused ids are only tried on the model.
 - That a wait for readiness succeeds once it can, keeps to `ready_within` and to short pauses, and ends soon after a death or a signal, with the right reason. That the right command is tried, and that nothing it started outlives it. These are tried on the model and on real processes.
 - Starting and ending a driver's processes, noticing an exit, and that `--timeout` is the timeout that's used.
+- That `thaw DRIVER` finds the driver with that name if there is one, and succeeds for a running driver whose provider is down.
 - Reading the file, and accepting every valid one.
 - Reading commands, the wording of replies, writing the log's lines to the file, noticing that it has been removed, the lines for commands, replies and exits, and the replay.
 
-On four cores, a rig of 3,000 idle drivers starts in about 6 s, and freezes and thaws again in about 4.5 s. A ready command that passes at once adds about 2.5 ms to a driver's start.
+On four cores, a rig of 3,000 idle drivers starts in about 6 s, and freezes and thaws again in about 4.5 s. Thawing them all by name, one at a time, takes about 7 s. A ready command that passes at once adds about 2.5 ms to a driver's start.
