@@ -55,12 +55,18 @@ pub data Obstacle { driver: Size, reason: Text }
 
 pub type Freezer { pub readonly rig: Rig, pub readonly states: List<State> }
   where states.size == rig.drivers.size
-  // Whatever commands came before, no consumer is left running on a frozen provider.
-  claim every consumer: Size, provider: Size {
-    if @rig.depends(consumer, provider) {
-      not (@states[consumer] is :running and @states[provider] is :frozen)
+  claim is_none_stranded(@rig, @states)
+
+// Whatever commands came before, no consumer is left running on a frozen provider.
+spec fn is_none_stranded(rig: Rig, states: [State]) -> Bool {
+  every consumer in 0..states.size {
+    every provider in 0..states.size {
+      not (rig.depends(consumer, provider)
+        and states[consumer] is :running
+        and states[provider] is :frozen)
     }
   }
+}
 
 // These say what the drivers have answered during the current command.
 spec fn has_frozen(driver: Size) -> Bool { Drivers.stop(driver) returned :stopped }
@@ -209,11 +215,6 @@ pub fn Freezer.freeze(edit self) -> Obstacle? {
         break
       }
     }
-  }
-
-  // With nothing running, no consumer can be left on a frozen provider.
-  prove if obstacle is none {
-    every at in 0..at_first.size { @states[at] is not :running }
   }
 
   // Until it stopped, any driver could have woken one that had stopped before it.
