@@ -102,25 +102,30 @@ If the log's file is removed during a run, or another is moved over it, each lat
 The exit code is 1 if the rig didn't start, its input or output broke, or a replay found a problem. It's 2 for a bad option or file, and 3 if log lines were lost. A command that fails doesn't change it. After a signal, the freezer ends by that signal instead.
 
 ## What's proved
-These hold for any rig, and any answers that the drivers give. They're about the requests that src/freezer.stet makes, and what's said of them.
+The proofs go by the freezer's own record of each driver, which has two gaps:
+- **"Gone" means recorded as gone.** That no process is then left isn't proved, and isn't always so. A helper that takes more than about a second to die may still be there (see REVIEWS.md).
+- **"Checked" means looked at once, and not found dead.** A driver passes if /proc can't be read, or if someone else has stopped it. One that dies after its check or its turn doesn't hold its consumers back.
+
+These rules are about what src/freezer.stet asks for, and in what order. They hold for any rig, however its drivers answer.
 - A freeze asks a provider to stop only once each of its running consumers has confirmed that it has stopped or died. It succeeds only when every running driver has confirmed, and every one that's frozen or down has been seen to be still or gone after the last of those stops.
 - A freeze fails only if a stop isn't confirmed, or such a driver can't be seen to be still or gone. It then asks no other driver to stop, takes back any unconfirmed request, and resumes exactly the drivers that it had frozen, once each and newest first.
-- A plain `thaw` only resumes or starts a driver once each of its providers has been resumed, started or, if it was already running, checked for an exit. It only succeeds once that's so of every driver.
+- A plain `thaw` only resumes or starts a driver once each of its providers has been resumed, started or, if it was already running, checked. It only succeeds once that's so of every driver.
 - A driver with a ready command only counts as started once it has been found ready since that start. Until then no later driver is started or resumed, as the run begins or in a thaw. If it doesn't get ready, it has gone before the thaw returns, unless a signal came. A thaw ends no other driver, and doesn't wait for one that it hasn't started.
-- `thaw DRIVER` resumes, starts or ends no other driver, and stops none. It only resumes that one if it was frozen, and only starts it if it was down or is found dead. It does neither until each of its providers, which has to be recorded as running, has been checked for a death and not found dead. One with a ready command is only recorded as running once it has been found ready.
-- `thaw DRIVER` is answered with success just if the driver was resumed, was started and passed any ready command, or was running and was checked for a death and not found dead. If the driver is in the rig, it only fails after trying to start it, or when one of its providers is frozen or down.
+- `thaw DRIVER` resumes, starts or ends no other driver, and stops none. It only resumes that one if it was frozen, and only starts it if it was down or is found dead. It does neither unless each of its own providers is recorded as running, and has been checked. A driver with a ready command is only recorded as running once it has been found ready.
+- `thaw DRIVER` succeeds exactly when the driver was resumed, was started and passed any ready command, or was already running and was checked. Once it has found the name, it only fails after trying to start the driver, or when one of its providers is frozen or down.
 - No series of commands leaves a consumer recorded as running on a frozen provider.
 - A shutdown ends a provider only once its consumers have gone, and resumes nothing.
 - Each stop, resume, start and wait for readiness is handed to the log before it's made, and its true result afterward.
 - `freeze` and a plain `thaw` are only answered with success if they got through every driver.
 - No driver is started, stopped or resumed until the dependency file has been accepted.
 
-These hold for any answers that the kernel gives. They're about how src/processes.stet, src/attempt.stet, src/process_tree.stet and src/process_group.stet carry a request out.
+These are about how src/processes.stet, src/attempt.stet, src/process_tree.stet and src/process_group.stet carry a request out. They hold however the kernel answers.
 - A driver only counts as stopped once two passes in a row have walked every process that /proc lists for it, met the same ones, and found every thread still, and its watcher has then been seen to be alive. A signal or a read that fails makes the stop fail.
 - A driver only counts as resumed if the kernel accepted a SIGCONT for its own process, and a look just before hadn't found it dead. Resuming a process is only given up if the kernel refuses SIGCONT itself.
-- Every process that was sent SIGSTOP is remembered, even if the stop then fails. Resuming the driver, or taking the stop back, sends SIGCONT to just the remembered ones, latest first.
+- Every process that was sent SIGSTOP is remembered, even if the stop then fails. Resuming the driver, or taking the stop back, sends SIGCONT to just the remembered ones. The order of those signals is only tested.
 - While it polls for a driver to stop, the freezer asks for no pause that reaches past the timeout. It doesn't call the driver too slow before then. Waiting for the watcher of a driver that has died isn't covered.
-- A driver is only started again once its old processes are recorded as gone. A process group is only killed after a check that its id hasn't been reused. That the record and the check are right is only tested.
+- A driver is only started again once its old processes are recorded as gone.
+- When the freezer clears up after a dead driver or a finished try, it only kills the process group after asking whether its id has been reused. That this finds a reused id is only tested, and it can't if /proc is unreadable.
 - A driver is only found ready if the last try exited with 0, a look after that try had finished found the driver alive, and the latest check for a signal found none.
 - Each try that starts is finished before the next begins, and before the wait returns. It's only finished once its watcher has been waited for, and the last look at its process group found nothing left to wait for. That this leaves nothing running is only tested.
 
@@ -139,6 +144,6 @@ The start order is checked on every run: a rig is only made if it has every decl
 - Starting and ending a driver's processes, noticing an exit, and that `--timeout` is the timeout that's used.
 - That `thaw DRIVER` finds the driver with that name if there is one, and succeeds for a running driver whose provider is down.
 - Reading the file, and accepting every valid one.
-- Reading commands, the wording of replies, writing the log's lines to the file, noticing that it has been removed, the lines for commands, replies and exits, and the replay.
+- Reading commands, the wording of replies, writing the log's lines to the file with the right driver's name, noticing that it has been removed, the lines for commands, replies and exits, and the replay.
 
 On four cores, a rig of 3,000 idle drivers starts in about 6 s, and freezes and thaws again in about 4.5 s. Thawing them all by name, one at a time, takes about 7 s. A ready command that passes at once adds about 2.5 ms to a driver's start.
