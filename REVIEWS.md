@@ -45,3 +45,79 @@ README.md or NOTES.md allows each of these, and some were settled in a ticket. E
 - Cycles, repeated keys, cut files, odd and 1,000-byte names, tiny and huge times, and CR LF, invalid bytes and a 5 MB line as commands.
 - A log that's full, damaged, shared with standard error or replayed into itself. Closed streams, slow readers, and replacing the freezer or a linked build during a run.
 - Rigs of 3,000 drivers, and one with 250,000 dependencies. No command took over 6 s.
+
+## 2027-01-07, at dccfc91
+This looked where the review above didn't, and found five more bugs, which are worst first. All were seen on the program that `stet build` makes. The code hasn't changed, so the bug and the gaps above still stand.
+
+### Bug 1: the freezer ends a driver that touches the terminal, and doesn't log that it did
+**Input.** At a terminal, with standard error left there, run this rig, wait a second, and send `status`:
+
+    {"drivers": [
+      {"name": "bus", "run": ["sh", "-c", "stty sane <&2; sleep 600"]},
+      {"name": "disk", "run": ["sleep", "600"], "needs": ["bus"]}
+    ]}
+
+**The right answer** is that bus is still there, whether it runs or the terminal has paused it. The documents only have the freezer end a driver in a swap, after a failed wait, or at the end of a run. NOTES.md has a driver that's stopped count as running, and its rule 6 has every action in the log.
+
+**What it did.** It replied `ok: running`, and ended bus with no command given, while disk ran on. `status` gave `bus down, disk running`. The log has `exited bus (signal 15)` with no `ending`, as if a stranger had killed it, and the replay finds no problem. Standard error has a line that names no driver, and whose advice an operator can't follow: `Exec: the terminal stopped a child that used it from the background, in its own process group. To keep the child in the foreground, use group: :inherit. (said once an hour)`
+
+These were ended in the same way:
+- After `stty tostop`, a driver that only prints: `echo hi; sleep 600`. README.md lets drivers print.
+- One that calls `tcsetattr` on its output, and one that reads /dev/tty, as a password prompt does.
+- With no controlling terminal, one that's sent SIGTTOU or SIGTTIN. One that's sent SIGTSTP is left alone.
+
+### Bug 2: a freeze can kill a healthy driver that's calling exec from a second thread
+**Input.** This driver runs itself again for ever, to make the moment easy to hit. Build it by `go build -o again again.go`:
+
+    package main
+    import ("os"; "runtime"; "syscall")
+    func init() { runtime.LockOSThread() }
+    func main() { go func() { syscall.Exec(os.Args[0], os.Args, os.Environ()) }(); select {} }
+
+Run a rig of eight unrelated drivers with `"run": ["./again"]`, and send `freeze` and `thaw` in turn for a minute.
+
+**The right answer** is that each freeze stops all eight, or fails and is undone, and that no pid changes. None of them exits, and nobody else signals them.
+
+**What it did.** In 3,310 freezes, it killed a driver 7 times, and replied `ok: frozen` each time. The log has `stopping`, `exited` with signal 9 or 15, and `found_dead`, with no `ending`. strace shows the freezer sending the SIGKILL. The next thaw starts a new process, so the driver's state is lost while every reply is ok.
+
+It's rare, but it doesn't need the loop. A Go launcher that execs `sleep` just once was killed 8 times in 33,277 rounds of `swap`, `thaw` and, within 2 ms, `freeze`. Loops in C and Python were killed too. The C loop with the exec in its only thread never was, in 3,935 freezes of eight.
+
+### Bug 3: a thaw can take such a driver for dead, and then never replies
+**Input.** The rig of bug 2, with no freeze. Send `thaw` again and again.
+
+**The right answer** is `ok: running` each time. NOTES.md says that a thaw of a rig that's all running signals nothing, and that a driver is only dead once it's sent SIGKILL or begins to exit.
+
+**What it did,** in 5 runs of 5, after 29,000 to 110,000 thaws (under two minutes): it logged `found_dead` and `starting` for a driver that went on running, and gave no reply. SIGTERM didn't end the freezer either. It only went on once I had killed that driver by hand.
+
+### Bug 4: log lines are overwritten with no warning when the log is also the file of standard error or output
+**Input.** With one driver, whose `run` is `["sh", "-c", "sleep .2; seq 300; sleep 9"]`, and with the last redirection made by hand or by a CI job:
+
+    (echo freeze; echo thaw; sleep 1) | freezer run rig.json --log /dev/stderr 2>all.txt
+
+**The right answer** is that all 15 lines are kept, or that the log is refused, as the dependency file is, or that the exit code is 3. Rule 6 says that I'm told if the log's lines are going nowhere.
+
+**What it did,** 3 times in 3: the driver's output overwrote the first 12 lines, with all of the freeze and the thaw. There was no warning, and the exit code was 0. Only a later replay shows the damage. `--log log 2>log` does the same, and with `--log /dev/stdout >log` the replies overwrite the log. With `2>>log` no line was lost. The review above lists a log that's shared with standard error as having held, which isn't so with `2>`.
+
+### Bug 5: a log that's emptied during a command can come back at its old size, full of NULs
+**Input.** Keep sending `freeze` and `thaw` to a chain of 20 drivers, and truncate the log to 0 bytes meanwhile, as logrotate's `copytruncate` does.
+
+**The right answer** is a log of whole lines. README.md says that one that's emptied goes on.
+
+**What it did,** after 17 truncations in 2,000: the file began with NULs, about as many as it had had bytes, with the next line joined to them. The run exited with 0. A replay said `problem at line 1: it can't be read`, and exited with 1.
+
+### More gaps for the owner to decide
+README.md or NOTES.md allows each of these. Each was seen, and could hurt.
+
+11. **A frozen provider that's killed by anything but SIGKILL counts as alive.** After `freeze` and a plain `kill` of bus, `thaw` resumed bus, which died at once, and then resumed disk and said `ok: running`. SIGSEGV and SIGABRT did the same, and `thaw bus` said `ok: bus is running`. NOTES.md only counts SIGKILL, but its rule 2 and README.md just say "killed".
+12. **So does one whose real program was killed below a wrapper.** bus was `timeout 900 sleep 600`, and its `sleep` was sent SIGKILL while frozen. The thaw went as in gap 11. A ready command doesn't help in either, since bus is only resumed.
+13. **Below a wrapper, a driver gets at most 60 s to exit, whatever `--timeout` is.** With `--timeout 120s`, one that takes 70 s to save its state on SIGTERM did so when it was run directly. Under `sh -c './bus; true'` it was killed at 60 s, with no warning, and `quit` said `ok: ended`.
+14. **A new run doesn't wait for the drivers of a freezer that was killed.** In 100 restarts straight after SIGKILL, with the same log, the new bus died twice on the old one's lock. The first reply was `ok: running` each time.
+
+### What else was tried, and held
+- 80,000 freezes and thaws and 8,000 swaps with a ready command, with no growth in memory, descriptors or time.
+- Every exit code and fatal signal in the log, and drivers that send their watcher each signal but SIGKILL and SIGSTOP.
+- The freezer under `timeout` with five signals, under `nohup`, with SIGCHLD ignored or signals blocked, and sent one signal twice in quick succession.
+- A graceful `quit` of drivers under `sh`, `timeout`, `setsid -w` and `flock`, and a freeze of one under valgrind. A swap, a thaw and a `quit` kept waiting when the driver's own process took 30 s to go.
+- Standard error as a file, a pipe, a socket and a terminal. Commands from a file, a socket and a non-blocking pipe, and split across writes.
+- A log that's a FIFO, a folder, a link, or a hard link to the dependency file, and a dependency file from a pipe.
+- Commands that are empty, hold a NUL, have no `#!` or have 100,000 arguments. Names that look like commands, JSON or secrets, a repeated need, and a rig of no drivers.
