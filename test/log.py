@@ -55,6 +55,25 @@ def test_two_rigs_cannot_share_a_log():
         assert logged() == before
 
 
+REFUSAL = "freezer: the log can't be the file of standard output or standard error\n"
+
+
+def run_in_shell(log_and_redirections):
+    """Runs a rig whose driver prints. Returns the exit code, and any errors that weren't redirected."""
+    noisy = driver("noisy", run=["sh", "-c", "seq 300; : > ran; exec sleep 600"], ready=["test", "-e", "ran"])
+    with open("rig.json", "w") as file:
+        json.dump({"drivers": [noisy]}, file)
+    result = subprocess.run(
+        f'"$PROGRAM" run rig.json --log {log_and_redirections}',
+        shell=True, input="freeze\nthaw\n", capture_output=True, text=True)
+    return result.returncode, result.stderr
+
+
+def test_a_log_that_a_driver_would_overwrite_is_refused():
+    assert run_in_shell("log 2>log") == (2, "") and open("log").read() == REFUSAL
+    assert not os.path.exists("ran")
+
+
 def test_a_log_that_cannot_be_written_does_not_stop_a_freeze():
     # The limit below applies to the file of errors too, so the log has to be the larger.
     with open("log", "w") as log:
