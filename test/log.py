@@ -1,5 +1,6 @@
 #!/usr/bin/env python3
 """Checks the log that the built program writes."""
+import itertools
 import json
 import os
 import resource
@@ -72,6 +73,28 @@ def run_in_shell(log_and_redirections):
 def test_a_log_that_a_driver_would_overwrite_is_refused():
     assert run_in_shell("log 2>log") == (2, "") and open("log").read() == REFUSAL
     assert not os.path.exists("ran")
+
+
+def test_a_log_is_refused_just_if_it_is_a_file_that_a_stream_writes_to():
+    open("log", "w").close()
+    os.link("log", "hard")
+    os.symlink("log", "soft")
+    for stream, redirect, target in itertools.product([1, 2], [">", ">>", "<>"], ["log", "hard", "soft", "other"]):
+        own_names = [["/dev/stdout", "/dev/stderr"][stream - 1], f"/dev/fd/{stream}"]
+        for name in ["log", os.path.abspath("hard"), "./soft", *own_names]:
+            for file in ["log", "other"]:
+                open(file, "w").close()
+            case = f"{name} {stream}{redirect}{target}"
+            code, errors = run_in_shell(case)
+            if target == "other" and name not in own_names:
+                assert code == 0 and len(logged()) == 17, case
+                os.remove("ran")
+            else:
+                assert (code, errors + open(target).read()) == (2, REFUSAL) and not os.path.exists("ran"), case
+
+
+def test_a_log_can_share_a_device_with_a_stream():
+    assert run_in_shell("/dev/null >/dev/null 2>&1") == (0, "")
 
 
 def test_a_log_that_cannot_be_written_does_not_stop_a_freeze():
