@@ -97,6 +97,8 @@ Each run adds a JSON line to the log for every command, action and result. `repl
     out/freezer replay rig.log
     head -n 15 rig.log | out/freezer replay -
 
+The log needs a file of its own. If it's the same regular file as standard output or standard error, by any name and even with `>>`, the run is refused with exit code 2.
+
 If the log's file is removed during a run, or another is moved over it, each later line goes to standard error and counts as lost. No new file is made. A log that's renamed or emptied goes on, and so does one that had no name when the run began.
 
 The exit code is 1 if the rig didn't start, its input or output broke, or a replay found a problem. It's 2 for a bad option or file, and 3 if log lines were lost. A command that fails doesn't change it. After a signal, the freezer ends by that signal instead.

@@ -70,10 +70,20 @@ fn load_rig(file: cli.File) -> Rig {
   }
 }
 
+// In a regular file, a stream and the log would write over each other. A device can be shared.
+fn is_file_of(stream: Path, log: cli.File) -> Bool {
+  io.stat(stream)?.kind == :file and io.is_same_file(stream, log.path())
+}
+
 fn open_log(log: cli.File, rig_file: cli.File) -> LogWriter {
   {
     if io.is_same_file(log.path(), rig_file.path()) {
       fail Stop { exit_code: 2, message: "the log can't be the dependency file" }
+    }
+
+    if is_file_of("/dev/stdout", log) or is_file_of("/dev/stderr", log) {
+      message = "the log can't be the file of standard output or standard error"
+      fail Stop { exit_code: 2, message }
     }
 
     LogWriter.open(log.path())
