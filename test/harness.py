@@ -73,12 +73,12 @@ def wait_for(condition):
 class Rig:
     """A running freezer. Leaving the `with` block kills it, and so its drivers."""
 
-    def __init__(self, drivers, timeout="20s", first_reply="ok: running"):
+    def __init__(self, drivers, timeout="20s", first_reply="ok: running", launcher=()):
         with open("rig.json", "w") as file:
             json.dump({"drivers": drivers}, file)
         with open("errors", "w") as errors:
             self.process = subprocess.Popen(
-                [PROGRAM, "run", "rig.json", "--log", "log", "--timeout", timeout],
+                [*launcher, PROGRAM, "run", "rig.json", "--log", "log", "--timeout", timeout],
                 stdin=subprocess.PIPE, stdout=subprocess.PIPE, stderr=errors, text=True)
         if first_reply is not None:
             self.expect_reply(first_reply)
