@@ -1,11 +1,14 @@
 #!/usr/bin/env python3
 """Runs drivers that use the terminal, from the background where the freezer keeps them."""
 import contextlib
+import itertools
 import os
 import pty
 import select
+import signal
 import termios
-from harness import Rig, driver, logged, replay, run_tests, wait_for
+import time
+from harness import Rig, driver, has_gone, logged, replay, run_tests, slow_to_go, wait_for, watcher_of
 
 DETAIL = "ended because it used the terminal"
 MESSAGE = f"freezer: bus was {DETAIL}"
@@ -46,6 +49,62 @@ def test_a_driver_that_runs_stty_is_said_to_have_used_the_terminal():
         wait_for(lambda: "bus" not in rig.pids())
         assert exits("bus") == [DETAIL] and MESSAGE in lines_on(screen), exits("bus")
         assert replay()[-1] == "state: bus down, disk running"
+
+
+USES = ["stty sane <&2", "read password < /dev/tty", "echo hi", "kill -s TTOU $$", "kill -s TTIN $$"]
+
+# The freezer ends it with SIGTERM, and then SIGKILL.
+ATTITUDES = [":", "trap 'exit 0' TERM", "trap '' TERM"]
+
+
+def test_however_a_driver_uses_the_terminal_and_then_goes_the_reason_is_given_each_time():
+    for use, attitude in itertools.product(USES, ATTITUDES):
+        bus = driver("bus", run=sh(f"{attitude}; while :; do {use}; done"))
+        with rig_at_terminal([bus, driver("disk", ["bus"])]) as (rig, screen):
+            wait_for(lambda: "bus" not in rig.pids())
+            rig.ask("thaw bus", "ok: bus is running")
+            wait_for(lambda: "bus" not in rig.pids())
+            assert exits("bus") == [DETAIL] * 2, (use, attitude, exits("bus"))
+            assert lines_on(screen).count(MESSAGE) == 2
+            assert not any(each["msg"] == "ending" for each in logged())
+            assert replay()[-1] == "state: bus down, disk running"
+        os.remove("log")
+
+
+def test_the_reason_is_given_whichever_command_meets_the_driver_on_its_way_out():
+    replies = {"freeze": "ok: frozen", "thaw": "ok: running", "quit": "ok: ended"}
+    for command, reply in replies.items():
+        with Rig([driver("bus"), driver("disk", ["bus"])]) as rig:
+            bus = rig.pids()["bus"]
+            with slow_to_go(watcher_of(bus)):
+                os.kill(bus, signal.SIGTTOU)
+                wait_for(lambda: has_gone(bus))
+                rig.send(command)
+                time.sleep(0.2)
+            rig.expect_reply(reply)
+            assert exits("bus") == [DETAIL] and open("errors").read().splitlines().count(MESSAGE) == 1, command
+        os.remove("log")
+
+
+def test_a_driver_that_uses_the_terminal_while_it_is_awaited_has_exited():
+    bus = driver("bus", run=sh("kill -s TTOU $$; exec sleep 20"), ready=["false"], ready_within="6s")
+    for _ in range(10):
+        with Rig([bus, driver("disk", ["bus"])], first_reply="failed: bus exited before it was ready") as rig:
+            assert rig.process.wait(30) == 1 and open("errors").read().splitlines().count(MESSAGE) == 1
+    assert exits("bus") == [DETAIL] * 10
+
+
+def test_the_terminal_is_not_blamed_for_any_other_pause_or_exit():
+    with Rig([driver("bus")]) as rig:
+        bus = rig.pids()["bus"]
+        for pause in [signal.SIGTSTP, signal.SIGSTOP]:
+            os.kill(bus, pause)
+            time.sleep(0.2)
+            os.kill(bus, signal.SIGCONT)
+        assert rig.pids() == {"bus": bus}
+        os.kill(bus, signal.SIGTERM)
+        wait_for(lambda: exits("bus"))
+        assert exits("bus") == ["signal 15"] and open("errors").read() == ""
 
 
 run_tests(globals())
