@@ -9,7 +9,7 @@
 3. If a driver doesn't stop in time, exactly the drivers that this freeze had frozen are resumed, newest first, and the rest are left as they were.
 4. When I'm told that the rig is frozen, nothing in it is running, within the two limits for a killed watcher, below.
 5. A dependency file with a cycle or an unknown driver is rejected before anything is started or signaled.
-6. Every action and its result is in the log, in the order that they happened. If the log's lines are going nowhere, I'm told.
+6. Every action and its result is in the log, in the order that they happened. Whenever the freezer ends a driver, the log shows that it did. If the log's lines are going nowhere, I'm told.
 7. Nothing that the rig didn't start is killed.
 8. Neither a thaw nor the beginning of a run starts or resumes a consumer until each of its providers with a ready command has passed it since last being started.
 9. When I get a reply, nothing that a ready command started is still running, within the same two limits.
@@ -41,6 +41,7 @@ If the watcher of a driver or a try is killed, two kinds of process may escape: 
 - A driver is dead from when it or its watcher is sent SIGKILL, or it begins to exit. A thaw or a rollback that reaches it then logs `found_dead` or its exit, and never `resumed`. A thaw waits for the old processes with no limit. One that dies after its turn stays down until the next thaw.
 - After a watcher is killed, what's left in the driver's process group is killed, and the exit is logged once that has gone. Until then `status` lists the driver's pid. A freeze waits `--timeout` for it and then fails, while a swap and the end of the run wait with no limit. A zombie has gone, and a group that the freezer isn't allowed to signal isn't waited for.
 - After an exit by a signal, the driver's group is sent SIGURG, to see whether anything is left in it. It's spared if its id has been given to a later process, or to another session.
+- A driver that has used the terminal gets SIGTERM, and SIGKILL after `--timeout`, with no `ending` in the log. It counts as alive until one of those kills it.
 - A second `freeze` signals nothing, and nor does a `thaw` of a rig that's all running.
 - A freeze looks again at each driver that's frozen or down, both before it begins and once all have stopped. It fails if one keeps running for `--timeout`, or has been killed and takes that long to go. Drivers that an earlier freeze froze then stay as they are, until a `thaw`.
 - Commands run one at a time, and a signal waits for the current one to finish, unless that's waiting for a driver to be ready. A second Ctrl-C kills the freezer at once, and killing the freezer kills its drivers.

@@ -1,6 +1,7 @@
 // Provides Drivers with real child processes.
 import children { Children }
 import exec
+import io
 import net
 import tasks
 import ./attempt { Attempt, Ending, describe }
@@ -22,8 +23,8 @@ pub type Processes {
   groups: Map<Size, ProcessGroup> = Map(),  // A driver is alive until its group has gone.
 
   // A killed watcher looks just like a killed driver, but leaves the group behind. So an exit by a
-  // signal waits here, with that signal's number, until the group has been cleared.
-  uncleared: Map<Size, Int> = Map(),
+  // signal waits here, with its cause, until the group has been cleared.
+  uncleared: Map<Size, Text> = Map(),
 }
 
 pub fn Processes.new(
@@ -314,8 +315,14 @@ pub fn Processes.watch(edit self, wait: Duration) {
     :exited(driver, result) = event else panic("a driver has no pipes")
     @trees.swap_remove(driver)
     match (result.status, result.stop_result) {
+      // std/children ends a child that the terminal has stopped, since it could never go on.
+      (:needs_terminal, _) => {
+        cause = "ended because it used the terminal"
+        io.print_error("freezer: {@rig.drivers[driver].name} was {cause}")
+        @uncleared[driver] = cause
+      }
       (:exited(code), _) | (_, some(:exited(code))) => @note_gone(driver, "exit code {code}")
-      (:killed(signal), _) | (_, some(:killed(signal))) => @uncleared[driver] = signal
+      (:killed(signal), _) | (_, some(:killed(signal))) => @uncleared[driver] = "signal {signal}"
       else => @note_gone(driver, "its exit wasn't seen")
     }
   }
@@ -331,8 +338,8 @@ fn Processes.clear_groups(edit self) {
   // A command's arrival cancels `watch`, which mustn't keep /proc from being read.
   groups = @uncleared.map((driver, _) => @groups[driver])
   occupied = tasks.uncanceled(forever, () => process_group.clear(groups))
-  for driver, signal in copy @uncleared {
-    if not occupied.has(@groups[driver].id) { @note_gone(driver, "signal {signal}") }
+  for driver, cause in copy @uncleared {
+    if not occupied.has(@groups[driver].id) { @note_gone(driver, cause) }
   }
 }
 
