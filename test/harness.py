@@ -94,8 +94,8 @@ class Rig:
         self.process.stdin.write(line + "\n")
         self.process.stdin.flush()
 
-    def has_reply(self):
-        return bool(select.select([self.process.stdout], [], [], 0)[0])
+    def has_reply(self, within=0):
+        return bool(select.select([self.process.stdout], [], [], within)[0])
 
     def reply(self):
         return self.process.stdout.readline().rstrip("\n")
