@@ -20,11 +20,26 @@ pub data Task {
   must_stop: Bool = false,
   is_killed: Bool = false,   // SIGKILL is pending.
   is_exiting: Bool = false,  // All of its threads are on their way out.
+  replaced_at: Int? = none,  // An exec has left the old first thread here, for a moment.
 }
 
 pub fn Task.is_running(self) -> Bool { @threads.any(state => state is :running | :busy) }
 pub fn Task.has_exited(self) -> Bool { @threads.all(state => state is :exited) }
 pub fn Task.is_doomed(self) -> Bool { @is_killed or @is_exiting or @has_exited() }
+
+// A thread that exits goes at once, but the first is kept until the process is reaped.
+fn Task.listed_threads(self) -> List<Int> {
+  List.filled_by(@threads.size, thread => thread).filter(thread => {
+    thread == 0 or @threads[thread] is not :exited or @replaced_at == thread
+  })
+}
+
+// How a call about a process goes wrong if an exec replaces its first thread in the middle of it.
+// In each, `signal_exact` says that the process is missing.
+pub type Tear =
+  | stale     // A read shows the old first thread as reaped, and a listing is empty.
+  | missing   // There's no such file or folder.
+  | repeated  // A read is as in `stale`, and a listing has the first thread twice.
 
 pub type Action =
   | block   // The thread enters a long system call.
@@ -32,6 +47,7 @@ pub type Action =
   | fork
   | add_thread
   | exit_thread
+  | exec  // The next step of an exec from a second thread. Four of these make a whole one.
   | leave_group
   | kill  // Someone sends it SIGKILL, which the kernel drops if it's already exiting.
   | begin_exit
@@ -51,6 +67,8 @@ pub shared type FakeKernel {
   pub moves: List<Move> = [],
   pub signals: List<Text> = [],  // These reached a process, and are written as in "stop 11".
   pub last_pid: Int = watcher_pid,
+  pub tear: Tear = :stale,
+  pub torn: Set<Int> = Set(),  // The current call goes wrong if it's about one of these processes.
   pub call_count: Int = 0,
   pub denied_call: Int? = none,           // The call that brings `call_count` to this fails.
   pub calls_until_shortage: Int? = none,  // Later calls fail if they need a file descriptor.
@@ -73,7 +91,9 @@ pub fn FakeKernel.act(edit self, action: Action, pid: Int, thread: Int = 0) {
   task = copy @tasks.get(pid) else return
   is_active = task.threads.get(thread) is some(:running | :busy)
   after_call: ThreadState = if task.must_stop { :stopped } else { :running }
+  @tasks[pid].replaced_at = none
   match action {
+    :exec => if task.replaced_at is none and not task.is_doomed() { @advance_exec(pid, after_call) }
     :block => if is_active { @tasks[pid].threads[thread] = :busy }
     :finish => if is_active { @tasks[pid].threads[thread] = after_call }
     :fork => if is_active {
@@ -95,6 +115,24 @@ pub fn FakeKernel.act(edit self, action: Action, pid: Int, thread: Int = 0) {
   if @tasks.get(pid)?.has_exited() == true {
     adopter = if @watcher.has_exited() { init_pid } else { watcher_pid }
     for child in @children(pid) { @tasks[child].parent = adopter }
+  }
+}
+
+// The process starts a thread, which ends the others, and then takes the place of the first.
+fn FakeKernel.advance_exec(edit self, pid: Int, after_call: ThreadState) {
+  edit task = @tasks[pid]
+  caller = task.threads.find_last_where(state => state is :running | :busy) else return
+  if caller == 0 {
+    task.threads[0] = after_call
+    task.threads.push(after_call)
+  } else if task.threads.count(state => state is not :exited) > 1 {
+    task.threads = List.filled(task.threads.size, ThreadState.exited)
+    task.threads[caller] = :busy
+  } else {
+    task.threads[caller] = :exited
+    task.threads[0] = after_call
+    task.replaced_at = caller
+    @torn.add(pid)
   }
 }
 
@@ -138,6 +176,7 @@ fn FakeKernel.children(self, pid: Int) -> List<Int> {
 
 // Makes the moves that are due before a call, and returns why that call fails, if it does.
 fn FakeKernel.begin_call(edit self) -> system.FsError? {
+  @torn = Set()
   while @moves.first()?.delay == 0 {
     move = @moves.remove(0)
     @act(move.action, move.pid, move.thread)
@@ -160,13 +199,14 @@ fn FakeKernel.file(self, path: Str) -> Text? {
   pid = try names[0].to_int()
   task = try @task(pid)
   thread = if names.size == 4 { try names[2].to_int() } else { 0 }
-  state = try task.threads.get(thread)
+  is_torn = @torn.has(pid)
+  if not task.listed_threads().has(thread) or (is_torn and @tear is :missing) { return none }
+  state: ThreadState = if is_torn { :exited } else { task.threads[thread] }
   if names.last() == "stat" {
-    // The first thread is counted until the process is reaped.
-    count = 1 + task.threads[1..].count(other => other is not :exited)
+    count = if is_torn { 0 } else { task.listed_threads().size }
     flags = if task.is_exiting or state is :exited { 0x400004 } else { 0x400000 }
     zeros = " 0".repeat(10)
-    ids = "{task.parent} {task.group} {task.session}"
+    ids: Text = if is_torn { "0 -1 -1" } else { "{task.parent} {task.group} {task.session}" }
     first_fields = "{pid} (sim) {state.letter} {ids} 0 0 {flags}"
     return "{first_fields}{zeros} {count} 0 {task.start_time}{zeros}\n"
   }
@@ -200,7 +240,12 @@ pub FakeKernel is Kernel {
     if path == "/proc" { return :ok(["1", "self"] + @tasks.map((pid, _) => "{pid}")) }
     pid = path.trim_prefix("/proc/").trim_suffix("/task").to_int() else panic("it lists threads")
     task = @task(pid) else return :failed(:missing)
-    :ok(List.filled_by(task.threads.size, thread => "{thread}"))
+    if not @torn.has(pid) { return :ok(task.listed_threads().map(thread => "{thread}")) }
+    match @tear {
+      :stale => :ok([])
+      :missing => :failed(:missing)
+      :repeated => :ok(["0", "0"])
+    }
   }
 
   fn signal(
@@ -212,6 +257,7 @@ pub FakeKernel is Kernel {
     if @begin_call() is some(reason) { return :failed(reason) }
     task = @tasks.get(pid) else return :failed(:missing)
     if task.start_time != start_time or task.has_exited() { return :failed(:missing) }
+    if @torn.has(pid) { return :failed(:missing) }
     @deliver(pid, what)
     :done
   }

@@ -5,7 +5,7 @@ import sockets { FakeSignals }
 import system { FakeDisk, FakeLog }
 import unix { FakeProcess, SignalKind, first_child_pid }
 import ./interrupt { Interrupt, until_signal }
-import ./kernel { Action, FakeKernel, Kernel, Move, SystemCalls, Task, watcher_pid }
+import ./kernel { Action, FakeKernel, Kernel, Move, SystemCalls, Task, Tear, watcher_pid }
 import ./rig { Driver }
 
 with Exec, Scripts = FakeExec.new(), Net = FakeStreams.new(), Log = FakeLog.new()
@@ -45,6 +45,8 @@ fn started(
 }
 
 fn is_frozen() -> Bool { Kernel.tasks.all((_, task) => task.threads == [:stopped]) }
+
+fn is_still() -> Bool { not Kernel.tasks.any((_, task) => task.is_running()) }
 
 fn is_free() -> Bool {
   Kernel.tasks.all((_, task) => task.is_running() and not task.must_stop)
@@ -164,6 +166,50 @@ test "at its turn in a thaw, a driver is dead if it was doomed before, and only 
     meanwhile.map(((delay, action, pid, thread)) => Move { delay, action, pid, thread })
   is_dead = if is_held { processes.resume(bus) is :dead } else { processes.probe(bus) is :dead }
   expect if is_dead { is_doomed() } else { not was_doomed }
+}
+
+type Pause = Int where 0 <= it < 3
+
+// The driver's own process and its helper keep calling exec. `pauses` are between the steps.
+fn keep_calling_exec(steps_done: Int, pauses: [Pause]) {
+  Kernel.tear = each(Tear.all)
+  for _ in 0..steps_done {
+    for pid in [leader, helper] { Kernel.act(:exec, pid) }
+  }
+
+  for delay in pauses {
+    Kernel.moves.push(Move { delay, action: :exec, pid: leader })
+    Kernel.moves.push(Move { delay: 0, action: :exec, pid: helper })
+  }
+}
+
+test "a driver that keeps calling exec from a second thread is never taken for dead" (
+  pauses: List<Pause>,
+) {
+  var processes = unstarted(timeout: 1s)
+  is_launcher = each(false, true)
+  if is_launcher { keep_calling_exec(each(0..4), pauses) }
+  expect processes.start(bus) is :started(_)
+  if not is_launcher { keep_calling_exec(each(0..4), pauses) }
+
+  if each(false, true) { expect processes.probe(bus) is :present }
+  match processes.stop(bus) {
+    :stopped => expect is_still() and processes.resume(bus) is :resumed
+    :too_slow => processes.cancel_stop(bus)
+    else => expect false
+  }
+
+  expect is_free() and Exec.signals.is_empty() and processes.probe(bus) is :present
+}
+
+test "a stop is taken back from a process that's in the middle of an exec" (pauses: List<Pause>) {
+  var processes = started(timeout: 1ms)
+  pid = each(leader, helper)
+  for _ in 0..2 { Kernel.act(:exec, pid) }
+  expect processes.stop(bus) is :too_slow
+  keep_calling_exec(0, pauses)
+  processes.cancel_stop(bus)
+  expect is_free()
 }
 
 test "an exit is seen before it has been reported, but isn't assumed if /proc can't be read" {
