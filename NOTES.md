@@ -15,6 +15,7 @@
 9. When I get a reply, nothing that a ready command started is still running, within the same two limits.
 10. A rig with no ready command never waits for a driver to be ready, and a signal doesn't cut its thaw short.
 11. `thaw DRIVER` never starts, resumes, stops or ends any other driver.
+12. A driver that's alive is never taken for dead.
 
 If the watcher of a driver or a try is killed, two kinds of process may escape: one that had left the process group, and a helper whose watcher was killed in the instant that it started, before the freezer had learned the group.
 
@@ -46,7 +47,7 @@ If the watcher of a driver or a try is killed, two kinds of process may escape: 
 - A freeze looks again at each driver that's frozen or down, both before it begins and once all have stopped. It fails if one keeps running for `--timeout`, or has been killed and takes that long to go. Drivers that an earlier freeze froze then stay as they are, until a `thaw`.
 - Commands run one at a time, and a signal waits for the current one to finish, unless that's waiting for a driver to be ready. A second Ctrl-C kills the freezer at once, and killing the freezer kills its drivers.
 - At the end, a running driver gets SIGTERM, and SIGKILL after `--timeout`. A frozen one is killed without running again.
-- If a driver can't be signaled, or /proc can't be read, the freeze fails and is undone, as after a timeout. Resuming and killing still work without /proc, as when the freezer has no file descriptor free. But a provider whose exit hasn't been reported yet may then be taken for running, and a killed watcher's group is killed with no check of its id, and waited for until its zombies are reaped. If the kernel refuses SIGCONT itself, the freezer exits with 101, which kills the drivers.
+- If a driver can't be signaled, or /proc can't be read or hides it, the freeze fails and is undone, as after a timeout. Resuming and killing still work without /proc, as when the freezer has no file descriptor free. But a provider whose exit hasn't been reported yet may then be taken for running, and a killed watcher's group is killed with no check of its id, and waited for until its zombies are reaped. If the kernel refuses SIGCONT itself, the freezer exits with 101, which kills the drivers.
 - A replay reports a consumer that's started or resumed while its provider is down, except in a rollback, or if the provider was running until some time in that same command. That last excuse doesn't hold for a provider with no `ready` since its `awaiting`. A consumer that's `starting` counts as running when its provider is stopped.
 - Only one rig can use a log at a time. Lines are written as things happen but aren't synced, so a power cut can lose the last ones.
 - The log keeps the first 1,000 bytes of a command or a reply, so it cuts the status of a large rig.

@@ -2,12 +2,13 @@
 import exec { FakeExec, FakeStreams, Script, Scripts }
 import sim
 import system { FakeDisk }
-import unix { FakeProcess, first_child_pid }
+import unix { first_child_pid }
 import ./kernel { FakeKernel, Kernel, Move, SystemCalls, watcher_pid }
 
 with Exec, Scripts = FakeExec.new(), Net = FakeStreams.new()
-with Kernel = FakeKernel { last_pid: first_child_pid - 1 }, Fs, ProcessControl = SystemCalls {}
-with FileInfo = FakeDisk.new(), Process = FakeProcess.new()
+with Kernel = FakeKernel { last_pid: first_child_pid - 1 }
+with Fs, Process, ProcessControl = SystemCalls {}
+with FileInfo = FakeDisk.new()
 
 const leader = first_child_pid
 const helper = leader + 1

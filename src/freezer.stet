@@ -14,7 +14,7 @@ pub port Drivers {
   // Only :stopped and :dead confirm that it isn't running. After any other answer it may be partly
   // stopped, or may stop later, until `cancel_stop` is called.
   stop(driver: Size) within forever -> stopped | dead | too_slow | failed(Text)
-  cancel_stop(driver: Size)
+  cancel_stop(driver: Size) within forever -> done
 
   // Looks again at a driver that has stopped or died. Anything may have sent it SIGCONT, or killed
   // its watcher, and what it started may not have gone.
@@ -657,7 +657,7 @@ fn await_ready(rig: Rig, driver: Size) -> Setback? {
 fn cancel_stop(rig: Rig, driver: Size) {
   claim after Drivers.cancel_stop(asked) returned _ { is_logged(:stop_canceled, asked) }
 
-  Drivers.cancel_stop(driver)
+  if Drivers.cancel_stop(driver) is not :done { panic("nothing interrupts a rollback") }
   log(rig, :stop_canceled, driver)
 }
 

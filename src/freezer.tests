@@ -46,7 +46,10 @@ FakeDrivers is Drivers {
     :stopped
   }
 
-  fn cancel_stop(edit self, driver: Size) { @actions.push("cancel {driver}") }
+  fn cancel_stop(edit self, driver: Size) -> Drivers.cancel_stop {
+    @actions.push("cancel {driver}")
+    :done
+  }
 
   fn recheck(self, driver: Size) -> Drivers.recheck {
     if @states[driver] is :running { :running } else { :still }

@@ -223,6 +223,7 @@ fn FakeKernel.file(self, path: Str) -> Text? {
 pub port Kernel {
   read(path: Str) -> Fs.read
   list(path: Str) -> Fs.list
+  is_alive(pid: Int) readonly -> Bool
   signal(pid: Int, start_time: Int, what: unix.SignalKind) -> ProcessControl.signal_exact
   signal_by_pid(pid: Int, what: unix.SignalKind) -> ProcessControl.signal
   signal_group(group: Int, what: unix.SignalKind) -> ProcessControl.signal_group
@@ -247,6 +248,8 @@ pub FakeKernel is Kernel {
       :repeated => :ok(["0", "0"])
     }
   }
+
+  fn is_alive(self, pid: Int) -> Bool { @task(pid) is not none }
 
   fn signal(
     edit self,
@@ -303,6 +306,15 @@ pub SystemCalls is Fs {
 
   fn read(self, at: system.At, _max_bytes: Int) -> Fs.read { Kernel.read(path_of(at)) }
   fn list(self, at: system.At) -> Fs.list { Kernel.list(path_of(at)) }
+}
+
+pub SystemCalls is Process {
+  forward user, group, groups, resource_limit, priority, host_name, program_name, program_path
+  forward system, uname, cpu_count, cpus, resource_usage, read_clock
+
+  fn pid(self) -> Int { freezer_pid }
+  fn identity(self) -> unix.Identity { unix.FakeProcess.new().identity() }
+  fn is_alive(self, pid: Int) -> Bool { Kernel.is_alive(pid) }
 }
 
 pub SystemCalls is ProcessControl {

@@ -3,7 +3,7 @@
 import exec
 import io
 import unix
-import ./process_tree { Pid, Stat, parse_pid, read_stat }
+import ./process_tree { Pid, Stat, parse_pid, stat_of }
 import ./rig { CommandLine }
 
 pub data Unstartable { reason: Text }
@@ -23,7 +23,7 @@ pub type ProcessGroup { pub readonly id: Pid, leader_start_time: Int? }
 
 // Returns the group of a child that has just been started, even if it has already exited.
 pub fn ProcessGroup.of(leader: Pid) -> ProcessGroup {
-  ProcessGroup { id: leader, leader_start_time: read_stat("/proc/{leader}/stat")?.start_time }
+  ProcessGroup { id: leader, leader_start_time: stat_of(leader)?.start_time }
 }
 
 // This is for when /proc can't be read. The group can still be cleared once its leader has gone.
@@ -73,7 +73,7 @@ fn list_processes() -> Map<Pid, Stat> {
   var processes = Map<Pid, Stat>()
   for name in io.list_names("/proc") {
     pid = parse_pid(name) else continue
-    if read_stat("/proc/{pid}/stat") is some(stat) { processes[pid] = stat }
+    if stat_of(pid) is some(stat) { processes[pid] = stat }
   }
 
   processes

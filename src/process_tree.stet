@@ -4,6 +4,10 @@
 // as `timeout` and `setsid` do. It can also stop a child between vfork and exec, and the parent
 // then waits for that child and never stops. So a process is only signaled once its parent has
 // stopped.
+//
+// While an exec from a second thread replaces a process's first thread, a read or a signal can find
+// the old one, which has exited, or nothing at all. So no single answer shows that a process has
+// gone.
 import io
 import system
 import unix
@@ -26,9 +30,9 @@ pub fn check_support() { _ = io.read("/proc/thread-self/children") }
 
 // Returns the tree of a child that has just been started, or none if it or its watcher has gone.
 pub fn ProcessTree.of(leader: Pid) -> ProcessTree? {
-  stat = try read_stat("/proc/{leader}/stat")
+  stat = try stat_of(leader)
   watcher = try Pid.of(stat.parent)
-  watcher_stat = try read_stat("/proc/{watcher}/stat")
+  watcher_stat = try stat_of(watcher)
   if watcher_stat.parent != Process.pid() { return none }  // A stranger has adopted the child.
   ProcessTree {
     watcher: ProcessId { pid: watcher, start_time: watcher_stat.start_time },
@@ -147,7 +151,7 @@ fn ProcessTree.stop_child(edit self, parent: Pid, pid: Pid) -> Bool {
   claim has_recorded_signals(old @signaled, @signaled)
   claim if succeeds { has_met_no_error() }
 
-  stat = read_stat("/proc/{pid}/stat") else return false
+  stat = stat_of(pid) else return false
   if stat.parent != parent { return false }  // It has been adopted, or its pid reused.
   process = ProcessId { pid, start_time: stat.start_time }
   if @signaled.has(process) and are_threads_still(pid) { return true }
@@ -221,7 +225,7 @@ fn send(process: ProcessId, signal: unix.SignalKind) -> Bool {
   }
 
   claim if succeeds and not result {
-    ProcessControl.signal_exact returned :failed(:missing)
+    (ProcessControl.signal_exact returned :failed(:missing) and live_stat(process) returned none)
       or ProcessControl.signal returned :failed(:missing)
   }
 
@@ -233,11 +237,18 @@ fn send(process: ProcessId, signal: unix.SignalKind) -> Bool {
   // No other signal can reach a stranger that has been given the pid.
   claim before ProcessControl.signal(_, sent) { sent is :cont }
 
-  match ProcessControl.signal_exact(process.pid, process.start_time, signal) {
-    :done => true
-    :failed(:missing) => false
-    :failed(_) if signal is :cont => resume_by_pid(process.pid)
-    :failed(reason) => fail io.error("/proc/{process.pid}", reason)
+  send_exact(process, signal) catch e {
+    if signal is :cont { resume_by_pid(process.pid) } else { fail e }
+  }
+}
+
+fn send_exact(process: ProcessId, signal: unix.SignalKind) -> Bool {
+  loop {
+    match ProcessControl.signal_exact(process.pid, process.start_time, signal) {
+      :done => return true
+      :failed(:missing) => if live_stat(process) is none { return false }
+      :failed(reason) => fail io.error("/proc/{process.pid}", reason)
+    }
   }
 }
 
@@ -253,23 +264,28 @@ fn resume_by_pid(pid: Pid) -> Bool {
 
 // A killed process may take any time to go, and accepts signals meanwhile.
 fn is_doomed(process: ProcessId) -> Bool {
-  status = read_if_there("/proc/{process.pid}/status") else return true
-  stat = read_stat("/proc/{process.pid}/stat") else return true
-  if stat.start_time != process.start_time or stat.has_exited { return true }
-  if has_pending_kill(status) else panic("a status file is as proc(5) describes") { return true }
+  if read_if_there("/proc/{process.pid}/status") is some(status) {
+    if has_pending_kill(status) else panic("a status file is as proc(5) describes") { return true }
+  }
 
   // SIGKILL doesn't show there if it was sent to one thread, or once an exit had begun.
-  stat.is_exiting and are_threads_exiting(process.pid)
+  stat = live_stat(process) else return true
+  stat.is_exiting and are_threads_exiting(process)
 }
 
-fn are_threads_exiting(pid: Pid) -> Bool {
+fn are_threads_exiting(process: ProcessId) -> Bool {
+  pid = process.pid
   loop {
-    threads = threads_of(pid) else return true
+    threads = threads_of(pid) else []
     for thread in threads {
       if read_stat("/proc/{pid}/task/{thread}/stat")?.is_exiting == false { return false }
     }
 
-    if threads_of(pid) == threads { return true }  // One may have started another before it went.
+    // One of them may have taken the first's place since, or started another before it went. So the
+    // first is read again, and the threads that it counts have to be just those that were read.
+    stat = live_stat(process) else return true
+    if not stat.is_exiting { return false }
+    if Set.of(threads).size == stat.thread_count and threads_of(pid) == threads { return true }
   }
 }
 
@@ -310,7 +326,31 @@ fn threads_of(pid: Pid) -> List<Text>? {
   }
 }
 
-pub fn read_stat(path: Path) -> Stat? {
+// Returns none if the process has exited, whether or not it has been reaped.
+fn live_stat(process: ProcessId) -> Stat? {
+  stat = try stat_of(process.pid)
+  if stat.start_time == process.start_time and not stat.has_exited { stat } else { none }
+}
+
+// Only a process that /proc hides could use these up.
+const max_reads = 100
+
+// Returns none if no process has this pid.
+pub fn stat_of(pid: Pid) -> Stat? {
+  // **Gone means gone.** That's never taken from /proc, but from kill(2), which an exec can't fool.
+  claim if succeeds and result is none { last Process.is_alive(pid) returned false }
+
+  path: Path = "/proc/{pid}/stat"
+  for _ in 0..max_reads {
+    // A thread that's reaped in the middle of the read shows no threads, and no parent.
+    if read_stat(path) is some(stat) and stat.thread_count > 0 { return stat }
+    if not Process.is_alive(pid) { return none }
+  }
+
+  fail io.error(path, :missing)
+}
+
+fn read_stat(path: Path) -> Stat? {
   parse_stat(try read_if_there(path)) else panic("a stat file is as proc(5) describes")
 }
 
@@ -331,6 +371,7 @@ pub data Stat {
   is_still: Bool,
   is_exiting: Bool,
   has_exited: Bool,
+  thread_count: Int,
   parent: Int,
   group: Int,
   session: Int,
@@ -352,6 +393,7 @@ fn parse_stat(line: [u8]) -> Stat? {
     is_still: state[0] is 'T' | 't' | 'Z' | 'X',
     is_exiting: (flags & exiting_flags) != 0 or (pending & sigkill_bit) != 0,
     has_exited: state[0] is 'Z' | 'X' and thread_count == 1,
+    thread_count,
     parent: try (try fields.get(1)).to_int(),
     group: try (try fields.get(2)).to_int(),
     session: try (try fields.get(3)).to_int(),

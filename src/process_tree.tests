@@ -1,8 +1,11 @@
 // test/processes.py tries this module on real processes.
-import unix { FakeProcess }
-import ./kernel { Action, FakeKernel, Kernel, Move, SystemCalls, Task, ThreadState, watcher_pid }
+import unix
+import ./kernel {
+  Action, FakeKernel, Kernel, Move, SystemCalls, Task, Tear, ThreadState, watcher_pid,
+}
 
-with Kernel = FakeKernel {}, Fs, ProcessControl = SystemCalls {}, Process = FakeProcess.new()
+with Kernel = FakeKernel {}
+with Fs, Process, ProcessControl = SystemCalls {}
 
 fn stat_line(name: Str, state: Str, flags: Int = 0x400000, pending: Int = 0) -> Text {
   "73 ({name}) {state} 72 73 14 0 -1 {flags} 70 22 2 0 0 0 0 0 20 0 1 0 30704 2654208 374 "
@@ -15,6 +18,7 @@ test "a program's name can't pass for its state" {
     is_still: false,
     is_exiting: false,
     has_exited: false,
+    thread_count: 1,
     parent: 72,
     group: 73,
     session: 14,
@@ -137,6 +141,26 @@ test "a driver has exited once all of its own threads have, reaped or not" {
   expect tree.has_died()
   Kernel.tasks[leader] = Task { parent: 2, start_time: 2000, threads: [:running] }
   expect tree.has_died()
+}
+
+test "a driver hasn't died, wherever the steps of its next two execs fall among the reads" {
+  tree = lineage([[:running]])
+  Kernel.tear = each(Tear.all)
+  for _ in 0..each(0..4) { Kernel.act(:exec, leader) }
+  at_first = copy Kernel.tasks
+  first_delay = each(0..8)
+  for later_delays in 0..3.pow(5) {
+    Kernel.tasks = at_first
+    delays = [first_delay] + List.filled_by(5, step => later_delays / 3.pow(step) % 3)
+    Kernel.moves = delays.map(delay => Move { delay, action: :exec, pid: leader })
+    expect not tree.has_died()
+  }
+}
+
+test "a process that /proc hides isn't taken for dead" {
+  tree = lineage([[:running]])
+  for _ in 0..=max_reads { Kernel.read.answer_next(:failed(:missing)) }
+  expect tree.has_died() fails io.Error { reason: :missing, .. }
 }
 
 test "an orphan is stopped, whenever its parent and its grandparent exit" {

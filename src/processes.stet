@@ -128,10 +128,11 @@ pub Processes is Drivers {
     @halt(driver)
   }
 
-  fn cancel_stop(edit self, driver: Size) {
+  fn cancel_stop(edit self, driver: Size) -> Drivers.cancel_stop {
     claim (ProcessTree.release called) == (old @trees).has(driver)
 
     if edit @trees.get(driver) is some(tree) { _ = tree.release() }
+    :done
   }
 
   fn recheck(edit self, driver: Size) -> Drivers.recheck {

@@ -3,14 +3,15 @@ import exec { FakeExec, FakeStreams, Script, Scripts }
 import sim
 import sockets { FakeSignals }
 import system { FakeDisk, FakeLog }
-import unix { FakeProcess, SignalKind, first_child_pid }
+import unix { SignalKind, first_child_pid }
 import ./interrupt { Interrupt, until_signal }
 import ./kernel { Action, FakeKernel, Kernel, Move, SystemCalls, Task, Tear, watcher_pid }
 import ./rig { Driver }
 
 with Exec, Scripts = FakeExec.new(), Net = FakeStreams.new(), Log = FakeLog.new()
-with Kernel = FakeKernel { last_pid: first_child_pid - 1 }, Fs, ProcessControl = SystemCalls {}
-with FileInfo = FakeDisk.new(), Process = FakeProcess.new(), Signals = FakeSignals.new()
+with Kernel = FakeKernel { last_pid: first_child_pid - 1 }
+with Fs, Process, ProcessControl = SystemCalls {}
+with FileInfo = FakeDisk.new(), Signals = FakeSignals.new()
 
 const bus = 0
 const leader = first_child_pid
@@ -67,7 +68,7 @@ test "a driver that's stuck is given just the timeout" {
   began = Clock.monotonic()
   expect processes.stop(bus) is :too_slow
   expect Clock.monotonic() - began == timeout
-  processes.cancel_stop(bus)
+  expect processes.cancel_stop(bus) is :done
   expect is_free()
 }
 
@@ -99,7 +100,7 @@ test "a stop isn't confirmed if any read or signal fails, and it can still be ta
   if is_lasting { Kernel.calls_until_shortage = failing - 1 } else { Kernel.denied_call = failing }
   cause = if is_lasting { "too many files are open" } else { "access is denied" }
   expect processes.stop(bus) is :failed(reason) and reason.ends_with(cause)
-  processes.cancel_stop(bus)
+  expect processes.cancel_stop(bus) is :done
   expect is_free()
 }
 
@@ -195,7 +196,7 @@ test "a driver that keeps calling exec from a second thread is never taken for d
   if each(false, true) { expect processes.probe(bus) is :present }
   match processes.stop(bus) {
     :stopped => expect is_still() and processes.resume(bus) is :resumed
-    :too_slow => processes.cancel_stop(bus)
+    :too_slow => expect processes.cancel_stop(bus) is :done
     else => expect false
   }
 
@@ -208,7 +209,7 @@ test "a stop is taken back from a process that's in the middle of an exec" (paus
   for _ in 0..2 { Kernel.act(:exec, pid) }
   expect processes.stop(bus) is :too_slow
   keep_calling_exec(0, pauses)
-  processes.cancel_stop(bus)
+  expect processes.cancel_stop(bus) is :done
   expect is_free()
 }
 
