@@ -19,13 +19,19 @@ pub data Task {
   session: Int = freezer_pid,
   must_stop: Bool = false,
   is_killed: Bool = false,   // SIGKILL is pending.
+  has_term: Bool = false,    // SIGTERM is pending, and isn't handled, ignored or blocked.
   is_exiting: Bool = false,  // All of its threads are on their way out.
   replaced_at: Int? = none,  // An exec has left the old first thread here, for a moment.
 }
 
 pub fn Task.is_running(self) -> Bool { @threads.any(state => state is :running | :busy) }
 pub fn Task.has_exited(self) -> Bool { @threads.all(state => state is :exited) }
-pub fn Task.is_doomed(self) -> Bool { @is_killed or @is_exiting or @has_exited() }
+pub fn Task.is_doomed(self) -> Bool { @has_term or @is_going() }
+
+// SIGTERM does nothing until a thread runs.
+fn Task.is_going(self) -> Bool {
+  @is_killed or @is_exiting or @has_exited() or (@has_term and @threads.has(:running))
+}
 
 // A thread that exits goes at once, but the first is kept until the process is reaped.
 fn Task.listed_threads(self) -> List<Int> {
@@ -49,7 +55,8 @@ pub type Action =
   | exit_thread
   | exec  // The next step of an exec from a second thread. Four of these make a whole one.
   | leave_group
-  | kill  // Someone sends it SIGKILL, which the kernel drops if it's already exiting.
+  | kill       // Someone sends it SIGKILL, which the kernel drops if it's already exiting.
+  | terminate  // The same, with SIGTERM.
   | begin_exit
   | die   // The whole process has gone, and the watcher or init adopts its children.
   | reap  // Its parent collects it, if it has exited and the parent is running.
@@ -107,6 +114,7 @@ pub fn FakeKernel.act(edit self, action: Action, pid: Int, thread: Int = 0) {
     :exit_thread => if is_active { @tasks[pid].threads[thread] = :exited }
     :leave_group => if is_active and not task.is_doomed() { @tasks[pid].group = pid }
     :kill => if not task.is_exiting { @tasks[pid].is_killed = true }
+    :terminate => if not task.is_exiting { @tasks[pid].has_term = true }
     :begin_exit => @tasks[pid].is_exiting = true
     :die => @tasks[pid].threads = [:exited]
     :reap => if task.has_exited() and @can_reap(task.parent) { @tasks.swap_remove(pid) }
@@ -150,7 +158,7 @@ fn FakeKernel.act_on_watcher(edit self, action: Action) {
 // Lets the doomed processes go, and returns true once the watcher has.
 pub fn FakeKernel.pass_time(edit self) -> Bool {
   for pid in @tasks.keys() {
-    if @tasks[pid].is_doomed() { @act(:die, pid) }
+    if @tasks[pid].is_going() { @act(:die, pid) }
   }
 
   if @watcher.is_killed { @act(:die, watcher_pid) }
@@ -202,9 +210,10 @@ fn FakeKernel.file(self, path: Str) -> Text? {
   is_torn = @torn.has(pid)
   if not task.listed_threads().has(thread) or (is_torn and @tear is :missing) { return none }
   state: ThreadState = if is_torn { :exited } else { task.threads[thread] }
+  count = if is_torn { 0 } else { task.listed_threads().size }
   if names.last() == "stat" {
-    count = if is_torn { 0 } else { task.listed_threads().size }
-    flags = if task.is_exiting or state is :exited { 0x400004 } else { 0x400000 }
+    is_exiting = task.is_exiting or (task.has_term and task.is_going())
+    flags = if is_exiting or state is :exited { 0x400004 } else { 0x400000 }
     zeros = " 0".repeat(10)
     ids: Text = if is_torn { "0 -1 -1" } else { "{task.parent} {task.group} {task.session}" }
     first_fields = "{pid} (sim) {state.letter} {ids} 0 0 {flags}"
@@ -212,8 +221,10 @@ fn FakeKernel.file(self, path: Str) -> Text? {
   }
 
   if names.last() == "status" {
-    pending = if task.is_killed { 0x100 } else { 0 }
-    return "Name:\tsim\nShdPnd:\t{pending.hex(16)}\n"
+    pending = (if task.is_killed { 0x100 } else { 0 }) + (if task.has_term { 0x4000 } else { 0 })
+    empty_sets = ["SigPnd", "SigBlk", "SigIgn", "SigCgt"].map(set => "{set}:\t{0.hex(16)}\n")
+    return "Name:\tsim\nState:\t{state.letter}\nThreads:\t{count}\nShdPnd:\t{pending.hex(16)}\n"
+      + empty_sets.join("")
   }
 
   is_parent = task.threads.find_last_where(other => other is not :exited) == thread

@@ -1,8 +1,12 @@
 #!/usr/bin/env python3
 """Signals real providers, and checks that no consumer meets one that's dead."""
+import ctypes
+import itertools
 import os
 import signal
-from harness import Rig, driver, logged, replay, run_tests
+import socket
+import sys
+from harness import Rig, driver, logged, replay, run_tests, state, wait_for
 
 PAIR = [driver("bus"), driver("disk", ["bus"])]
 
@@ -24,6 +28,105 @@ def test_a_thaw_starts_a_frozen_provider_after_a_plain_kill():
             "resuming bus", "found_dead bus", "starting bus", "exited bus", "started bus", "resuming disk", "resumed disk",
         ], latest_lines()
         assert replay()[-1] == "state: bus running, disk running"
+
+
+# It treats every signal as its argument says, and answers on a socket for as long as it lives.
+SERVER = """
+import ctypes, os, resource, signal, socket, sys, threading, time
+resource.setrlimit(resource.RLIMIT_CORE, (0, 0))
+way, signals = sys.argv[1], signal.valid_signals() - {signal.SIGKILL, signal.SIGSTOP}
+for number in signals:
+    signal.signal(number, {"handle": lambda *_: None, "ignore": signal.SIG_IGN}.get(way, signal.SIG_DFL))
+def serve():
+    signal.pthread_sigmask(signal.SIG_SETMASK, [] if way in ("default", "first_blocks") else signals)
+    server = socket.socket(socket.AF_UNIX)
+    server.bind(f"{os.getpid()}.sock")
+    server.listen()
+    while True:
+        server.accept()[0].send(b"!")
+signal.pthread_sigmask(signal.SIG_SETMASK, signals if way in ("block", "first_blocks", "wait") else [])
+threading.Thread(target=serve).start()
+if way == "first_exits":
+    ctypes.CDLL(None).pthread_exit(None)
+while way == "wait":
+    signal.sigwait(signals)
+time.sleep(600)"""
+
+
+def server(way):
+    return [driver("bus", run=[sys.executable, "-Ic", SERVER, way]), driver("disk", ["bus"])]
+
+
+def answers(pid):
+    with socket.socket(socket.AF_UNIX) as client:
+        try:
+            client.connect(f"{pid}.sock")
+            return client.recv(1) == b"!"
+        except OSError:
+            return False
+
+
+def threads(pid):
+    return sorted(map(int, os.listdir(f"/proc/{pid}/task")), key=lambda thread: thread != pid)
+
+
+def pause(pid):
+    os.kill(pid, signal.SIGSTOP)
+    wait_for(lambda: all(state(thread) in "TZ" for thread in threads(pid)))
+
+
+def check_signal(rig, how, number, send=os.kill):
+    """The kernel says what's right: the provider either lives on, or has died of this signal and been replaced."""
+    bus = rig.pids()["bus"]
+    wait_for(lambda: answers(bus))
+    if how == "frozen":
+        rig.ask("freeze", "ok: frozen")
+    else:
+        pause(bus)
+    send(bus, number)
+    rig.ask("thaw", "ok: running")
+    lines, case = latest_lines(), (how, number)
+    if "started bus" in lines:
+        exit = [each for each in logged() if each["msg"] == "exited"][-1]
+        assert exit["detail"] == f"signal {int(number)}" and "resumed bus" not in lines, (case, exit, lines)
+        assert how != "frozen" or lines[-2:] == ["resuming disk", "resumed disk"], (case, lines)
+    else:
+        os.kill(bus, signal.SIGCONT)
+        assert answers(bus) and rig.pids().get("bus") == bus, case
+
+
+def test_after_any_signal_a_thaw_starts_the_provider_again_just_if_it_dies():
+    for how in ["frozen", "paused"]:
+        with Rig(server("default")) as rig:
+            for number in signal.valid_signals():
+                check_signal(rig, how, number)
+        replay()
+        os.remove("log")
+
+
+SOME = [signal.SIGHUP, signal.SIGABRT, signal.SIGTERM, signal.SIGWINCH, signal.SIGRTMAX]
+
+
+def test_however_a_provider_treats_a_signal_it_is_started_again_just_if_it_dies():
+    def send_to_last_thread(pid, number):
+        assert ctypes.CDLL(None).tgkill(pid, threads(pid)[-1], number) == 0
+
+    for way in ["default", "handle", "ignore", "block", "first_blocks", "first_exits", "wait"]:
+        with Rig(server(way)) as rig:
+            for how, number, send in itertools.product(["frozen", "paused"], SOME, [os.kill, send_to_last_thread]):
+                check_signal(rig, how, number, send)
+        os.remove("log")
+
+
+def test_a_running_provider_that_waits_for_a_signal_is_not_taken_for_dead():
+    with Rig(server("wait")) as rig:
+        bus = rig.pids()["bus"]
+        wait_for(lambda: answers(bus))
+        for number in SOME * 400:
+            rig.send("thaw")
+            os.kill(bus, number)
+            rig.expect_reply("ok: running")
+        assert answers(bus) and not any(each["msg"] == "found_dead" for each in logged())
 
 
 run_tests(globals())
