@@ -32,14 +32,16 @@ If the watcher of a driver or a try is killed, two kinds of process may escape: 
 - If the last try had to be killed, `not_ready` also says how the one before it ended.
 - The signal is SIGSTOP, and the kernel confirms it. So a driver gets no warning, and can't finish a request first.
 - The driver that timed out gets one SIGCONT, to take its stop back, before the others are resumed. Drivers that the freeze hadn't reached get no signal.
-- To keep rules 2, 8 and 11, `thaw DRIVER` refuses to resume or start a driver while one of its providers is frozen or down. The reply names the first of those in the start order. A running provider is looked at first, and one that has been killed is logged as `found_dead` and is down from then on.
+- To keep rules 2, 8 and 11, `thaw DRIVER` refuses to resume or start a driver while one of its providers is frozen or down. The reply names the first of those in the start order. Each provider is looked at first, and one that has been killed is logged as `found_dead` and is down from then on.
 - `thaw DRIVER` of a driver that's running succeeds even if one of its providers is down.
 - A plain `thaw` starts an exited provider. A rollback starts nothing, and resumes all that it froze, even if a provider has exited.
 - A thaw or a rollback also resumes a process that someone else had stopped. A driver that's stopped after a thaw still counts as running, and only another freeze and thaw resumes it.
 - `script` and debuggers needn't work as wrappers. `script` stops itself after each thaw, and `gdb -batch` quits. With `strace -p` attached, a driver can finish one more system call after it counts as stopped.
 - The limit on descriptors is as README.md gives it.
 - When a driver's own process exits, whatever it started is killed. The exit is logged, its consumers are left alone, and it doesn't fail a freeze. Only `thaw` or `thaw DRIVER` starts it again, whether or not the rig is frozen.
-- A driver is dead from when it or its watcher is sent SIGKILL, or it begins to exit. A thaw or a rollback that reaches it then logs `found_dead` or its exit, and never `resumed`. A thaw waits for the old processes with no limit. One that dies after its turn stays down until the next thaw.
+- A driver is dead from when it's killed, as README.md defines that, or its watcher is sent SIGKILL, or it begins to exit. A thaw or a rollback that reaches it then logs `found_dead` or its exit, and never `resumed`. A thaw waits for the old processes with no limit. One that dies after its turn stays down until the next thaw.
+- A stopped driver that's killed by anything but SIGKILL can't exit until it's sent SIGCONT. It gets that at its turn in a thaw or a rollback, or from a freeze that finds part of it running, and its exit is logged with the signal that it was sent. Until it has been found dead, `status` and `swap` go by the state that it had. If it outlives the SIGCONT, as when another signal's handler blocks the fatal one, the thaw logs `ending` and ends it.
+- A driver that waits for a signal with sigwait counts as blocking it. To tell, a thaw gives a running one up to a second to act on a signal that's pending.
 - After a watcher is killed, what's left in the driver's process group is killed, and the exit is logged once that has gone. Until then `status` lists the driver's pid. A freeze waits `--timeout` for it and then fails, while a swap and the end of the run wait with no limit. A zombie has gone, and a group that the freezer isn't allowed to signal isn't waited for.
 - After an exit by a signal, the driver's group is sent SIGURG, to see whether anything is left in it. It's spared if its id has been given to a later process, or to another session.
 - A driver that has used the terminal gets SIGTERM, and SIGKILL after `--timeout`, with no `ending` in the log. It counts as alive until one of those kills it.

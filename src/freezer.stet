@@ -334,7 +334,7 @@ pub fn Freezer.thaw(edit self) -> Obstacle? {
       }
     }
 
-    @note_death(driver)
+    if @states[driver] is :running { @note_death(driver) }
     if @wake(driver) is some(obstacle) { return obstacle }
   }
 
@@ -385,7 +385,7 @@ pub fn Freezer.thaw_one(edit self, driver: Size) -> Obstacle? {
   claim every at in 0..@states.size { @states[at] == after_thaw(old @rig, (old @states)[at], at) }
 
   proof providers_come_first(@rig)
-  @note_death(driver)
+  if @states[driver] is :running { @note_death(driver) }
   if @states[driver] is :running { return none }
 
   for provider in 0..driver {
@@ -408,9 +408,9 @@ pub fn Freezer.thaw_one(edit self, driver: Size) -> Obstacle? {
   @wake(driver)
 }
 
-// Marks a running driver as down if it has died, even if its exit has yet to be reported.
+// Marks a driver as down if it has died, even if its exit has yet to be reported.
 fn Freezer.note_death(edit self, driver: Size) {
-  if @states[driver] is :running and has_died(@rig, driver) { @states[driver] = :down }
+  if @states[driver] is not :down and has_died(@rig, driver) { @states[driver] = :down }
 }
 
 // Resumes the driver if it's frozen, or starts it if it's down.

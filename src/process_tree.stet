@@ -8,8 +8,10 @@
 // While an exec from a second thread replaces a process's first thread, a read or a signal can find
 // the old one, which has exited, or nothing at all. So no single answer shows that a process has
 // gone.
+import codec
 import io
 import system
+import tasks
 import unix
 
 pub type Pid = Int where it > 1
@@ -45,7 +47,14 @@ pub fn ProcessTree.of(leader: Pid) -> ProcessTree? {
 pub fn ProcessTree.is_watched(self) -> Bool { not is_doomed(@watcher) }
 
 // Returns true if the driver's own process has exited, or is bound to.
-pub fn ProcessTree.has_died(self) -> Bool { is_doomed(@leader) or not @is_watched() }
+pub fn ProcessTree.has_died(self) -> Bool {
+  has_fatal_signal(@leader) or is_doomed(@leader) or not @is_watched()
+}
+
+// Resumes the driver's own process if it has been killed, since only SIGKILL ends a stopped one.
+pub fn ProcessTree.let_die(self) {
+  if has_fatal_signal(@leader) { _ = send(@leader, :cont) }
+}
 
 pub type Progress = stopping | stopped | dead
 
@@ -264,13 +273,35 @@ fn resume_by_pid(pid: Pid) -> Bool {
 
 // A killed process may take any time to go, and accepts signals meanwhile.
 fn is_doomed(process: ProcessId) -> Bool {
-  if read_if_there("/proc/{process.pid}/status") is some(status) {
-    if has_pending_kill(status) else panic("a status file is as proc(5) describes") { return true }
-  }
+  if read_status("/proc/{process.pid}/status")?.has_pending_kill == true { return true }
 
   // SIGKILL doesn't show there if it was sent to one thread, or once an exit had begun.
   stat = live_stat(process) else return true
   stat.is_exiting and are_threads_exiting(process)
+}
+
+// How long a thread that's awake gets to act on a signal.
+const signal_patience = 1s
+
+// Returns true if the process has been sent a signal that will end it as soon as it can run.
+fn has_fatal_signal(process: ProcessId) -> Bool {
+  deadline = Clock.monotonic() + signal_patience
+  loop {
+    exposed = statuses_of(process.pid).filter(thread => thread.has_fatal_signal)
+    if exposed.is_empty() { return false }
+    if exposed.any(thread => thread.is_held) or is_doomed(process) { return true }
+
+    // A thread in sigwait shows no block on the signals that it waits for, so see what it does.
+    if Clock.monotonic() >= deadline or tasks.sleep(1ms) is not :woke { return false }
+  }
+}
+
+// Returns the status of each of the process's threads that's still there.
+fn statuses_of(pid: Pid) -> List<Status> {
+  first = read_status("/proc/{pid}/status") else return []
+  if first.thread_count == 1 { return [first] }
+  threads = threads_of(pid) else return []
+  threads.filter_map(thread => read_status("/proc/{pid}/task/{thread}/status"))
 }
 
 fn are_threads_exiting(process: ProcessId) -> Bool {
@@ -354,6 +385,10 @@ fn read_stat(path: Path) -> Stat? {
   parse_stat(try read_if_there(path)) else panic("a stat file is as proc(5) describes")
 }
 
+fn read_status(path: Path) -> Status? {
+  parse_status(try read_if_there(path)) else panic("a status file is as proc(5) describes")
+}
+
 fn read_if_there(path: Path) -> List<u8>? {
   io.read(path) catch e {
     if means_gone(e) { return none } else { fail e }
@@ -401,11 +436,39 @@ fn parse_stat(line: [u8]) -> Stat? {
   }
 }
 
-// A SIGKILL that's sent to a whole process stays in this set until the process is reaped.
-fn has_pending_kill(status: [u8]) -> Bool? {
-  line = try status.split('\n').first_where(line => line.starts_with("ShdPnd:"))
-  low_signals = try line.last_items(8).parse_digits(16)
-  (low_signals & sigkill_bit) != 0
+// This is of one thread.
+data Status {
+  has_pending_kill: Bool,  // A SIGKILL that's sent to a whole process shows until that's reaped.
+  has_fatal_signal: Bool,  // One that's pending would end the process, and this thread can take it.
+  is_held: Bool,           // It's stopped, or in a wait that a signal may not end.
+  thread_count: Int,
+}
+
+// These are SIGCHLD, SIGCONT, the four that stop a process, SIGURG and SIGWINCH.
+const harmless_by_default: u64 = 0x087f_0000
+
+fn parse_status(status: [u8]) -> Status? {
+  state = try (try field_of(status, "State:")).first()
+  shared = try signal_set(status, "ShdPnd:")
+  pending = shared | (try signal_set(status, "SigPnd:"))
+  var survived = harmless_by_default
+  for name in ["SigCgt:", "SigIgn:", "SigBlk:"] { survived |= try signal_set(status, name) }
+  Status {
+    has_pending_kill: (shared & sigkill_bit) != 0,
+    has_fatal_signal: (pending & ~survived) != 0 and state is not 'Z' | 'X',
+    is_held: state is 'T' | 't' | 'D',
+    thread_count: try (try field_of(status, "Threads:")).to_int(),
+  }
+}
+
+fn field_of(status: [u8], name: Str) -> [u8]? {
+  line = try status.split('\n').first_where(line => line.starts_with(name))
+  line[name.size..].trim()
+}
+
+// Signal n is bit n - 1.
+fn signal_set(status: [u8], name: Str) -> u64? {
+  (try codec.from_hex(try field_of(status, name))).be64(0)
 }
 
 pub fn parse_pid(word: [u8]) -> Pid? { Pid.of(try word.to_int()) }

@@ -37,10 +37,33 @@ test "a thread is exiting from when it's sent SIGKILL, and not for a signal that
   expect parse_stat(stat_line("sh", "D", pending: 0x7fff_feff))?.is_exiting == false
 }
 
+// The sets of signals that aren't given are empty.
+fn status_with(sets: [(Str, u64)], state: Str = "T") -> Status {
+  var text = "Name:\tShdPnd: 00000100\nState:\t{state} (word)\nThreads:\t1\n"
+  for name in ["SigPnd", "ShdPnd", "SigBlk", "SigIgn", "SigCgt"] {
+    set = sets.first_where(given => given.0 == name)?.1 else 0
+    text.add("{name}:\t{codec.hex(set.be_bytes())}\n")
+  }
+
+  parse_status(text) else panic("it has every field")
+}
+
 test "a pending SIGKILL is told from every other signal, and from the program's name" {
-  name = "Name:\tShdPnd: 00000100\n"
-  expect has_pending_kill("{name}ShdPnd:\t0000000000000100\n") == true
-  expect has_pending_kill("{name}ShdPnd:\tfffffffffffffeff\n") == false
+  expect status_with([("ShdPnd", 0x100)]).has_pending_kill
+  expect not status_with([("ShdPnd", 0xffff_ffff_ffff_feff)]).has_pending_kill
+}
+
+test "a signal is fatal if it is by default, and a live thread does nothing about it" {
+  signal = each(unix.SignalKind.all)
+  bit = u64(1) << (signal.number - 1)
+  pending = (each("ShdPnd", "SigPnd"), bit)
+  is_fatal = signal is not :chld | :cont | :stop | :tstp | :ttin | :ttou | :urg | :winch
+  for defense in ["SigBlk", "SigIgn", "SigCgt"] {
+    expect status_with([pending, (defense, ~bit)]).has_fatal_signal == is_fatal
+    expect not status_with([pending, (defense, bit)]).has_fatal_signal
+  }
+
+  expect not status_with([pending], state: "Z").has_fatal_signal
 }
 
 const leader = 11
@@ -159,7 +182,7 @@ test "a driver hasn't died, wherever the steps of its next two execs fall among 
 
 test "a process that /proc hides isn't taken for dead" {
   tree = lineage([[:running]])
-  for _ in 0..=max_reads { Kernel.read.answer_next(:failed(:missing)) }
+  for _ in 0..max_reads + 2 { Kernel.read.answer_next(:failed(:missing)) }
   expect tree.has_died() fails io.Error { reason: :missing, .. }
 }
 

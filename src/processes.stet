@@ -50,7 +50,7 @@ pub Processes is Drivers {
   fn start(edit self, driver: Size) -> Drivers.start {
     claim before exec.start(_, _) { Processes.wait_until_gone(_, driver) returned true }
 
-    // The driver has died, so its old processes are killed without being asked to exit.
+    @let_die(driver)
     if not @wait_until_gone(driver) { return :canceled }
     run = @rig.drivers[driver].run
     child = process_group.launch(run, output: :conn(@output), error: :inherit) catch e {
@@ -151,6 +151,8 @@ pub Processes is Drivers {
         if time_left <= 0s {
           return if tree?.has_died() == false { :running } else { :failed("it has yet to go") }
         }
+
+        if tree is some(found) { found.let_die() }
       } catch e {
         return :failed(e.unquoted())
       }
@@ -298,6 +300,21 @@ fn Processes.finish(edit self, driver: Size) {
 
   @children.stop(driver)
   while @children.has(driver) and not tasks.is_canceled() { @watch(forever) }
+}
+
+// Waits for the watcher of a driver that has died, which kills the rest without asking them to
+// exit.
+fn Processes.let_die(edit self, driver: Size) {
+  while @trees.get(driver) is some(tree) and not tasks.is_canceled() {
+    tree.let_die() catch _ {}  // It's tried again.
+    @watch(longest_pause)
+
+    // The handler of another signal may have run first, and blocked or ignored the fatal one.
+    if @look_at(driver) is :present {
+      events.log(:ending, @rig.drivers[driver].name)
+      @finish(driver)
+    }
+  }
 }
 
 // Waits for as long as it takes. Returns false if it was interrupted.

@@ -123,10 +123,53 @@ def test_a_running_provider_that_waits_for_a_signal_is_not_taken_for_dead():
         bus = rig.pids()["bus"]
         wait_for(lambda: answers(bus))
         for number in SOME * 400:
-            rig.send("thaw")
             os.kill(bus, number)
-            rig.expect_reply("ok: running")
+            rig.ask("thaw", "ok: running")
         assert answers(bus) and not any(each["msg"] == "found_dead" for each in logged())
+
+
+def test_a_killed_provider_is_down_for_a_consumer_that_is_thawed_by_itself():
+    helped = driver("bus", run=["sh", "-c", "sleep 600 & exec sleep 600"])
+    for is_paused, then in itertools.product([False, True], ["freeze", "thaw bus", "quit"]):
+        with Rig([helped, driver("disk", ["bus"])]) as rig:
+            bus = rig.pids()["bus"]
+            wait_for(lambda: open(f"/proc/{bus}/comm").read() == "sleep\n")
+            rig.ask("freeze", "ok: frozen")
+            if is_paused:
+                rig.ask("thaw bus", "ok: bus is running")
+                pause(bus)
+            os.kill(bus, signal.SIGTERM)
+            rig.ask("thaw disk", "failed: disk needs bus, which is down")
+            assert latest_lines() == ["found_dead bus"] and state(bus) == "T"
+            if then == "freeze":
+                rig.ask("freeze", "ok: frozen")
+            if then != "quit":
+                rig.ask("thaw bus", "ok: bus is running")
+                rig.ask("thaw disk", "ok: disk is running")
+            rig.ask("quit", "ok: ended")
+            assert state(bus) is None
+    replay()
+
+
+def test_a_killed_provider_that_shakes_the_signal_off_is_ended_and_the_log_says_so():
+    # The handler of SIGHUP is libc's pause, which never returns, and it blocks every other signal.
+    code = """
+import ctypes, struct, time
+libc = ctypes.CDLL(None)
+action = struct.pack("P128s16x", ctypes.cast(libc.pause, ctypes.c_void_p).value, b"\\xff" * 128)
+assert libc.sigaction(1, action, None) == 0
+open("up", "w")
+time.sleep(600)"""
+    bus = driver("bus", run=[sys.executable, "-c", code], ready=["rm", "up"])
+    with Rig([bus, driver("disk", ["bus"])], timeout="200ms") as rig:
+        pid = rig.pids()["bus"]
+        rig.ask("freeze", "ok: frozen")
+        os.kill(pid, signal.SIGHUP)
+        os.kill(pid, signal.SIGTERM)
+        rig.ask("thaw", "ok: running")
+        assert latest_lines()[:6] == [
+            "resuming bus", "found_dead bus", "starting bus", "ending bus", "exited bus", "started bus",
+        ], latest_lines()
 
 
 run_tests(globals())
