@@ -16,6 +16,12 @@ def driver(name, needs=(), run=IDLE, **fields):
     return {"name": name, "run": run, "needs": list(needs), **fields}
 
 
+def noted(name, script=":"):
+    """Returns a driver that saves its pid and runs the script. It's ready once it has become a sleep."""
+    run = ["sh", "-c", f"echo $$ > {name}.pid; {script}; exec sleep 600"]
+    return driver(name, run=run, ready=["sh", "-c", f"grep -qx sleep /proc/$(cat {name}.pid)/comm"])
+
+
 def chain(length):
     return [driver(f"d{i}", [f"d{i - 1}"] if i else []) for i in range(length)]
 

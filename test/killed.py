@@ -6,7 +6,7 @@ import os
 import signal
 import socket
 import sys
-from harness import Rig, driver, logged, replay, run_tests, state, wait_for
+from harness import Rig, driver, logged, noted, replay, run_tests, state, wait_for
 
 PAIR = [driver("bus"), driver("disk", ["bus"])]
 
@@ -170,6 +170,48 @@ time.sleep(600)"""
         assert latest_lines()[:6] == [
             "resuming bus", "found_dead bus", "starting bus", "ending bus", "exited bus", "started bus",
         ], latest_lines()
+
+
+def signaled_rig(signals, bus=None):
+    """The second start of bus exits, and the second start of hand signals bus."""
+    bus = bus or noted("bus", "echo x >> starts; [ $(wc -l < starts) -ne 2 ] || exit 1")
+    hand = noted("hand", f"mkdir first || for s in {signals}; do kill -s $s $(cat bus.pid); done")
+    rig = Rig([bus, driver("disk", ["bus"]), hand])
+    rig.ask("freeze", "ok: frozen")
+    rig.ask("swap hand", "ok: the next thaw starts hand again")
+    rig.ask("thaw hand", "ok: hand is running")
+    return rig
+
+
+def test_a_thaw_fails_if_a_killed_provider_does_not_get_ready_again():
+    with signaled_rig("TERM") as rig:
+        rig.ask("thaw", "failed: bus exited before it was ready")
+        rig.ask("swap disk", "ok: the next thaw starts disk again")
+        rig.ask("thaw", "ok: running")
+
+
+def test_a_killed_provider_is_started_when_it_is_thawed_by_itself():
+    with signaled_rig("USR1") as rig:
+        rig.ask("thaw bus", "failed: bus exited before it was ready")
+        rig.ask("thaw disk", "failed: disk needs bus, which is down")
+        rig.ask("thaw bus", "ok: bus is running")
+        rig.ask("thaw disk", "ok: disk is running")
+
+
+def test_a_provider_that_survives_several_signals_is_only_resumed():
+    code = """
+import os, signal, time
+os.mkdir("once")
+signal.signal(signal.SIGTERM, lambda *_: None)
+signal.signal(signal.SIGHUP, signal.SIG_IGN)
+signal.pthread_sigmask(signal.SIG_BLOCK, [signal.SIGUSR1])
+print(os.getpid(), file=open("bus.pid", "w"), flush=True)
+time.sleep(600)"""
+    bus = driver("bus", run=[sys.executable, "-c", code], ready=["test", "-s", "bus.pid"])
+    with signaled_rig("TERM HUP USR1 WINCH", bus) as rig:
+        rig.ask("thaw", "ok: running")
+        rig.ask("thaw bus", "ok: bus is running")
+        rig.ask("swap bus", "failed: bus is running, so freeze the rig first")
 
 
 run_tests(globals())
