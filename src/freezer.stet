@@ -284,6 +284,10 @@ pub fn Freezer.thaw(edit self) -> Obstacle? {
   claim before Drivers.start(consumer) { are_providers_ready(old @rig, consumer) }
   claim before Drivers.start(driver) { Drivers.await_ready(driver) never called }
 
+  // **No consumer meets a provider that died during a wait.**
+  claim before Drivers.resume(consumer) { have_providers_outlived_waits(old @rig, consumer) }
+  claim before Drivers.start(consumer) { have_providers_outlived_waits(old @rig, consumer) }
+
   // A driver is awaited once, and only if it has a ready command and has just been started.
   claim before Drivers.await_ready(driver) {
     has_ready_command(old @rig, driver)
@@ -361,6 +365,10 @@ pub fn Freezer.thaw_one(edit self, driver: Size) -> Obstacle? {
   // **No consumer meets a provider that's frozen, dead or has yet to be ready.**
   claim before Drivers.resume(consumer) { are_providers_up(old self, consumer) }
   claim before Drivers.start(consumer) { are_providers_up(old self, consumer) }
+
+  // Nor does it meet one that died during a wait.
+  claim before Drivers.resume(consumer) { have_providers_outlived_waits(old @rig, consumer) }
+  claim before Drivers.start(consumer) { have_providers_outlived_waits(old @rig, consumer) }
 
   // It's only awaited once it has been started, and has gone by the end if it doesn't get ready.
   claim before Drivers.start(_) { Drivers.await_ready never called }
@@ -451,6 +459,23 @@ spec fn are_providers_up(before: Freezer, consumer: Size) -> Bool {
       is_up(before.rig, before.states[provider], provider)
     }
   }
+}
+
+spec fn have_providers_outlived_waits(rig: Rig, consumer: Size) -> Bool {
+  every provider in 0..rig.drivers.size {
+    if rig.depends(consumer, provider) { has_outlived_waits(provider) }
+  }
+}
+
+// A wait for the driver's own readiness ends with a look at it.
+spec fn has_outlived_waits(driver: Size) -> Bool {
+  after Drivers.await_ready(awaited) returned _ { awaited == driver or is_seen_alive(driver) }
+}
+
+spec fn is_seen_alive(driver: Size) -> Bool {
+  Drivers.resume(driver) returned :resumed
+    or Drivers.start(driver) returned :started(_)
+    or (Drivers.probe(driver) called and not (Drivers.probe(driver) returned :dead))
 }
 
 spec fn is_unready(rig: Rig, driver: Size) -> Bool {

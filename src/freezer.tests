@@ -10,7 +10,27 @@ shared type FakeDrivers {
   unready: Set<Int> = Set(),     // These never pass their ready commands.
   unchecked: Set<Int> = Set(),   // These haven't passed one since they were last started.
   wakes: List<(Int, Int)> = [],  // As the first is asked to stop, it sends SIGCONT to the second.
+  kills: List<(Int, Int)> = [],  // While the first is waited for, the second is killed.
+  misled: Set<Int> = Set(),      // These were started or resumed while a provider was down.
   actions: List<Text> = [],
+}
+
+fn FakeDrivers.crash(edit self, driver: Int, is_reported: Bool) {
+  if not is_reported and @states[driver] is not :down { @unreported.add(driver) }
+  @states[driver] = :down
+}
+
+fn FakeDrivers.wait_for(edit self, driver: Int) {
+  for (awaited, victim) in copy @kills {
+    if awaited == driver and victim != driver { @crash(victim, is_reported: false) }
+  }
+}
+
+fn FakeDrivers.run(edit self, driver: Int) {
+  @states[driver] = :running
+  for (consumer, provider) in dependencies {
+    if consumer == driver and @states[provider] is :down { @misled.add(driver) }
+  }
 }
 
 fn FakeDrivers.wake(edit self, driver: Int) {
@@ -20,8 +40,9 @@ fn FakeDrivers.wake(edit self, driver: Int) {
 FakeDrivers is Drivers {
   fn start(edit self, driver: Size) -> Drivers.start {
     @actions.push("start {driver}")
+    if @unreported.has(driver) { @wait_for(driver) }
     if @broken.has(driver) { return :failed("no such file") }
-    @states[driver] = :running
+    @run(driver)
     @unreported.swap_remove(driver)
     @unchecked.add(driver)
     :started(100 + driver)
@@ -29,6 +50,7 @@ FakeDrivers is Drivers {
 
   fn await_ready(edit self, driver: Size) -> Drivers.await_ready {
     @actions.push("await {driver}")
+    @wait_for(driver)
     if @unready.has(driver) { return :not_ready(:too_slow, "the last try failed") }
     @unchecked.swap_remove(driver)
     :ready
@@ -58,7 +80,7 @@ FakeDrivers is Drivers {
   fn resume(edit self, driver: Size) -> Drivers.resume {
     @actions.push("resume {driver}")
     if @states[driver] is :down { return :dead }
-    @states[driver] = :running
+    @run(driver)
     :resumed
   }
 
@@ -440,10 +462,7 @@ test "whatever happens, no consumer runs on a provider that's frozen or has yet 
         }
       }
       :swap(driver) => _ = freezer.swap(driver)
-      :crash(driver, is_reported) => {
-        if not is_reported and Drivers.is_alive(driver) { Drivers.unreported.add(driver) }
-        Drivers.states[driver] = :down
-      }
+      :crash(driver, is_reported) => Drivers.crash(driver, is_reported)
       :stick(driver) => Drivers.stuck.add(driver)
       :break_build(driver) => Drivers.broken.add(driver)
       :spoil_readiness(driver) => Drivers.unready.add(driver)
@@ -458,6 +477,40 @@ test "whatever happens, no consumer runs on a provider that's frozen or has yet 
       expect not (Drivers.states[consumer] is :running and Drivers.states[provider] is :frozen)
     }
   }
+}
+
+test "whoever dies in a wait, a thaw stops just where a consumer would meet a dead provider" (
+  awaited: List<Position>,
+  crashed: List<(Position, Bool)>,
+  kills: List<(Position, Position)>,
+  thawed_first: List<Position>,
+  only: Position?,
+) {
+  var freezer = frozen_rig(awaited)
+  for driver in thawed_first { _ = freezer.thaw_one(driver) }
+  for (driver, is_reported) in crashed { Drivers.crash(driver, is_reported) }
+  Drivers.kills = kills.map(((waited, victim)) => (Int(waited), Int(victim)))
+  freezer.note_exits()
+  _ = new_actions()
+  obstacle = if only is some(driver) { freezer.thaw_one(driver) } else { freezer.thaw() }
+  expect Drivers.misled.is_empty()
+
+  if obstacle is some(found) {
+    (_, provider) = dependencies.first_where(((consumer, provider)) => {
+      consumer == found.driver and Drivers.states[provider] is not :running
+    }) else panic("only a provider holds a driver back here")
+
+    name = freezer.rig.drivers[provider].name
+    expect found.reason == "needs {name}, which is {Drivers.states[provider].name}"
+    expect Drivers.states[found.driver] is not :running
+    for later in found.driver + 1..4 {
+      expect not Drivers.actions.any(action => action.ends_with(" {later}"))
+    }
+  }
+
+  Drivers.kills.clear()
+  freezer.note_exits()
+  expect freezer.thaw() is none and Drivers.states.all(state => state is :running)
 }
 
 test "whoever sends SIGCONT and whenever, a freeze succeeds just if nothing is left running" (
