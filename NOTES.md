@@ -1,11 +1,8 @@
 # Notes
 
-## Open questions
-- Should `thaw DRIVER` look further than the driver's own `needs`? If fs needs disk, and disk is running but its bus has since died, `thaw fs` goes ahead today, since rules 2 and 8 are only about a driver's own providers.
-
 ## Rules that always hold
 1. No provider is stopped while any of its consumers is still running.
-2. No consumer is resumed before all of its providers, and a thaw never resumes one on a provider that was killed before its turn.
+2. No consumer is resumed before all of its providers, and neither a thaw nor the beginning of a run starts or resumes one on a provider that was killed before its turn, or that died during a wait.
 3. If a driver doesn't stop in time, exactly the drivers that this freeze had frozen are resumed, newest first, and the rest are left as they were.
 4. When I'm told that the rig is frozen, nothing in it is running, within the two limits for a killed watcher, below.
 5. A dependency file with a cycle or an unknown driver is rejected before anything is started or signaled.
@@ -33,7 +30,9 @@ If the watcher of a driver or a try is killed, two kinds of process may escape: 
 - The signal is SIGSTOP, and the kernel confirms it. So a driver gets no warning, and can't finish a request first.
 - The driver that timed out gets one SIGCONT, to take its stop back, before the others are resumed. Drivers that the freeze hadn't reached get no signal.
 - To keep rules 2, 8 and 11, `thaw DRIVER` refuses to resume or start a driver while one of its providers is frozen or down. The reply names the first of those in the start order. Each provider is looked at first, and one that has been killed is logged as `found_dead` and is down from then on.
+- `thaw DRIVER` looks no further than the driver's own `needs`.
 - `thaw DRIVER` of a driver that's running succeeds even if one of its providers is down.
+- After a wait, a provider is looked at again at the turn of the first consumer that has to be started or resumed, so a death between the two holds that back too. If the wait was for the consumer's own old processes, its `starting` is followed by `start_failed`.
 - A plain `thaw` starts an exited provider. A rollback starts nothing, and resumes all that it froze, even if a provider has exited.
 - A thaw or a rollback also resumes a process that someone else had stopped. A driver that's stopped after a thaw still counts as running, and only another freeze and thaw resumes it.
 - `script` and debuggers needn't work as wrappers. `script` stops itself after each thaw, and `gdb -batch` quits. With `strace -p` attached, a driver can finish one more system call after it counts as stopped.

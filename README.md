@@ -95,6 +95,13 @@ By then the driver has been ended, as at the end of a run. Later drivers stay as
 
 The log has `awaiting` after `started`, and then `ready` or `not_ready`, whose detail gives the reason and how the last try ended. A replay shows the driver as `starting` meanwhile, and reports a consumer that's started or resumed before `ready`, except in a rollback.
 
+## If a provider dies during a wait
+A thaw may wait for a driver to be ready, or for its old processes to go. After that, it starts or resumes no driver if one of that driver's own providers has died. It stops there, and names the first such provider in the start order:
+
+    failed: disk needs bus, which is down
+
+Later drivers stay as they were, and the next `thaw` starts bus again. `thaw DRIVER` keeps the same rule, and a run that was beginning ends with exit code 1. A death that holds back no start or resume fails nothing. Without a wait, a provider isn't looked at again after its own turn.
+
 ## Replaying the log
 Each run adds a JSON line to the log for every command, action and result. `replay` shows them, reports any that's damaged or breaks the dependency order, and prints the state that the log ends in. It sends no signals. To see an earlier state, give it part of the log.
 

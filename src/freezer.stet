@@ -4,7 +4,10 @@ import ./rig { Rig, providers_come_first }
 
 // Each operation acts on one driver, which is named by its position in the rig.
 pub port Drivers {
-  // Waits for the driver's old processes to go first.
+  // Waits for the processes of a driver that has died to go.
+  await_gone(driver: Size) within forever -> gone
+
+  // The driver mustn't be alive.
   start(driver: Size) within forever -> started(pid: Int) | failed(Text)
 
   // Tries the ready command of a driver that has just been started, until it passes. Every try has
@@ -263,8 +266,8 @@ spec fn after_freeze(before: State, driver: Size) -> State {
 }
 
 // Gets every driver running, providers first, by resuming those that are frozen and starting those
-// that are down. If one can't be started or doesn't get ready, this returns it, and leaves the
-// later ones as they are.
+// that are down. If one can't be started, doesn't get ready or has lost a provider during a wait,
+// this returns it, and leaves the later ones as they are.
 pub fn Freezer.thaw(edit self) -> Obstacle? {
   // **Providers resume first.** So does every other driver that's earlier in the start order.
   claim before Drivers.resume(driver) {
@@ -300,7 +303,8 @@ pub fn Freezer.thaw(edit self) -> Obstacle? {
     answer is :ready | :not_ready(:signaled, _) or has_gone(driver)
   }
 
-  // Only a driver that didn't start or get ready keeps the rest from running.
+  // Only a driver that didn't start or get ready, or lost a provider after a wait, keeps the rest
+  // from running.
   claim if result is none {
     every driver in 0..@states.size {
       @states[driver] is :running and is_up(old @rig, (old @states)[driver], driver)
@@ -308,7 +312,9 @@ pub fn Freezer.thaw(edit self) -> Obstacle? {
   }
 
   claim if result is some(obstacle) {
-    Drivers.start(obstacle.driver) called and not has_woken(old @rig, obstacle.driver)
+    not has_woken(old @rig, obstacle.driver)
+      and (Drivers.start(obstacle.driver) called or has_lost_provider(self, obstacle.driver))
+      and @states[obstacle.driver] is not :running
   }
 
   claim Drivers.stop never called and Drivers.cancel_stop never called
@@ -325,6 +331,7 @@ pub fn Freezer.thaw(edit self) -> Obstacle? {
   }
 
   proof providers_come_first(@rig)
+  var is_seen = List.filled(@states.size, false)
   for driver in 0..@states.size {
     invariant every at in 0..driver { not is_unready(old @rig, at) }
     invariant every at in 0..@states.size {
@@ -338,8 +345,8 @@ pub fn Freezer.thaw(edit self) -> Obstacle? {
       }
     }
 
-    if @states[driver] is :running { @note_death(driver) }
-    if @wake(driver) is some(obstacle) { return obstacle }
+    if @wake(driver, edit is_seen) is some(reason) { return Obstacle { driver, reason } }
+    is_seen[driver] = true
   }
 
   none
@@ -393,27 +400,48 @@ pub fn Freezer.thaw_one(edit self, driver: Size) -> Obstacle? {
   claim every at in 0..@states.size { @states[at] == after_thaw(old @rig, (old @states)[at], at) }
 
   proof providers_come_first(@rig)
+  var is_seen = List.filled(@states.size, false)
+  Obstacle { driver, reason: try @wake(driver, edit is_seen) }
+}
+
+// Resumes the driver if it's frozen, or starts it if it's down. Returns why it isn't running, if it
+// isn't. `is_seen` marks the drivers that this command has found running since its latest wait.
+fn Freezer.wake(edit self, driver: Size, edit is_seen: List<Bool>) -> Text? {
   if @states[driver] is :running { @note_death(driver) }
   if @states[driver] is :running { return none }
+  if @check_providers(driver, edit is_seen) is some(reason) { return reason }
+  if @states[driver] is :frozen { @states[driver] = resume(@rig, driver) }
+  if @states[driver] is :running { return none }
+  if @start(driver, edit is_seen) is some(reason) { return reason }
 
-  for provider in 0..driver {
-    invariant every at in 0..@states.size {
-      @states[at] == if Drivers.probe(at) returned :dead { :down } else { (old @states)[at] }
-    }
-
-    invariant every at in 0..provider {
-      if @rig.depends(driver, at) { @states[at] is :running and Drivers.probe(at) called }
-    }
-
-    name = @rig.drivers[provider].name
-    if not @rig.drivers[driver].needs.has(name) { continue }
-    @note_death(provider)
-    if @states[provider] is not :running {
-      return Obstacle { driver, reason: "needs {name}, which is {@states[provider].name}" }
+  if @rig.drivers[driver].ready is not none {
+    is_seen = List.filled(@states.size, false)
+    if await_ready(@rig, driver) is some(setback) {
+      // After a signal it's left for the shutdown, which ends its consumers first.
+      if setback is not :signaled and Drivers.is_alive(driver) { end(@rig, driver) }
+      return setback.reason()
     }
   }
 
-  @wake(driver)
+  @states[driver] = :running
+  none
+}
+
+// Looks at each of the driver's providers that hasn't been seen. If one isn't running, this says
+// so.
+fn Freezer.check_providers(edit self, driver: Size, edit is_seen: List<Bool>) -> Text? {
+  for provider in 0..driver {
+    name = @rig.drivers[provider].name
+    if is_seen[provider] or not @rig.drivers[driver].needs.has(name) { continue }
+    @note_death(provider)
+    if @states[provider] is not :running {
+      return "needs {name}, which is {@states[provider].name}"
+    }
+
+    is_seen[provider] = true
+  }
+
+  none
 }
 
 // Marks a driver as down if it has died, even if its exit has yet to be reported.
@@ -421,26 +449,11 @@ fn Freezer.note_death(edit self, driver: Size) {
   if @states[driver] is not :down and has_died(@rig, driver) { @states[driver] = :down }
 }
 
-// Resumes the driver if it's frozen, or starts it if it's down.
-fn Freezer.wake(edit self, driver: Size) -> Obstacle? {
-  proved require every provider in 0..@states.size {
-    if @rig.depends(driver, provider) { @states[provider] is :running }
-  }
-
-  if @states[driver] is :frozen { @states[driver] = resume(@rig, driver) }
-  if @states[driver] is :running { return none }
-  if start(@rig, driver) is some(cause) {
-    return Obstacle { driver, reason: "can't be started: {cause}" }
-  }
-
-  if @rig.drivers[driver].ready is not none and await_ready(@rig, driver) is some(setback) {
-    // After a signal it's left for the shutdown, which ends its consumers first.
-    if setback is not :signaled and Drivers.is_alive(driver) { end(@rig, driver) }
-    return Obstacle { driver, reason: setback.reason() }
-  }
-
-  @states[driver] = :running
-  none
+spec fn has_lost_provider(freezer: Freezer, consumer: Size) -> Bool {
+  (Drivers.await_ready called or Drivers.await_gone called)
+    and any provider in 0..freezer.states.size {
+      freezer.rig.depends(consumer, provider) and Drivers.probe(provider) returned :dead
+    }
 }
 
 spec fn is_found_dead(driver: Size) -> Bool {
@@ -470,6 +483,7 @@ spec fn have_providers_outlived_waits(rig: Rig, consumer: Size) -> Bool {
 // A wait for the driver's own readiness ends with a look at it.
 spec fn has_outlived_waits(driver: Size) -> Bool {
   after Drivers.await_ready(awaited) returned _ { awaited == driver or is_seen_alive(driver) }
+    and after Drivers.await_gone(_) returned _ { is_seen_alive(driver) }
 }
 
 spec fn is_seen_alive(driver: Size) -> Bool {
@@ -485,7 +499,21 @@ spec fn is_unready(rig: Rig, driver: Size) -> Bool {
 }
 
 spec fn after_thaw(rig: Rig, before: State, driver: Size) -> State {
-  if has_woken(rig, driver) { :running } else if is_found_dead(driver) { :down } else { before }
+  if has_woken(rig, driver) and not has_died_again(driver) {
+    :running
+  } else if is_found_dead(driver) {
+    :down
+  } else {
+    before
+  }
+}
+
+// It has been found dead since it was resumed or started.
+spec fn has_died_again(driver: Size) -> Bool {
+  any Drivers.probe(probed) returned :dead { probed == driver }
+    and not after Drivers.probe(probed) returned :dead {
+      probed != driver or Drivers.start(driver) called
+    }
 }
 
 // Ends a frozen driver, so that the next thaw starts whatever build is then on the disk. Returns
@@ -633,27 +661,42 @@ fn resume(rig: Rig, driver: Size) -> State {
   }
 }
 
-// Returns why the driver didn't start, or none if it did.
-fn start(rig: Rig, driver: Size) -> Text? {
+// Starts the driver once its old processes have gone. Returns why it didn't, or none if it did.
+fn Freezer.start(edit self, driver: Size, edit is_seen: List<Bool>) -> Text? {
+  claim before Drivers.start(asked) {
+    Drivers.is_alive(asked) returned false or Drivers.await_gone(asked) returned :gone
+  }
+
+  claim before Drivers.await_gone(asked) { is_logged(:starting, asked) }
   claim before Drivers.start(asked) { is_logged(:starting, asked) }
   claim after Drivers.start(asked) returned answer {
     if answer is :started(_) { is_logged(:started, asked) } else { is_logged(:start_failed, asked) }
   }
 
-  claim log.calls.size == 2
+  claim Drivers.start called or is_logged(:start_failed, driver)
+  claim log(_, _, driver).calls.size == 2
 
-  log(rig, :starting, driver)
+  log(@rig, :starting, driver)
+  if Drivers.is_alive(driver) {
+    if Drivers.await_gone(driver) is not :gone { panic("nothing cancels the wait for a driver") }
+    is_seen = List.filled(@states.size, false)
+    if @check_providers(driver, edit is_seen) is some(reason) {
+      log(@rig, :start_failed, driver, "it {reason}")
+      return reason
+    }
+  }
+
   cause: Text = match Drivers.start(driver) {
     :started(pid) => {
-      log(rig, :started, driver, "pid {pid}")
+      log(@rig, :started, driver, "pid {pid}")
       return none
     }
     :failed(reason) => reason
     :timed_out | :canceled | :malformed => interrupted
   }
 
-  log(rig, :start_failed, driver, cause)
-  cause
+  log(@rig, :start_failed, driver, cause)
+  "can't be started: {cause}"
 }
 
 // Returns why the driver didn't get ready, or none if it did.

@@ -38,12 +38,17 @@ fn FakeDrivers.wake(edit self, driver: Int) {
 }
 
 FakeDrivers is Drivers {
+  fn await_gone(edit self, driver: Size) -> Drivers.await_gone {
+    @wait_for(driver)
+    @unreported.swap_remove(driver)
+    :gone
+  }
+
   fn start(edit self, driver: Size) -> Drivers.start {
+    expect not @is_alive(driver)
     @actions.push("start {driver}")
-    if @unreported.has(driver) { @wait_for(driver) }
     if @broken.has(driver) { return :failed("no such file") }
     @run(driver)
-    @unreported.swap_remove(driver)
     @unchecked.add(driver)
     :started(100 + driver)
   }
@@ -316,6 +321,16 @@ test "after a signal, the awaited driver is ended with the rest, and nothing lat
   expect freezer.thaw()?.driver == disk
   freezer.shut_down()
   expect new_actions() == "resume 0, start 1, end 3, end 2, end 1, end 0"
+}
+
+test "a provider is only looked at again after a wait, and then once" {
+  var freezer = frozen_rig([disk])
+  has_wait = each(false, true)
+  expect freezer.swap(if has_wait { disk } else { net })
+  earlier = Drivers.probe.calls.size
+  expect freezer.thaw() is none
+  probed = Drivers.probe.calls[earlier..].map(call => Int(call.args.driver))
+  expect probed == if has_wait { [bus] } else { [] }
 }
 
 test "drivers are thawed one at a time, and unrelated ones in either order" {

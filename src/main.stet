@@ -50,7 +50,7 @@ claim never uses freezer.Drivers except [
   freezer.recheck,
   freezer.has_died,
   freezer.resume,
-  freezer.start,
+  freezer.Freezer.start,
   freezer.await_ready,
   freezer.end,
 ]

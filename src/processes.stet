@@ -47,11 +47,31 @@ const first_pause = 100us
 const longest_pause = 20ms
 
 pub Processes is Drivers {
-  fn start(edit self, driver: Size) -> Drivers.start {
-    claim before exec.start(_, _) { Processes.wait_until_gone(_, driver) returned true }
+  fn await_gone(edit self, driver: Size) -> Drivers.await_gone {
+    claim if result is :gone { not @groups.has(driver) }
 
-    @let_die(driver)
-    if not @wait_until_gone(driver) { return :canceled }
+    // Once its own process has gone, the watcher kills the rest without asking them to exit.
+    while @trees.get(driver) is some(tree) and not tasks.is_canceled() {
+      tree.let_die() catch _ {}  // It's tried again.
+      @watch(longest_pause)
+
+      // The handler of another signal may have run first, and blocked or ignored the fatal one.
+      if @look_at(driver) is :present {
+        events.log(:ending, @rig.drivers[driver].name)
+        @finish(driver)
+      }
+    }
+
+    if @wait_until_gone(driver) { :gone } else { :canceled }
+  }
+
+  fn start(edit self, driver: Size) -> Drivers.start {
+    claim before exec.start(_, _) { not (old @groups).has(driver) }
+
+    if @groups.has(driver) {
+      panic("a driver is only started once its old processes have gone")
+    }
+
     run = @rig.drivers[driver].run
     child = process_group.launch(run, output: :conn(@output), error: :inherit) catch e {
       return :failed(e.reason)
@@ -300,21 +320,6 @@ fn Processes.finish(edit self, driver: Size) {
 
   @children.stop(driver)
   while @children.has(driver) and not tasks.is_canceled() { @watch(forever) }
-}
-
-// Waits for the watcher of a driver that has died, which kills the rest without asking them to
-// exit.
-fn Processes.let_die(edit self, driver: Size) {
-  while @trees.get(driver) is some(tree) and not tasks.is_canceled() {
-    tree.let_die() catch _ {}  // It's tried again.
-    @watch(longest_pause)
-
-    // The handler of another signal may have run first, and blocked or ignored the fatal one.
-    if @look_at(driver) is :present {
-      events.log(:ending, @rig.drivers[driver].name)
-      @finish(driver)
-    }
-  }
 }
 
 // Waits for as long as it takes. Returns false if it was interrupted.

@@ -317,9 +317,13 @@ test "after a watcher is killed, no request is done until its group has gone, an
     match request {
       :stop => expect timed.stop(bus) is :dead
       :recheck => expect timed.recheck(bus) is :still
-      :resume => expect timed.resume(bus) is :dead and timed.start(bus) is :started(_)
-      :probe => expect timed.probe(bus) is :dead and timed.start(bus) is :started(_)
+      :resume => expect timed.resume(bus) is :dead
+      :probe => expect timed.probe(bus) is :dead
       :end => expect timed.end(bus) is :ended
+    }
+
+    if request is :resume | :probe {
+      expect timed.await_gone(bus) is :gone and timed.start(bus) is :started(_)
     }
   })
 

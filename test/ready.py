@@ -154,7 +154,7 @@ def test_tries_come_one_at_a_time_and_leave_no_descriptor_open():
 
 def test_a_driver_that_dies_once_it_is_ready_is_logged_and_does_not_fail_a_later_wait():
     drivers = [driver("bus", run=sh("echo $$ > bus; exec sleep 600"), ready=["true"]),
-               driver("disk", ["bus"], ready=["test", "-e", "go"]), driver("fs", ["bus", "disk"])]
+               driver("disk", ["bus"], ready=["test", "-e", "go"]), driver("fs", ["disk"])]
     with Rig(drivers, first_reply=None) as rig:
         [bus] = pids_in("bus", 1)
         wait_for(lambda: '"awaiting","driver":"disk"' in open("log").read())
