@@ -333,7 +333,19 @@ pub fn Freezer.thaw(edit self) -> Obstacle? {
   proof providers_come_first(@rig)
   var is_seen = List.filled(@states.size, false)
   for driver in 0..@states.size {
-    invariant every at in 0..driver { not is_unready(old @rig, at) }
+    invariant are_running(@states, is_seen)
+    invariant every at in driver..@states.size { not is_seen[at] }
+    invariant every at in 0..driver {
+      if is_seen[at] { is_looked_at_since_waits(at) }
+    }
+
+    invariant every at in 0..driver { is_seen[at] or has_waited() }
+
+    invariant every at in 0..@states.size {
+      @states[at] == after_thaw(old @rig, (old @states)[at], at)
+    }
+
+    invariant every at in 0..driver { not is_unready(old @rig, at) and is_restarted_if_dead(at) }
     invariant every at in 0..@states.size {
       if at < driver {
         @states[at] is :running and is_up(old @rig, (old @states)[at], at)
@@ -407,6 +419,67 @@ pub fn Freezer.thaw_one(edit self, driver: Size) -> Obstacle? {
 // Resumes the driver if it's frozen, or starts it if it's down. Returns why it isn't running, if it
 // isn't. `is_seen` marks the drivers that this command has found running since its latest wait.
 fn Freezer.wake(edit self, driver: Size, edit is_seen: List<Bool>) -> Text? {
+  proved require driver < @states.size and are_running(@states, is_seen)
+  proved require not is_seen[driver]
+
+  // Only this driver is acted on, and only once its providers have been seen.
+  claim before Drivers.resume(asked) {
+    asked == driver and (old @states)[driver] is :frozen and may_run(old self, old is_seen, driver)
+  }
+
+  claim before Drivers.start(asked) {
+    asked == driver
+      and ((old @states)[driver] is :down or is_found_dead(driver))
+      and may_run(old self, old is_seen, driver)
+      and Drivers.await_ready never called
+  }
+
+  claim before Drivers.await_ready(asked) {
+    asked == driver
+      and has_ready_command(old @rig, driver)
+      and Drivers.start(driver) returned :started(_)
+      and Drivers.await_ready never called
+  }
+
+  claim before Drivers.end(asked) {
+    asked == driver
+      and Drivers.start(driver) returned :started(_)
+      and Drivers.await_ready(driver) returned :not_ready(_, _)
+  }
+
+  claim before Drivers.probe(asked) { asked == driver or (old @rig).depends(driver, asked) }
+  claim after Drivers.await_ready(asked) returned answer {
+    answer is :ready | :not_ready(:signaled, _) or has_gone(asked)
+  }
+
+  claim @rig == old @rig and are_running(@states, is_seen)
+  claim every at in 0..@states.size { @states[at] == after_thaw(old @rig, (old @states)[at], at) }
+  claim (result is none) == is_up(old @rig, (old @states)[driver], driver)
+  claim (result is none) == (@states[driver] is :running)
+  claim every at in driver..@states.size { (old is_seen)[at] or not is_seen[at] }
+  claim if result is none {
+    not is_unready(old @rig, driver)
+      and is_looked_at(driver)
+      and is_looked_at_since_waits(driver)
+      and is_restarted_if_dead(driver)
+      and every at in 0..@states.size {
+        at == driver
+          or (Drivers.probe(at) never returned :dead
+            and if is_seen[at] {
+              ((old is_seen)[at] or Drivers.probe(at) called) and is_looked_at_since_waits(at)
+            } else {
+              not (old is_seen)[at] or has_waited()
+            })
+      }
+  } else {
+    Drivers.start(driver) called or any provider in 0..driver {
+      @rig.depends(driver, provider)
+        and @states[provider] is not :running
+        and (not (old is_seen)[provider] or has_waited())
+    }
+  }
+
+  proof providers_come_first(@rig)
   if @states[driver] is :running { @note_death(driver) }
   if @states[driver] is :running { return none }
   if @check_providers(driver, edit is_seen) is some(reason) { return reason }
@@ -423,6 +496,13 @@ fn Freezer.wake(edit self, driver: Size, edit is_seen: List<Bool>) -> Text? {
     }
   }
 
+  prove is_restarted_if_dead(driver)
+  prove has_woken(@rig, driver)
+  prove every at in 0..@states.size {
+    at == driver
+      or (not has_woken(@rig, at) and not is_found_dead(at) and @states[at] == (old @states)[at])
+  }
+
   @states[driver] = :running
   none
 }
@@ -430,7 +510,27 @@ fn Freezer.wake(edit self, driver: Size, edit is_seen: List<Bool>) -> Text? {
 // Looks at each of the driver's providers that hasn't been seen. If one isn't running, this says
 // so.
 fn Freezer.check_providers(edit self, driver: Size, edit is_seen: List<Bool>) -> Text? {
+  proved require driver < @states.size and are_running(@states, is_seen)
+  claim has_checked(old self, self, old is_seen, is_seen, driver)
+  claim if result is none {
+    Drivers.probe never returned :dead and every provider in 0..driver {
+      if @rig.depends(driver, provider) { is_seen[provider] }
+    }
+  } else {
+    any provider in 0..driver {
+      @rig.depends(driver, provider)
+        and not (old is_seen)[provider]
+        and @states[provider] is not :running
+    }
+  }
+
   for provider in 0..driver {
+    invariant has_checked(old self, self, old is_seen, is_seen, driver)
+    invariant Drivers.probe never returned :dead
+    invariant every at in 0..provider {
+      if @rig.depends(driver, at) { is_seen[at] }
+    }
+
     name = @rig.drivers[provider].name
     if is_seen[provider] or not @rig.drivers[driver].needs.has(name) { continue }
     @note_death(provider)
@@ -444,16 +544,54 @@ fn Freezer.check_providers(edit self, driver: Size, edit is_seen: List<Bool>) ->
   none
 }
 
+spec fn may_run(before: Freezer, was_seen: [Bool], consumer: Size) -> Bool {
+  every provider in 0..before.states.size {
+    provider == consumer
+      or (Drivers.probe(provider) never returned :dead
+        and if before.rig.depends(consumer, provider) {
+          before.states[provider] is :running
+            and provider < was_seen.size
+            and (was_seen[provider] or Drivers.probe(provider) called)
+            and is_looked_at_since_waits(provider)
+        })
+  }
+}
+
+spec fn has_waited() -> Bool { Drivers.await_ready called or Drivers.await_gone called }
+
+spec fn are_running(states: [State], is_seen: [Bool]) -> Bool {
+  is_seen.size == states.size and every driver in 0..states.size {
+    if is_seen[driver] { states[driver] is :running }
+  }
+}
+
+// Only the driver's providers have been looked at, and only what that showed has changed.
+spec fn has_checked(
+  before: Freezer,
+  after: Freezer,
+  was_seen: [Bool],
+  is_seen: [Bool],
+  driver: Size,
+) -> Bool {
+  after.rig == before.rig
+    and was_seen.size == is_seen.size
+    and are_running(after.states, is_seen)
+    and every at in 0..after.states.size {
+      after.states[at] == (if Drivers.probe(at) returned :dead { :down } else { before.states[at] })
+        and (Drivers.probe(at) never called or (at < driver and before.rig.depends(driver, at)))
+        and (if is_seen[at] { was_seen[at] or Drivers.probe(at) called } else { not was_seen[at] })
+    }
+}
+
 // Marks a driver as down if it has died, even if its exit has yet to be reported.
 fn Freezer.note_death(edit self, driver: Size) {
   if @states[driver] is not :down and has_died(@rig, driver) { @states[driver] = :down }
 }
 
 spec fn has_lost_provider(freezer: Freezer, consumer: Size) -> Bool {
-  (Drivers.await_ready called or Drivers.await_gone called)
-    and any provider in 0..freezer.states.size {
-      freezer.rig.depends(consumer, provider) and Drivers.probe(provider) returned :dead
-    }
+  has_waited() and any provider in 0..freezer.states.size {
+    freezer.rig.depends(consumer, provider) and Drivers.probe(provider) returned :dead
+  }
 }
 
 spec fn is_found_dead(driver: Size) -> Bool {
@@ -476,20 +614,25 @@ spec fn are_providers_up(before: Freezer, consumer: Size) -> Bool {
 
 spec fn have_providers_outlived_waits(rig: Rig, consumer: Size) -> Bool {
   every provider in 0..rig.drivers.size {
-    if rig.depends(consumer, provider) { has_outlived_waits(provider) }
+    if rig.depends(consumer, provider) {
+      is_looked_at_since_waits(provider) and is_restarted_if_dead(provider)
+    }
   }
 }
 
 // A wait for the driver's own readiness ends with a look at it.
-spec fn has_outlived_waits(driver: Size) -> Bool {
-  after Drivers.await_ready(awaited) returned _ { awaited == driver or is_seen_alive(driver) }
-    and after Drivers.await_gone(_) returned _ { is_seen_alive(driver) }
+spec fn is_looked_at_since_waits(driver: Size) -> Bool {
+  after Drivers.await_ready(awaited) returned _ { awaited == driver or is_looked_at(driver) }
+    and after Drivers.await_gone(_) returned _ { is_looked_at(driver) }
 }
 
-spec fn is_seen_alive(driver: Size) -> Bool {
-  Drivers.resume(driver) returned :resumed
-    or Drivers.start(driver) returned :started(_)
-    or (Drivers.probe(driver) called and not (Drivers.probe(driver) returned :dead))
+spec fn is_looked_at(driver: Size) -> Bool {
+  Drivers.probe(driver) called or Drivers.resume(driver) called or Drivers.start(driver) called
+}
+
+// Each time that a probe has found the driver dead, it has been started afterward.
+spec fn is_restarted_if_dead(driver: Size) -> Bool {
+  after Drivers.probe(probed) returned :dead { probed != driver or Drivers.start(driver) called }
 }
 
 spec fn is_unready(rig: Rig, driver: Size) -> Bool {
@@ -499,21 +642,13 @@ spec fn is_unready(rig: Rig, driver: Size) -> Bool {
 }
 
 spec fn after_thaw(rig: Rig, before: State, driver: Size) -> State {
-  if has_woken(rig, driver) and not has_died_again(driver) {
+  if has_woken(rig, driver) and is_restarted_if_dead(driver) {
     :running
   } else if is_found_dead(driver) {
     :down
   } else {
     before
   }
-}
-
-// It has been found dead since it was resumed or started.
-spec fn has_died_again(driver: Size) -> Bool {
-  any Drivers.probe(probed) returned :dead { probed == driver }
-    and not after Drivers.probe(probed) returned :dead {
-      probed != driver or Drivers.start(driver) called
-    }
 }
 
 // Ends a frozen driver, so that the next thaw starts whatever build is then on the disk. Returns
@@ -663,6 +798,7 @@ fn resume(rig: Rig, driver: Size) -> State {
 
 // Starts the driver once its old processes have gone. Returns why it didn't, or none if it did.
 fn Freezer.start(edit self, driver: Size, edit is_seen: List<Bool>) -> Text? {
+  proved require driver < @states.size and are_running(@states, is_seen)
   claim before Drivers.start(asked) {
     Drivers.is_alive(asked) returned false or Drivers.await_gone(asked) returned :gone
   }

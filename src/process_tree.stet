@@ -243,6 +243,8 @@ fn send(process: ProcessId, signal: unix.SignalKind) -> Bool {
     ProcessControl.signal(process.pid, :cont) returned :failed(_)
   }
 
+  claim if succeeds and signal is not :cont { has_met_no_error() }
+
   // No other signal can reach a stranger that has been given the pid.
   claim before ProcessControl.signal(_, sent) { sent is :cont }
 
@@ -305,6 +307,8 @@ fn statuses_of(pid: Pid) -> List<Status> {
 }
 
 fn are_threads_exiting(process: ProcessId) -> Bool {
+  claim if succeeds { has_met_no_error() }
+
   pid = process.pid
   loop {
     threads = threads_of(pid) else []
