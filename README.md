@@ -117,13 +117,14 @@ The exit code is 1 if the rig didn't start, its input or output broke, or a repl
 ## What's proved
 The proofs go by the freezer's own record of each driver, which has two gaps:
 - **"Gone" means recorded as gone.** That no process is then left isn't proved, and isn't always so. A helper that takes more than about a second to die may still be there (see REVIEWS.md).
-- **"Checked" means looked at once, and not found dead.** A driver passes if /proc can't be read, or if someone else has stopped it. One that dies after its check or its turn doesn't hold its consumers back.
+- **"Checked" means looked at, and not found dead.** A driver passes if /proc can't be read, or if someone else has only stopped it. One that dies after its check or its turn doesn't hold its consumers back, unless a wait follows.
 
 These rules are about what src/freezer.stet asks for, and in what order. They hold for any rig, however its drivers answer.
 - A freeze asks a provider to stop only once each of its running consumers has confirmed that it has stopped or died. It succeeds only when every running driver has confirmed, and every one that's frozen or down has been seen to be still or gone after the last of those stops.
 - A freeze fails only if a stop isn't confirmed, or such a driver can't be seen to be still or gone. It then asks no other driver to stop, takes back any unconfirmed request, and resumes exactly the drivers that it had frozen, once each and newest first.
 - A plain `thaw` only resumes or starts a driver once each of its providers has been resumed, started or, if it was already running, checked. It only succeeds once that's so of every driver.
-- A driver with a ready command only counts as started once it has been found ready since that start. Until then no later driver is started or resumed, as the run begins or in a thaw. If it doesn't get ready, it has gone before the thaw returns, unless a signal came. A thaw ends no other driver, and doesn't wait for one that it hasn't started.
+- After a wait for readiness or for old processes, `thaw` and `thaw DRIVER` only resume or start a driver once each of its providers has been checked, resumed, started or found ready since. A plain `thaw` only fails at a driver that it tried to start, or that isn't running and has a provider that was found dead in a thaw that had waited.
+- A driver with a ready command only counts as started once it has been found ready since that start. Until then no later driver is started or resumed, as the run begins or in a thaw. If it doesn't get ready, it has gone before the thaw returns, unless a signal came. A thaw ends no other driver unless that's down or was found dead, and doesn't wait for one to be ready that it hasn't started.
 - `thaw DRIVER` resumes, starts or ends no other driver, and stops none. It only resumes that one if it was frozen, and only starts it if it was down or is found dead. It does neither unless each of its own providers is recorded as running, and has been checked. A driver with a ready command is only recorded as running once it has been found ready.
 - `thaw DRIVER` succeeds exactly when the driver was resumed, was started and passed any ready command, or was already running and was checked. Once it has found the name, it only fails after trying to start the driver, or when one of its providers is frozen or down.
 - No series of commands leaves a consumer recorded as running on a frozen provider.
@@ -137,6 +138,7 @@ These are about how src/processes.stet, src/attempt.stet, src/process_tree.stet 
 - A driver only counts as resumed if the kernel accepted a SIGCONT for its own process, and a look just before hadn't found it dead. Resuming a process is only given up if the kernel refuses SIGCONT itself.
 - Every process that was sent SIGSTOP is remembered, even if the stop then fails. Resuming the driver, or taking the stop back, sends SIGCONT to just the remembered ones. The order of those signals is only tested.
 - While it polls for a driver to stop, the freezer asks for no pause that reaches past the timeout. It doesn't call the driver too slow before then. Waiting for the watcher of a driver that has died isn't covered.
+- A signal is only given up for want of a process if a look at it agrees that it has gone, or if kill(2) says so. A process that's missing from /proc is only taken to have gone by that look if kill(2) says so too.
 - A driver is only started again once its old processes are recorded as gone.
 - When the freezer clears up after a dead driver or a finished try, it only kills the process group after asking whether its id has been reused. That this finds a reused id is only tested, and it can't if /proc is unreadable.
 - A driver is only found ready if the last try exited with 0, a look after that try had finished found the driver alive, and the latest check for a signal found none.
@@ -151,12 +153,14 @@ The start order is checked on every run: a rig is only made if it has every decl
 - Reading /proc, and telling a process that has gone from an error.
 - That nothing in a stopped driver runs, that a driver which can stop does, and that children are resumed before their parents. These are tried on a model of the kernel, src/kernel.tests, where processes fork, block and exit between any two reads, and where each call of a stop fails in turn. The scripts in test/ try the first two on real processes.
 - That the second look at a frozen driver finds a process that has been woken, and keeps to the timeout.
-- That a driver which has been killed is found dead, and that a healthy one isn't.
+- That a driver which has been killed is found dead and then goes, and that a healthy one isn't found dead. Each signal is tried on a real process, and a driver that keeps calling exec from a second thread is tried there and on the model.
+- That a reply names the first provider that died during a wait.
+- That a driver which is ended for using the terminal, or for outliving a fatal signal, is logged as such.
 - That a killed watcher's group has gone before a freeze, a thaw or a shutdown goes on, and that nothing outside it is killed. This and the last are tried on the model and on real processes. Reused ids are only tried on the model.
 - That a wait for readiness succeeds once it can, keeps to `ready_within` and to short pauses, and ends soon after a death or a signal, with the right reason. That the right command is tried, and that nothing it started outlives it. These are tried on the model and on real processes.
 - Starting and ending a driver's processes, noticing an exit, and that `--timeout` is the timeout that's used.
 - That `thaw DRIVER` finds the driver with that name if there is one, and succeeds for a running driver whose provider is down.
 - Reading the file, and accepting every valid one.
-- Reading commands, the wording of replies, writing the log's lines to the file with the right driver's name, noticing that it has been removed, the lines for commands, replies and exits, and the replay.
+- Reading commands, the wording of replies, writing the log's lines to the file with the right driver's name, noticing that it has been removed, refusing one that a stream writes to, the lines for commands, replies and exits, and the replay.
 
-On four cores, a rig of 3,000 idle drivers starts in about 6 s, and freezes and thaws again in about 4.5 s. Thawing them all by name, one at a time, takes about 7 s. A ready command that passes at once adds about 2.5 ms to a driver's start.
+On four cores, a rig of 3,000 idle drivers starts in about 6 s, and freezes and thaws again in about 4.5 s. Thawing them all by name, one at a time, takes about 7 s. A ready command that passes at once adds about 2.5 ms to a driver's start. After each wait, looking at a provider again takes about 60 µs, which comes to 15 s if 700 drivers all have ready commands and each needs every earlier one.

@@ -4,7 +4,7 @@ import ./rig { Rig, providers_come_first }
 
 // Each operation acts on one driver, which is named by its position in the rig.
 pub port Drivers {
-  // Waits for the processes of a driver that has died to go.
+  // Waits for the processes of a driver that has died to go, and ends it if it outlives its signal.
   await_gone(driver: Size) within forever -> gone
 
   // The driver mustn't be alive.
@@ -319,6 +319,11 @@ pub fn Freezer.thaw(edit self) -> Obstacle? {
 
   claim Drivers.stop never called and Drivers.cancel_stop never called
 
+  // It only waits for a driver to go if that has died.
+  claim before Drivers.await_gone(driver) {
+    driver < (old @states).size and ((old @states)[driver] is :down or is_found_dead(driver))
+  }
+
   // It only ends a driver that it has started, and that didn't get ready.
   claim before Drivers.end(driver) {
     Drivers.start(driver) returned :started(_)
@@ -340,7 +345,6 @@ pub fn Freezer.thaw(edit self) -> Obstacle? {
     }
 
     invariant every at in 0..driver { is_seen[at] or has_waited() }
-
     invariant every at in 0..@states.size {
       @states[at] == after_thaw(old @rig, (old @states)[at], at)
     }
@@ -372,6 +376,10 @@ pub fn Freezer.thaw_one(edit self, driver: Size) -> Obstacle? {
   // **No other driver is touched.** This one gets what it would at its turn in a thaw.
   claim before Drivers.resume(asked) { asked == driver and (old @states)[driver] is :frozen }
   claim before Drivers.start(asked) {
+    asked == driver and ((old @states)[driver] is :down or is_found_dead(driver))
+  }
+
+  claim before Drivers.await_gone(asked) {
     asked == driver and ((old @states)[driver] is :down or is_found_dead(driver))
   }
 
@@ -432,6 +440,10 @@ fn Freezer.wake(edit self, driver: Size, edit is_seen: List<Bool>) -> Text? {
       and ((old @states)[driver] is :down or is_found_dead(driver))
       and may_run(old self, old is_seen, driver)
       and Drivers.await_ready never called
+  }
+
+  claim before Drivers.await_gone(asked) {
+    asked == driver and ((old @states)[driver] is :down or is_found_dead(driver))
   }
 
   claim before Drivers.await_ready(asked) {
@@ -507,8 +519,7 @@ fn Freezer.wake(edit self, driver: Size, edit is_seen: List<Bool>) -> Text? {
   none
 }
 
-// Looks at each of the driver's providers that hasn't been seen. If one isn't running, this says
-// so.
+// Looks at the driver's providers that haven't been seen, and names the first that isn't running.
 fn Freezer.check_providers(edit self, driver: Size, edit is_seen: List<Bool>) -> Text? {
   proved require driver < @states.size and are_running(@states, is_seen)
   claim has_checked(old self, self, old is_seen, is_seen, driver)
