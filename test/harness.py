@@ -6,6 +6,7 @@ import os
 import resource
 import select
 import subprocess
+import sys
 import time
 
 PROGRAM = os.environ["PROGRAM"]
@@ -24,6 +25,22 @@ def noted(name, script=":"):
 
 def chain(length):
     return [driver(f"d{i}", [f"d{i - 1}"] if i else []) for i in range(length)]
+
+
+def python(code):
+    return [sys.executable, "-c", code]
+
+
+def children(pid):
+    return open(f"/proc/{pid}/task/{pid}/children").read().split()
+
+
+# A process in posix_spawn can't be stopped until its child has opened the FIFO named gate.
+STUCK = python("""
+import os, time
+os.posix_spawnp("true", ["true"], os.environ, file_actions=[(os.POSIX_SPAWN_OPEN, 0, "gate", 0, 0)])
+open("passed", "w")
+time.sleep(600)""")
 
 
 def state(pid):

@@ -2,18 +2,12 @@
 """Freezes real processes, and asks the kernel what became of them."""
 import os
 import signal
-import sys
 import time
 from datetime import datetime
-from harness import Rig, chain, driver, has_gone, logged, replay, run_tests, slow_to_go, state, wait_for, watcher_of
-
-
-def python(code):
-    return [sys.executable, "-c", code]
-
-
-def children(pid):
-    return open(f"/proc/{pid}/task/{pid}/children").read().split()
+from harness import (
+    STUCK, Rig, chain, children, driver, has_gone, logged, python, replay, run_tests, slow_to_go, state, wait_for,
+    watcher_of,
+)
 
 
 def actions():
@@ -21,14 +15,6 @@ def actions():
     entries = logged()
     began = max(at for at, entry in enumerate(entries) if entry["msg"] == "command")
     return [f"{each['msg']} {each['driver']}" for each in entries[began:] if "driver" in each and each["msg"] != "exited"]
-
-
-# A process in posix_spawn can't be stopped until its child has opened the FIFO named gate.
-STUCK = python("""
-import os, time
-os.posix_spawnp("true", ["true"], os.environ, file_actions=[(os.POSIX_SPAWN_OPEN, 0, "gate", 0, 0)])
-open("passed", "w")
-time.sleep(600)""")
 
 
 def test_the_kernel_never_shows_a_consumer_running_on_a_stopped_provider():

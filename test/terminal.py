@@ -8,7 +8,9 @@ import select
 import signal
 import termios
 import time
-from harness import Rig, driver, has_gone, logged, replay, run_tests, slow_to_go, wait_for, watcher_of
+from harness import (
+    STUCK, Rig, children, driver, has_gone, logged, replay, run_tests, slow_to_go, state, wait_for, watcher_of,
+)
 
 DETAIL = "ended because it used the terminal"
 MESSAGE = f"freezer: bus was {DETAIL}"
@@ -105,6 +107,22 @@ def test_the_terminal_is_not_blamed_for_any_other_pause_or_exit():
         os.kill(bus, signal.SIGTERM)
         wait_for(lambda: exits("bus"))
         assert exits("bus") == ["signal 15"] and open("errors").read() == ""
+
+
+def test_a_driver_that_uses_the_terminal_during_a_freeze_does_not_run_after_it():
+    bus = driver("bus", run=sh("trap ': > woke' TERM; : > up; sleep 600 & wait"), ready=["test", "-e", "up"])
+    os.mkfifo("gate")
+    with Rig([bus, driver("disk", ["bus"], STUCK)]) as rig:
+        pids = rig.pids()
+        wait_for(lambda: children(pids["disk"]))
+        rig.send("freeze")
+        wait_for(lambda: '"stopping"' in open("log").read())
+        os.kill(pids["bus"], signal.SIGTTOU)
+        wait_for(lambda: state(pids["bus"]) == "T")
+        open("gate", "w").close()
+        rig.expect_reply("ok: frozen")
+        wait_for(lambda: exits("bus"))
+        assert exits("bus") == [DETAIL] and not os.path.exists("woke")
 
 
 run_tests(globals())
