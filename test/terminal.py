@@ -55,19 +55,18 @@ def test_a_driver_that_runs_stty_is_said_to_have_used_the_terminal():
 
 USES = ["stty sane <&2", "read password < /dev/tty", "echo hi", "kill -s TTOU $$", "kill -s TTIN $$"]
 
-# The freezer ends it with SIGTERM, and then SIGKILL.
-ATTITUDES = [":", "trap 'exit 0' TERM", "trap '' TERM"]
+ATTITUDES = [":", "trap ': > woke; exit 0' TERM", "trap '' TERM"]
 
 
-def test_however_a_driver_uses_the_terminal_and_then_goes_the_reason_is_given_each_time():
+def test_however_a_driver_uses_the_terminal_it_never_runs_again_and_the_reason_is_given_each_time():
     for use, attitude in itertools.product(USES, ATTITUDES):
-        bus = driver("bus", run=sh(f"{attitude}; while :; do {use}; done"))
+        bus = driver("bus", run=sh(f"{attitude}; while :; do {use}; : > woke; done"))
         with rig_at_terminal([bus, driver("disk", ["bus"])]) as (rig, screen):
             wait_for(lambda: "bus" not in rig.pids())
             rig.ask("thaw bus", "ok: bus is running")
             wait_for(lambda: "bus" not in rig.pids())
             assert exits("bus") == [DETAIL] * 2, (use, attitude, exits("bus"))
-            assert lines_on(screen).count(MESSAGE) == 2
+            assert lines_on(screen).count(MESSAGE) == 2 and not os.path.exists("woke"), (use, attitude)
             assert not any(each["msg"] == "ending" for each in logged())
             assert replay()[-1] == "state: bus down, disk running"
         os.remove("log")
