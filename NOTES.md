@@ -43,7 +43,7 @@ If the watcher of a driver or a try is killed, two kinds of process may escape: 
 - A driver that waits for a signal with sigwait counts as blocking it. To tell, a thaw gives a running one up to a second to act on a signal that's pending.
 - After a watcher is killed, what's left in the driver's process group is killed, and the exit is logged once that has gone. Until then `status` lists the driver's pid. A freeze waits `--timeout` for it and then fails, while a swap and the end of the run wait with no limit. A zombie has gone, and a group that the freezer isn't allowed to signal isn't waited for.
 - After an exit by a signal, the driver's group is sent SIGURG, to see whether anything is left in it. It's spared if its id has been given to a later process, or to another session.
-- A driver that has used the terminal gets SIGTERM, and SIGKILL after `--timeout`, with no `ending` in the log. It counts as alive until one of those kills it.
+- A driver that has used the terminal is killed without running again, and with no `ending` in the log. So is one that uses it while it's being ended.
 - A second `freeze` signals nothing, and nor does a `thaw` of a rig that's all running.
 - A freeze looks again at each driver that's frozen or down, both before it begins and once all have stopped. It fails if one keeps running for `--timeout`, or has been killed and takes that long to go. Drivers that an earlier freeze froze then stay as they are, until a `thaw`.
 - Commands run one at a time, and a signal waits for the current one to finish, unless that's waiting for a driver to be ready. A second Ctrl-C kills the freezer at once, and killing the freezer kills its drivers.

@@ -43,7 +43,7 @@ A driver counts as killed once its own process is sent a signal that ends a proc
 
 Each driver runs below a watcher, a process named stet-exec. If that's killed, the driver dies, and the freezer kills whatever is left in its process group. A process that had left the group, as under `setsid` or `timeout`, can't be told from a stranger, so it's left. It may run on after `ok: frozen` and `quit`, or stay stopped if the rig was frozen. So may a helper whose watcher is killed in the instant that the driver starts, before the freezer has learned its group. Each try of a ready command has a watcher too, with the same two limits.
 
-**A driver can't use the terminal.** It runs in the background, so the terminal stops it if it reads there, as for a password, changes the modes, as `stty` does, or prints under `stty tostop`. It could never go on, so the freezer ends it, as it does one that's sent SIGTTIN or SIGTTOU. That counts as the driver's own exit. The log's `exited` has the detail `ended because it used the terminal`, and standard error has `freezer: bus was ended because it used the terminal`.
+**A driver can't use the terminal.** It runs in the background, so the terminal stops it if it reads there, as for a password, changes the modes, as `stty` does, or prints under `stty tostop`. It could never go on, so the freezer kills it, as it does one that's sent SIGTTIN or SIGTTOU. That counts as the driver's own exit. The log's `exited` has the detail `ended because it used the terminal`, and standard error has `freezer: bus was ended because it used the terminal`.
 
 A driver needs no code of its own to be frozen, since it's stopped by SIGSTOP. But don't wrap it in `script` or `gdb`, which react to that (see NOTES.md). One fails to stop if it's stuck in the kernel, as examples/stuck.py is on purpose:
 

@@ -85,7 +85,9 @@ pub Processes is Drivers {
 
     @groups[driver] = group
     if found is some(tree) { @trees[driver] = tree }
-    if not @children.add(driver, :started(child), stop: exec.StopOptions { grace: @timeout }) {
+
+    // With a grace period, one that had used the terminal would be woken, even in a frozen rig.
+    if not @children.add(driver, :started(child), stop: exec.StopOptions { grace: 0s }) {
       panic("the driver's last process has been reaped")
     }
 
@@ -318,7 +320,12 @@ fn Processes.finish(edit self, driver: Size) {
     }
   }
 
-  @children.stop(driver)
+  if @children.child(driver) is some(child) {
+    _ = Exec.signal(child, :term, group: true)
+    _ = Exec.signal(child, :cont, group: true)  // Someone may have paused it.
+    @children.set_time_limit(driver, @timeout)
+  }
+
   while @children.has(driver) and not tasks.is_canceled() { @watch(forever) }
 }
 
@@ -338,7 +345,7 @@ pub fn Processes.watch(edit self, wait: Duration) {
     :exited(driver, result) = event else panic("a driver has no pipes")
     @trees.swap_remove(driver)
     match (result.status, result.stop_result) {
-      // std/children ends a child that the terminal has stopped, since it could never go on.
+      // std/children kills a child that the terminal has stopped, since it could never go on.
       (:needs_terminal, _) => {
         cause = "ended because it used the terminal"
         io.print_error("freezer: {@rig.drivers[driver].name} was {cause}")

@@ -8,9 +8,7 @@ import select
 import signal
 import termios
 import time
-from harness import (
-    STUCK, Rig, children, driver, has_gone, logged, replay, run_tests, slow_to_go, state, wait_for, watcher_of,
-)
+from harness import STUCK, Rig, children, driver, has_gone, logged, replay, run_tests, slow_to_go, state, wait_for
 
 DETAIL = "ended because it used the terminal"
 MESSAGE = f"freezer: bus was {DETAIL}"
@@ -75,13 +73,15 @@ def test_however_a_driver_uses_the_terminal_it_never_runs_again_and_the_reason_i
 def test_the_reason_is_given_whichever_command_meets_the_driver_on_its_way_out():
     replies = {"freeze": "ok: frozen", "thaw": "ok: running", "quit": "ok: ended"}
     for command, reply in replies.items():
-        with Rig([driver("bus"), driver("disk", ["bus"])]) as rig:
+        with Rig([driver("bus", run=sh("sleep 600 & wait")), driver("disk", ["bus"])]) as rig:
             bus = rig.pids()["bus"]
-            with slow_to_go(watcher_of(bus)):
+            wait_for(lambda: children(bus))
+            with slow_to_go(int(children(bus)[0])):
                 os.kill(bus, signal.SIGTTOU)
                 wait_for(lambda: has_gone(bus))
                 rig.send(command)
                 time.sleep(0.2)
+                assert not rig.has_reply()
             rig.expect_reply(reply)
             assert exits("bus") == [DETAIL] and open("errors").read().splitlines().count(MESSAGE) == 1, command
         os.remove("log")
