@@ -363,6 +363,12 @@ fn threads_of(pid: Pid) -> List<Text>? {
 
 // Returns none if the process has exited, whether or not it has been reaped.
 fn live_stat(process: ProcessId) -> Stat? {
+  claim if succeeds and result is none {
+    any stat_of(pid) returned found {
+      pid == process.pid and (found?.start_time != process.start_time or found?.has_exited == true)
+    }
+  }
+
   stat = try stat_of(process.pid)
   if stat.start_time == process.start_time and not stat.has_exited { stat } else { none }
 }
