@@ -322,8 +322,8 @@ fn Processes.finish(edit self, driver: Size) {
 
   if @children.child(driver) is some(child) {
     _ = Exec.signal(child, :term, group: true)
-    _ = Exec.signal(child, :cont, group: true)  // Someone may have paused it.
-    @children.set_time_limit(driver, @timeout)
+    _ = Exec.signal(child, :cont, group: true)                // Someone may have paused it.
+    @children.set_time_limit(driver, min(@timeout, forever))  // It panics on a far longer one.
   }
 
   while @children.has(driver) and not tasks.is_canceled() { @watch(forever) }

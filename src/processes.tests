@@ -269,6 +269,11 @@ test "a driver that ignores SIGTERM is killed after just the timeout" {
   expect Log.lines == [`info: exited driver="bus" detail="signal 9"`]
 }
 
+test "a driver is ended under the longest timeout" {
+  var processes = started(24h * 365 * 36_000)
+  expect processes.end(bus) is :ended
+}
+
 test "a driver's exit is logged, and what it started is given no time to run on" {
   var processes = started(script: Script { code: 7, steps: [:sleep(1s)] })
   processes.watch(forever)
