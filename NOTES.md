@@ -2,19 +2,16 @@
 
 ## Rules that always hold
 1. No provider is stopped while any of its consumers is still running.
-2. No consumer is resumed before all of its providers, and neither a thaw nor the beginning of a run starts or resumes one on a provider that was killed before its turn, or that died during a wait.
+2. No consumer is resumed before all of its providers. Neither a thaw nor the beginning of a run starts or resumes one on a provider that was killed before its turn, that died during a wait, or that has a ready command and hasn't passed it since last being started.
 3. If a driver doesn't stop in time, exactly the drivers that this freeze had frozen are resumed, newest first, and the rest are left as they were.
-4. When I'm told that the rig is frozen, nothing in it is running, within the two limits for a killed watcher, below.
+4. When I'm told that the rig is frozen, nothing in it is running. When I get any reply, nothing that a ready command started is.
 5. A dependency file with a cycle or an unknown driver is rejected before anything is started or signaled.
 6. Every action and its result is in the log, in the order that they happened. Whenever the freezer ends a driver, the log shows that it did. If the log's lines are going nowhere, I'm told.
 7. Nothing that the rig didn't start is killed.
-8. Neither a thaw nor the beginning of a run starts or resumes a consumer until each of its providers with a ready command has passed it since last being started.
-9. When I get a reply, nothing that a ready command started is still running, within the same two limits.
-10. A rig with no ready command never waits for a driver to be ready, and a signal doesn't cut its thaw short.
-11. `thaw DRIVER` never starts, resumes, stops or ends any other driver.
-12. A driver that's alive is never taken for dead.
+8. `thaw DRIVER` never starts, resumes, stops or ends any other driver.
+9. A driver that's alive is never taken for dead.
 
-If the watcher of a driver or a try is killed, two kinds of process may escape: one that had left the process group, and a helper whose watcher was killed in the instant that it started, before the freezer had learned the group.
+Rule 4 has two limits. A killed helper that takes more than about a second to go may still be there. And if the watcher of a driver or a try is killed, two kinds of process may escape: one that had left the process group, and a helper whose watcher was killed in the instant that it started, before the freezer had learned the group.
 
 ## Other rules
 - A name is one word of at most 1,000 bytes, which is where the log would cut it. A repeated name or an unknown field rejects the file.
@@ -22,23 +19,22 @@ If the watcher of a driver or a try is killed, two kinds of process may escape: 
 - If a driver can't be started when the run begins, or doesn't get ready, those already started are ended.
 - `ready` and `ready_within` can be left out, but can't be null.
 - The first try of a ready command comes as soon as the driver has started, and the pause between tries is about 20 ms. A try that's killed by a signal, or whose watcher is, has failed like any other.
-- A try is ended by SIGKILL, with no warning. The freezer waits with no limit for its process group to go. Its watcher gives up after 10 s on a process that has left the group and can't be killed.
+- A try is ended by SIGKILL, with no warning. The freezer waits with no limit for its process group to go.
 - A pass doesn't count if /proc can't show that the driver is alive. If a driver is dead and out of time as well, the reply says that it exited.
 - A driver that doesn't get ready is ended even if its consumers are running, as they are when a thaw restarts one that crashed. They're left alone.
 - A signal that cuts a wait short is logged as `not_ready`, and the reply, `failed: bus wasn't ready when a signal came`, only goes to the log. That driver is ended with the rest, after its consumers. If the signal came earlier in the thaw, the driver is still started, but isn't tried.
 - If the last try had to be killed, `not_ready` also says how the one before it ended.
 - The signal is SIGSTOP, and the kernel confirms it. So a driver gets no warning, and can't finish a request first.
 - The driver that timed out gets one SIGCONT, to take its stop back, before the others are resumed. Drivers that the freeze hadn't reached get no signal.
-- To keep rules 2, 8 and 11, `thaw DRIVER` refuses to resume or start a driver while one of its providers is frozen or down. The reply names the first of those in the start order. Each provider is looked at first, and one that has been killed is logged as `found_dead` and is down from then on.
+- To keep rules 2 and 8, `thaw DRIVER` refuses to resume or start a driver while one of its providers is frozen or down. The reply names the first of those in the start order. Each provider is looked at first, and one that has been killed is logged as `found_dead` and is down from then on.
 - `thaw DRIVER` looks no further than the driver's own `needs`.
 - `thaw DRIVER` of a driver that's running succeeds even if one of its providers is down.
 - After a wait, a provider is looked at again at the turn of the first consumer that has to be started or resumed, so a death between the two holds that back too. If the wait was for the consumer's own old processes, its `starting` is followed by `start_failed`.
 - A plain `thaw` starts an exited provider. A rollback starts nothing, and resumes all that it froze, even if a provider has exited.
 - A thaw or a rollback also resumes a process that someone else had stopped. A driver that's stopped after a thaw still counts as running, and only another freeze and thaw resumes it.
 - `script` and debuggers needn't work as wrappers. `script` stops itself after each thaw, and `gdb -batch` quits. With `strace -p` attached, a driver can finish one more system call after it counts as stopped.
-- The limit on descriptors is as README.md gives it.
 - When a driver's own process exits, whatever it started is killed. The exit is logged, its consumers are left alone, and it doesn't fail a freeze. Only `thaw` or `thaw DRIVER` starts it again, whether or not the rig is frozen.
-- A driver is dead from when it's killed, as README.md defines that, or its watcher is sent SIGKILL, or it begins to exit. A thaw or a rollback that reaches it then logs `found_dead` or its exit, and never `resumed`. A thaw waits for the old processes with no limit. One that dies after its turn stays down until the next thaw.
+- A driver is dead from when it's killed, as README.md defines that, or its watcher is sent SIGKILL, or it begins to exit. A thaw or a rollback that reaches it then logs `found_dead` or its exit, and never `resumed`. A thaw waits for the driver's own process to go, however long that takes. One that dies after its turn stays down until the next thaw.
 - A stopped driver that's killed by anything but SIGKILL can't exit until it's sent SIGCONT. It gets that at its turn in a thaw or a rollback, or from a freeze that finds part of it running, and its exit is logged with the signal that it was sent. Until it has been found dead, `status` and `swap` go by the state that it had. If it outlives the SIGCONT, as when another signal's handler blocks the fatal one, the thaw logs `ending` and ends it.
 - A driver that waits for a signal with sigwait counts as blocking it. To tell, a thaw gives a running one up to a second to act on a signal that's pending.
 - After a watcher is killed, what's left in the driver's process group is killed, and the exit is logged once that has gone. Until then `status` lists the driver's pid. A freeze waits `--timeout` for it and then fails, while a swap and the end of the run wait with no limit. A zombie has gone, and a group that the freezer isn't allowed to signal isn't waited for.
