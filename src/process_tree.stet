@@ -460,7 +460,9 @@ const harmless_by_default: u64 = 0x087f_0000
 fn parse_status(status: [u8]) -> Status? {
   state = try (try field_of(status, "State:")).first()
   shared = try signal_set(status, "ShdPnd:")
-  pending = shared | (try signal_set(status, "SigPnd:"))
+
+  // An exec sends SIGKILL to the process's other threads, so one thread's says nothing of the rest.
+  pending = shared | ((try signal_set(status, "SigPnd:")) & ~u64(sigkill_bit))
   var survived = harmless_by_default
   for name in ["SigCgt:", "SigIgn:", "SigBlk:"] { survived |= try signal_set(status, name) }
   Status {

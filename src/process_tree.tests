@@ -38,14 +38,18 @@ test "a thread is exiting from when it's sent SIGKILL, and not for a signal that
 }
 
 // The sets of signals that aren't given are empty.
-fn status_with(sets: [(Str, u64)], state: Str = "T") -> Status {
+fn status_text(sets: [(Str, u64)], state: Str) -> Text {
   var text = "Name:\tShdPnd: 00000100\nState:\t{state} (word)\nThreads:\t1\n"
   for name in ["SigPnd", "ShdPnd", "SigBlk", "SigIgn", "SigCgt"] {
     set = sets.first_where(given => given.0 == name)?.1 else 0
     text.add("{name}:\t{codec.hex(set.be_bytes())}\n")
   }
 
-  parse_status(text) else panic("it has every field")
+  text
+}
+
+fn status_with(sets: [(Str, u64)], state: Str = "T") -> Status {
+  parse_status(status_text(sets, state)) else panic("it has every field")
 }
 
 test "a pending SIGKILL is told from every other signal, and from the program's name" {
@@ -57,7 +61,9 @@ test "a signal is fatal if it is by default, and a live thread does nothing abou
   signal = each(unix.SignalKind.all)
   bit = u64(1) << (signal.number - 1)
   pending = (each("ShdPnd", "SigPnd"), bit)
+  may_be_from_exec = pending.0 == "SigPnd" and signal is :kill
   is_fatal = signal is not :chld | :cont | :stop | :tstp | :ttin | :ttou | :urg | :winch
+    and not may_be_from_exec
   for defense in ["SigBlk", "SigIgn", "SigCgt"] {
     expect status_with([pending, (defense, ~bit)]).has_fatal_signal == is_fatal
     expect not status_with([pending, (defense, bit)]).has_fatal_signal
@@ -178,6 +184,13 @@ test "a driver hasn't died, wherever the steps of its next two execs fall among 
     Kernel.moves = delays.map(delay => Move { delay, action: :exec, pid: leader })
     expect not tree.has_died()
   }
+}
+
+test "a driver hasn't died when its exec has killed a thread, whatever state that's seen in" {
+  tree = lineage([[:running]])
+  status = status_text([("SigPnd", 0x100)], state: each("R", "S", "D", "T", "t"))
+  Kernel.read.answer_next(:ok(status.into_bytes()))
+  expect not tree.has_died()
 }
 
 test "a process that /proc hides isn't taken for dead" {

@@ -107,15 +107,22 @@ def test_after_any_signal_a_thaw_starts_the_provider_again_just_if_it_dies():
 SOME = [signal.SIGHUP, signal.SIGABRT, signal.SIGTERM, signal.SIGWINCH, signal.SIGRTMAX]
 
 
-def test_however_a_provider_treats_a_signal_it_is_started_again_just_if_it_dies():
-    def send_to_last_thread(pid, number):
-        assert ctypes.CDLL(None).tgkill(pid, threads(pid)[-1], number) == 0
+def send_to_last_thread(pid, number):
+    assert ctypes.CDLL(None).tgkill(pid, threads(pid)[-1], number) == 0
 
+
+def test_however_a_provider_treats_a_signal_it_is_started_again_just_if_it_dies():
     for way in ["default", "handle", "ignore", "block", "first_blocks", "first_exits", "wait"]:
         with Rig(server(way)) as rig:
             for how, number, send in itertools.product(["frozen", "paused"], SOME, [os.kill, send_to_last_thread]):
                 check_signal(rig, how, number, send)
         os.remove("log")
+
+
+def test_a_provider_is_started_again_after_a_sigkill_to_one_of_its_threads():
+    with Rig(server("default")) as rig:
+        for how in ["frozen", "paused"] * 20:
+            check_signal(rig, how, signal.SIGKILL, send_to_last_thread)
 
 
 def test_a_running_provider_that_waits_for_a_signal_is_not_taken_for_dead():
