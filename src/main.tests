@@ -50,6 +50,22 @@ test "check says what's wrong with a file" with scenarios {
   with_tool(() => { expect run_command("check {file.name}") == file.result() })
 }
 
+test "check names the unknown driver among those that one needs" with scenarios {
+  with_tool(() => {
+    write_file(
+      "rig",
+      `
+        {"drivers": [
+          {"name": "bus", "run": ["sim"]},
+          {"name": "disk", "run": ["sim"], "needs": ["bus", "dma"]}
+        ]}
+        `,
+    )
+    stderr = "freezer: rig: disk needs dma, which isn't declared\n"
+    expect run_command("check rig") == CommandResult { exit_code: 2, stderr }
+  })
+}
+
 test "run rejects the same files, before it starts or signals anything" with scenarios {
   file = each(Rejected.all)
   with_tool(() => {
@@ -142,5 +158,60 @@ test "replay shows every line, and fails if one has a problem" with scenarios {
     }
 
     expect run_command("replay missing") == Rejected.missing.result()
+  })
+}
+
+// Each is an event, its driver and its detail.
+const rolled_back: List<(Text, Text?, Text?)> = [
+  ("run_began", none, "timeout 1s"),
+  ("depends", "disk", "bus"),
+  ("depends", "fs", "disk"),
+  ("starting", "bus", none),
+  ("started", "bus", "pid 11"),
+  ("starting", "disk", none),
+  ("started", "disk", "pid 12"),
+  ("starting", "fs", none),
+  ("started", "fs", "pid 13"),
+  ("reply", none, "ok: running"),
+  ("command", none, "freeze"),
+  ("stopping", "fs", none),
+  ("stopped", "fs", none),
+  ("stopping", "disk", none),
+  ("timed_out", "disk", none),
+  ("stop_canceled", "disk", none),
+  ("resuming", "fs", none),
+  ("resumed", "fs", none),
+  ("reply", none, "failed: disk didn't stop in time, so the freeze was undone"),
+]
+
+test "replay shows a rollback and the state after it, though the last line is torn" with scenarios {
+  var log = "", shown = ""
+  for second, (event, driver, detail) in rolled_back {
+    time = "2027-01-07T09:00:{second.zero_pad(2)}.000Z"
+    level = if event == "timed_out" { "error" } else { "info" }
+    log.add("\{\"time\":\"{time}\",\"level\":\"{level}\",\"msg\":\"{event}\"")
+    shown.add("{time} {event}")
+    if driver is some(name) {
+      log.add(",\"driver\":\"{name}\"")
+      shown.add(" {name}")
+    }
+
+    if detail is some(text) {
+      log.add(",\"detail\":\"{text}\"")
+      shown.add(" ({text})")
+    }
+
+    log.add("}\n")
+    shown.add("\n")
+  }
+
+  with_tool(() => {
+    write_file("log", log + `{"time":"2027-01-07T09:00:19.000Z","level":"in` + "\n")
+    expect run_command("replay log") == CommandResult {
+      exit_code: 1,
+      stdout: "{shown}problem at line 20: it can't be read\n"
+        + "state: bus running, disk running, fs running\n",
+      stderr: "freezer: the log has 1 problem\n",
+    }
   })
 }

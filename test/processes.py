@@ -71,6 +71,21 @@ time.sleep(600)""")
         rig.ask("freeze", "ok: frozen")
 
 
+def test_a_rig_is_running_after_a_rollback_and_the_next_freeze_is_undone_too():
+    os.mkfifo("gate")
+    undone = "failed: disk didn't stop in time, so the freeze was undone"
+    with Rig([driver("fs", ["disk"]), driver("disk", ["bus"], STUCK), driver("bus")], timeout="500ms") as rig:
+        disk = rig.pids()["disk"]
+        wait_for(lambda: children(disk))
+        rig.ask("freeze", undone)
+        for name in ["fs", "bus"]:
+            rig.ask(f"swap {name}", f"failed: {name} is running, so freeze the rig first")
+        rig.ask("thaw", "ok: running")
+        rig.ask("freeze", undone)
+        rig.ask("quit", "ok: ended")
+        assert rig.process.wait(30) == 0
+
+
 def test_one_thread_that_cannot_stop_fails_the_freeze():
     os.mkfifo("gate")
     code = f"import threading, time; threading.Thread(target=exec, args=[{STUCK[-1]!r}]).start(); time.sleep(600)"
@@ -479,6 +494,14 @@ def test_a_bad_dependency_file_starts_nothing():
             assert rig.process.wait(30) == 2 and not os.path.exists("bus")
 
 
+def test_a_cycle_keeps_even_an_unrelated_driver_from_starting():
+    open("witness", "w").close()
+    drivers = [driver("clock", run=["rm", "witness"]), driver("disk", ["bus"]), driver("bus", ["disk"])]
+    with Rig(drivers, first_reply="") as rig:
+        assert rig.process.wait(30) == 2 and "there's a cycle" in open("errors").read()
+    assert os.path.exists("witness")
+
+
 def test_a_rig_that_cannot_start_is_taken_down():
     drivers = [driver("bus"), driver("disk", ["bus"], ["./absent"]), driver("fs", ["disk"], ["touch", "fs"])]
     reply = "failed: disk can't be started: ./absent: no such file or folder"
@@ -539,6 +562,19 @@ def test_killing_the_freezer_leaves_no_frozen_driver_behind():
         pids = rig.pids()
         rig.ask("freeze", "ok: frozen")
     wait_for(lambda: all(state(pid) in (None, "Z") for pid in pids.values()))
+
+
+def test_commands_can_be_repeated_and_the_last_needs_no_newline():
+    with Rig([driver("disk", ["bus"]), driver("bus")]) as rig:
+        rig.process.stdin.write("\n  freeze \r\nfreeze\nswap disk\nswap disk\nswap bus\nstatus\nswap ghost\nthaw")
+        rig.process.stdin.close()
+        assert rig.process.stdout.read().splitlines() == [
+            "ok: frozen", "ok: frozen",
+            "ok: the next thaw starts disk again", "ok: the next thaw starts disk again",
+            "ok: the next thaw starts bus again",
+            "ok: bus down, disk down", "failed: there's no driver named ghost", "ok: running",
+        ]
+        assert rig.process.wait(30) == 0
 
 
 def test_drivers_share_neither_the_commands_nor_the_replies():
