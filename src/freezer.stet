@@ -116,6 +116,7 @@ pub fn Freezer.shut_down(edit self) {
   }
 }
 
+// The current command has ended the driver, or has seen that nothing is left of it.
 spec fn has_gone(driver: Size) -> Bool {
   Drivers.end(driver) returned :ended or Drivers.is_alive(driver) returned false
 }

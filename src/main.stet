@@ -50,7 +50,7 @@ claim never uses freezer.Drivers except [
   freezer.recheck,
   freezer.has_died,
   freezer.resume,
-  freezer.Freezer.start,
+  freezer.Freezer.start_when_gone,
   freezer.await_ready,
   freezer.end,
 ]

@@ -126,7 +126,8 @@ pub fn Freezer.freeze(edit self) -> Obstacle? {
   obstacle
 }
 
-// Returns a driver that's frozen or down but can't be seen to be still, if there is one.
+// Returns a driver that's frozen or down but can't be seen to be still, if there is one. Most
+// likely a stranger has woken it with SIGCONT.
 fn Freezer.find_woken(self) -> Obstacle? {
   claim if result is none { are_rechecked(@states) }
   claim if result is some(obstacle) { has_failed_recheck(obstacle.driver) }
@@ -140,14 +141,17 @@ fn Freezer.find_woken(self) -> Obstacle? {
   none
 }
 
-// These say what the drivers have answered during the current command.
+// These terms say what the drivers have answered during the current freeze.
+
 spec fn has_frozen(driver: Size) -> Bool { Drivers.stop(driver) returned :stopped }
 
+// The driver has confirmed that it isn't running.
 spec fn has_halted(driver: Size) -> Bool {
   has_frozen(driver) or Drivers.stop(driver) returned :dead
 }
 
-// A driver that's down is included, since what it started may not have gone.
+// Each driver that isn't running has been seen to be still. One that's down is included, since what
+// it started may not have gone.
 spec fn are_rechecked(states: [State]) -> Bool {
   every driver in 0..states.size {
     if states[driver] is not :running { Drivers.recheck(driver) returned :still }
@@ -158,6 +162,7 @@ spec fn has_failed_recheck(driver: Size) -> Bool {
   any Drivers.recheck(asked) returned answer { asked == driver and answer is not :still }
 }
 
+// The state that a driver has to be recorded in, given what it has answered.
 spec fn after_freeze(before: State, driver: Size) -> State {
   if Drivers.stop(driver) returned :dead or Drivers.resume(driver) returned :dead {
     :down

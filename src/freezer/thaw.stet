@@ -19,8 +19,8 @@ pub fn Freezer.thaw(edit self) -> Obstacle? {
   }
 
   // **No consumer meets a provider that isn't ready.** A pass always follows the latest start.
-  claim before Drivers.resume(consumer) { are_providers_ready(old @rig, consumer) }
-  claim before Drivers.start(consumer) { are_providers_ready(old @rig, consumer) }
+  claim before Drivers.resume(consumer) { are_started_providers_ready(old @rig, consumer) }
+  claim before Drivers.start(consumer) { are_started_providers_ready(old @rig, consumer) }
   claim before Drivers.start(driver) { Drivers.await_ready(driver) never called }
 
   // **No consumer meets a provider that died during a wait.**
@@ -48,7 +48,7 @@ pub fn Freezer.thaw(edit self) -> Obstacle? {
   }
 
   claim if result is some(obstacle) {
-    not has_woken(old @rig, obstacle.driver)
+    not is_brought_up(old @rig, obstacle.driver)
       and (Drivers.start(obstacle.driver) called or has_lost_provider(self, obstacle.driver))
       and @states[obstacle.driver] is not :running
   }
@@ -66,6 +66,7 @@ pub fn Freezer.thaw(edit self) -> Obstacle? {
       and Drivers.await_ready(driver) returned :not_ready(_, _)
   }
 
+  // Later commands rely on the states, so those follow the drivers' answers.
   claim @rig == old @rig
   claim every driver in 0..@states.size {
     @states[driver] == after_thaw(old @rig, (old @states)[driver], driver)
@@ -97,7 +98,7 @@ pub fn Freezer.thaw(edit self) -> Obstacle? {
       }
     }
 
-    if @wake(driver, edit is_seen) is some(reason) { return Obstacle { driver, reason } }
+    if @take_turn(driver, edit is_seen) is some(reason) { return Obstacle { driver, reason } }
     is_seen[driver] = true
   }
 
@@ -157,51 +158,14 @@ pub fn Freezer.thaw_one(edit self, driver: Size) -> Obstacle? {
 
   proof providers_come_first(@rig)
   var is_seen = List.filled(@states.size, false)
-  Obstacle { driver, reason: try @wake(driver, edit is_seen) }
+  Obstacle { driver, reason: try @take_turn(driver, edit is_seen) }
 }
 
-spec fn has_ready_command(rig: Rig, driver: Size) -> Bool {
-  driver < rig.drivers.size and rig.drivers[driver].ready is not none
-}
+// A consumer can be let down by a provider in three ways, and each of the next three terms rules
+// out one. Like all the terms below, they're about the calls of the current command.
 
-spec fn has_woken(rig: Rig, driver: Size) -> Bool {
-  Drivers.resume(driver) returned :resumed
-    or (Drivers.start(driver) returned :started(_)
-      and (not has_ready_command(rig, driver) or Drivers.await_ready(driver) returned :ready))
-}
-
-spec fn is_found_dead(driver: Size) -> Bool {
-  Drivers.resume(driver) returned :dead or Drivers.probe(driver) returned :dead
-}
-
-spec fn is_up(rig: Rig, before: State, driver: Size) -> Bool {
-  has_woken(rig, driver)
-    or (before is :running and Drivers.probe(driver) called and not is_found_dead(driver))
-}
-
-spec fn is_unready(rig: Rig, driver: Size) -> Bool {
-  has_ready_command(rig, driver)
-    and Drivers.start(driver) called
-    and not (Drivers.await_ready(driver) returned :ready)
-}
-
-spec fn has_waited() -> Bool { Drivers.await_ready called or Drivers.await_gone called }
-
-spec fn is_looked_at(driver: Size) -> Bool {
-  Drivers.probe(driver) called or Drivers.resume(driver) called or Drivers.start(driver) called
-}
-
-// A wait for the driver's own readiness ends with a look at it.
-spec fn is_looked_at_since_waits(driver: Size) -> Bool {
-  after Drivers.await_ready(awaited) returned _ { awaited == driver or is_looked_at(driver) }
-    and after Drivers.await_gone(_) returned _ { is_looked_at(driver) }
-}
-
-// Each time that a probe has found the driver dead, it has been started afterward.
-spec fn is_restarted_if_dead(driver: Size) -> Bool {
-  after Drivers.probe(probed) returned :dead { probed != driver or Drivers.start(driver) called }
-}
-
+// None is frozen or down. A plain thaw doesn't use this, as it claims more: that every earlier
+// driver is up, whether it's a provider or not.
 spec fn are_providers_up(before: Freezer, consumer: Size) -> Bool {
   every provider in 0..before.states.size {
     if before.rig.depends(consumer, provider) {
@@ -210,12 +174,14 @@ spec fn are_providers_up(before: Freezer, consumer: Size) -> Bool {
   }
 }
 
-spec fn are_providers_ready(rig: Rig, consumer: Size) -> Bool {
+// None has been started, and has yet to pass its ready command.
+spec fn are_started_providers_ready(rig: Rig, consumer: Size) -> Bool {
   every provider in 0..rig.drivers.size {
     if rig.depends(consumer, provider) { not is_unready(rig, provider) }
   }
 }
 
+// None has died during a wait. One that was up before the wait has to have been looked at again.
 spec fn have_providers_outlived_waits(rig: Rig, consumer: Size) -> Bool {
   every provider in 0..rig.drivers.size {
     if rig.depends(consumer, provider) {
@@ -224,14 +190,62 @@ spec fn have_providers_outlived_waits(rig: Rig, consumer: Size) -> Bool {
   }
 }
 
+// The driver has been brought up, or was already running and hasn't been found dead by a look.
+spec fn is_up(rig: Rig, before: State, driver: Size) -> Bool {
+  is_brought_up(rig, driver)
+    or (before is :running and Drivers.probe(driver) called and not is_found_dead(driver))
+}
+
+// The driver has been resumed, or has been started and has passed any ready command.
+spec fn is_brought_up(rig: Rig, driver: Size) -> Bool {
+  Drivers.resume(driver) returned :resumed
+    or (Drivers.start(driver) returned :started(_)
+      and (not has_ready_command(rig, driver) or Drivers.await_ready(driver) returned :ready))
+}
+
+spec fn is_unready(rig: Rig, driver: Size) -> Bool {
+  has_ready_command(rig, driver)
+    and Drivers.start(driver) called
+    and not (Drivers.await_ready(driver) returned :ready)
+}
+
+spec fn has_ready_command(rig: Rig, driver: Size) -> Bool {
+  driver < rig.drivers.size and rig.drivers[driver].ready is not none
+}
+
+spec fn is_found_dead(driver: Size) -> Bool {
+  Drivers.resume(driver) returned :dead or Drivers.probe(driver) returned :dead
+}
+
+// Each time that a probe has found the driver dead, it has been started afterward.
+spec fn is_restarted_if_dead(driver: Size) -> Bool {
+  after Drivers.probe(probed) returned :dead { probed != driver or Drivers.start(driver) called }
+}
+
+// A thaw has two kinds of wait: for a driver to be ready, and for its old processes to go.
+spec fn has_waited() -> Bool { Drivers.await_ready called or Drivers.await_gone called }
+
+// A wait for the driver's own readiness ends with a look at it.
+spec fn is_looked_at_since_waits(driver: Size) -> Bool {
+  after Drivers.await_ready(awaited) returned _ { awaited == driver or is_looked_at(driver) }
+    and after Drivers.await_gone(_) returned _ { is_looked_at(driver) }
+}
+
+// Each of these requests finds out whether the driver is alive.
+spec fn is_looked_at(driver: Size) -> Bool {
+  Drivers.probe(driver) called or Drivers.resume(driver) called or Drivers.start(driver) called
+}
+
+// The thaw has waited, and has found one of the consumer's providers dead.
 spec fn has_lost_provider(freezer: Freezer, consumer: Size) -> Bool {
   has_waited() and any provider in 0..freezer.states.size {
     freezer.rig.depends(consumer, provider) and Drivers.probe(provider) returned :dead
   }
 }
 
+// The state that a driver has to be recorded in, given what it has answered.
 spec fn after_thaw(rig: Rig, before: State, driver: Size) -> State {
-  if has_woken(rig, driver) and is_restarted_if_dead(driver) {
+  if is_brought_up(rig, driver) and is_restarted_if_dead(driver) {
     :running
   } else if is_found_dead(driver) {
     :down

@@ -7,7 +7,7 @@ spec fn are_running(states: [State], is_seen: [Bool]) -> Bool {
   }
 }
 
-spec fn may_run(before: Freezer, was_seen: [Bool], consumer: Size) -> Bool {
+spec fn are_providers_accounted_for(before: Freezer, was_seen: [Bool], consumer: Size) -> Bool {
   every provider in 0..before.states.size {
     provider == consumer
       or (Drivers.probe(provider) never returned :dead

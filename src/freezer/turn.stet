@@ -3,19 +3,21 @@ part of freezer
 
 // Resumes the driver if it's frozen, or starts it if it's down. Returns why it isn't running, if it
 // isn't. `is_seen` marks the drivers that this command has found running since its latest wait.
-fn Freezer.wake(edit self, driver: Size, edit is_seen: List<Bool>) -> Text? {
+fn Freezer.take_turn(edit self, driver: Size, edit is_seen: List<Bool>) -> Text? {
   proved require driver < @states.size and are_running(@states, is_seen)
   proved require not is_seen[driver]
 
   // Only this driver is acted on, and only once its providers have been seen.
   claim before Drivers.resume(asked) {
-    asked == driver and (old @states)[driver] is :frozen and may_run(old self, old is_seen, driver)
+    asked == driver
+      and (old @states)[driver] is :frozen
+      and are_providers_accounted_for(old self, old is_seen, driver)
   }
 
   claim before Drivers.start(asked) {
     asked == driver
       and ((old @states)[driver] is :down or is_found_dead(driver))
-      and may_run(old self, old is_seen, driver)
+      and are_providers_accounted_for(old self, old is_seen, driver)
       and Drivers.await_ready never called
   }
 
@@ -74,7 +76,7 @@ fn Freezer.wake(edit self, driver: Size, edit is_seen: List<Bool>) -> Text? {
   if @check_providers(driver, edit is_seen) is some(reason) { return reason }
   if @states[driver] is :frozen { @states[driver] = resume(@rig, driver) }
   if @states[driver] is :running { return none }
-  if @start(driver, edit is_seen) is some(reason) { return reason }
+  if @start_when_gone(driver, edit is_seen) is some(reason) { return reason }
 
   if @rig.drivers[driver].ready is not none {
     is_seen = List.filled(@states.size, false)
@@ -86,10 +88,12 @@ fn Freezer.wake(edit self, driver: Size, edit is_seen: List<Bool>) -> Text? {
   }
 
   prove is_restarted_if_dead(driver)
-  prove has_woken(@rig, driver)
+  prove is_brought_up(@rig, driver)
   prove every at in 0..@states.size {
     at == driver
-      or (not has_woken(@rig, at) and not is_found_dead(at) and @states[at] == (old @states)[at])
+      or (not is_brought_up(@rig, at)
+        and not is_found_dead(at)
+        and @states[at] == (old @states)[at])
   }
 
   @states[driver] = :running
@@ -133,7 +137,7 @@ fn Freezer.check_providers(edit self, driver: Size, edit is_seen: List<Bool>) ->
 }
 
 // Starts the driver once its old processes have gone. Returns why it didn't, or none if it did.
-fn Freezer.start(edit self, driver: Size, edit is_seen: List<Bool>) -> Text? {
+fn Freezer.start_when_gone(edit self, driver: Size, edit is_seen: List<Bool>) -> Text? {
   proved require driver < @states.size and are_running(@states, is_seen)
   claim before Drivers.start(asked) {
     Drivers.is_alive(asked) returned false or Drivers.await_gone(asked) returned :gone
