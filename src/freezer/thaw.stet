@@ -73,15 +73,15 @@ pub fn Freezer.thaw(edit self) -> Obstacle? {
   }
 
   proof providers_come_first(@rig)
-  var is_seen = List.filled(@states.size, false)
+  var seen = Sightings.new(@states.size)
   for driver in 0..@states.size {
-    invariant are_running(@states, is_seen)
-    invariant every at in driver..@states.size { not is_seen[at] }
+    invariant are_running(@states, seen)
+    invariant every at in driver..@states.size { not seen.flags[at] }
     invariant every at in 0..driver {
-      if is_seen[at] { is_looked_at_since_waits(at) }
+      if seen.flags[at] { is_looked_at_since_waits(at) }
     }
 
-    invariant every at in 0..driver { is_seen[at] or has_waited() }
+    invariant every at in 0..driver { seen.flags[at] or has_waited() }
     invariant every at in 0..@states.size {
       @states[at] == after_thaw(old @rig, (old @states)[at], at)
     }
@@ -98,8 +98,8 @@ pub fn Freezer.thaw(edit self) -> Obstacle? {
       }
     }
 
-    if @take_turn(driver, edit is_seen) is some(reason) { return Obstacle { driver, reason } }
-    is_seen[driver] = true
+    if @take_turn(driver, edit seen) is some(reason) { return Obstacle { driver, reason } }
+    seen.add(driver)
   }
 
   none
@@ -157,8 +157,8 @@ pub fn Freezer.thaw_one(edit self, driver: Size) -> Obstacle? {
   claim every at in 0..@states.size { @states[at] == after_thaw(old @rig, (old @states)[at], at) }
 
   proof providers_come_first(@rig)
-  var is_seen = List.filled(@states.size, false)
-  Obstacle { driver, reason: try @take_turn(driver, edit is_seen) }
+  var seen = Sightings.new(@states.size)
+  Obstacle { driver, reason: try @take_turn(driver, edit seen) }
 }
 
 // A consumer can be let down by a provider in three ways, and each of the next three terms rules

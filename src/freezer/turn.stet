@@ -1,23 +1,37 @@
 // One driver's turn in a thaw.
 part of freezer
 
+// The drivers that the current command has seen running since it last waited. A provider that's
+// among them isn't looked at again for each of its consumers, which would slow a large rig down.
+type Sightings { flags: List<Bool> }
+
+fn Sightings.new(driver_count: Size) -> Sightings {
+  Sightings { flags: List.filled(driver_count, false) }
+}
+
+fn Sightings.has(self, driver: Size) -> Bool { @flags[driver] }
+fn Sightings.add(edit self, driver: Size) { @flags[driver] = true }
+
+// Every wait has to call this, since it may be long, and any driver may die during it.
+fn Sightings.expire(edit self) { @flags = List.filled(@flags.size, false) }
+
 // Resumes the driver if it's frozen, or starts it if it's down. Returns why it isn't running, if it
-// isn't. `is_seen` marks the drivers that this command has found running since its latest wait.
-fn Freezer.take_turn(edit self, driver: Size, edit is_seen: List<Bool>) -> Text? {
-  proved require driver < @states.size and are_running(@states, is_seen)
-  proved require not is_seen[driver]
+// isn't.
+fn Freezer.take_turn(edit self, driver: Size, edit seen: Sightings) -> Text? {
+  proved require driver < @states.size and are_running(@states, seen)
+  proved require not seen.flags[driver]
 
   // Only this driver is acted on, and only once its providers have been seen.
   claim before Drivers.resume(asked) {
     asked == driver
       and (old @states)[driver] is :frozen
-      and are_providers_accounted_for(old self, old is_seen, driver)
+      and are_providers_accounted_for(old self, old seen, driver)
   }
 
   claim before Drivers.start(asked) {
     asked == driver
       and ((old @states)[driver] is :down or is_found_dead(driver))
-      and are_providers_accounted_for(old self, old is_seen, driver)
+      and are_providers_accounted_for(old self, old seen, driver)
       and Drivers.await_ready never called
   }
 
@@ -43,11 +57,11 @@ fn Freezer.take_turn(edit self, driver: Size, edit is_seen: List<Bool>) -> Text?
     answer is :ready | :not_ready(:signaled, _) or has_gone(asked)
   }
 
-  claim @rig == old @rig and are_running(@states, is_seen)
+  claim @rig == old @rig and are_running(@states, seen)
   claim every at in 0..@states.size { @states[at] == after_thaw(old @rig, (old @states)[at], at) }
   claim (result is none) == is_up(old @rig, (old @states)[driver], driver)
   claim (result is none) == (@states[driver] is :running)
-  claim every at in driver..@states.size { (old is_seen)[at] or not is_seen[at] }
+  claim every at in driver..@states.size { (old seen).flags[at] or not seen.flags[at] }
   claim if result is none {
     not is_unready(old @rig, driver)
       and is_looked_at(driver)
@@ -56,30 +70,30 @@ fn Freezer.take_turn(edit self, driver: Size, edit is_seen: List<Bool>) -> Text?
       and every at in 0..@states.size {
         at == driver
           or (Drivers.probe(at) never returned :dead
-            and if is_seen[at] {
-              ((old is_seen)[at] or Drivers.probe(at) called) and is_looked_at_since_waits(at)
+            and if seen.flags[at] {
+              ((old seen).flags[at] or Drivers.probe(at) called) and is_looked_at_since_waits(at)
             } else {
-              not (old is_seen)[at] or has_waited()
+              not (old seen).flags[at] or has_waited()
             })
       }
   } else {
     Drivers.start(driver) called or any provider in 0..driver {
       @rig.depends(driver, provider)
         and @states[provider] is not :running
-        and (not (old is_seen)[provider] or has_waited())
+        and (not (old seen).flags[provider] or has_waited())
     }
   }
 
   proof providers_come_first(@rig)
   if @states[driver] is :running { @note_death(driver) }
   if @states[driver] is :running { return none }
-  if @check_providers(driver, edit is_seen) is some(reason) { return reason }
+  if @check_providers(driver, edit seen) is some(reason) { return reason }
   if @states[driver] is :frozen { @states[driver] = resume(@rig, driver) }
   if @states[driver] is :running { return none }
-  if @start_when_gone(driver, edit is_seen) is some(reason) { return reason }
+  if @start_when_gone(driver, edit seen) is some(reason) { return reason }
 
   if @rig.drivers[driver].ready is not none {
-    is_seen = List.filled(@states.size, false)
+    seen.expire()
     if await_ready(@rig, driver) is some(setback) {
       // After a signal it's left for the shutdown, which ends its consumers first.
       if setback is not :signaled and Drivers.is_alive(driver) { end(@rig, driver) }
@@ -101,44 +115,44 @@ fn Freezer.take_turn(edit self, driver: Size, edit is_seen: List<Bool>) -> Text?
 }
 
 // Looks at the driver's providers that haven't been seen, and names the first that isn't running.
-fn Freezer.check_providers(edit self, driver: Size, edit is_seen: List<Bool>) -> Text? {
-  proved require driver < @states.size and are_running(@states, is_seen)
-  claim has_checked(old self, self, old is_seen, is_seen, driver)
+fn Freezer.check_providers(edit self, driver: Size, edit seen: Sightings) -> Text? {
+  proved require driver < @states.size and are_running(@states, seen)
+  claim has_checked(old self, self, old seen, seen, driver)
   claim if result is none {
     Drivers.probe never returned :dead and every provider in 0..driver {
-      if @rig.depends(driver, provider) { is_seen[provider] }
+      if @rig.depends(driver, provider) { seen.flags[provider] }
     }
   } else {
     any provider in 0..driver {
       @rig.depends(driver, provider)
-        and not (old is_seen)[provider]
+        and not (old seen).flags[provider]
         and @states[provider] is not :running
     }
   }
 
   for provider in 0..driver {
-    invariant has_checked(old self, self, old is_seen, is_seen, driver)
+    invariant has_checked(old self, self, old seen, seen, driver)
     invariant Drivers.probe never returned :dead
     invariant every at in 0..provider {
-      if @rig.depends(driver, at) { is_seen[at] }
+      if @rig.depends(driver, at) { seen.flags[at] }
     }
 
     name = @rig.drivers[provider].name
-    if is_seen[provider] or not @rig.drivers[driver].needs.has(name) { continue }
+    if seen.has(provider) or not @rig.drivers[driver].needs.has(name) { continue }
     @note_death(provider)
     if @states[provider] is not :running {
       return "needs {name}, which is {@states[provider].name}"
     }
 
-    is_seen[provider] = true
+    seen.add(provider)
   }
 
   none
 }
 
 // Starts the driver once its old processes have gone. Returns why it didn't, or none if it did.
-fn Freezer.start_when_gone(edit self, driver: Size, edit is_seen: List<Bool>) -> Text? {
-  proved require driver < @states.size and are_running(@states, is_seen)
+fn Freezer.start_when_gone(edit self, driver: Size, edit seen: Sightings) -> Text? {
+  proved require driver < @states.size and are_running(@states, seen)
   claim before Drivers.start(asked) {
     Drivers.is_alive(asked) returned false or Drivers.await_gone(asked) returned :gone
   }
@@ -155,8 +169,8 @@ fn Freezer.start_when_gone(edit self, driver: Size, edit is_seen: List<Bool>) ->
   log(@rig, :starting, driver)
   if Drivers.is_alive(driver) {
     if Drivers.await_gone(driver) is not :gone { panic("nothing cancels the wait for a driver") }
-    is_seen = List.filled(@states.size, false)
-    if @check_providers(driver, edit is_seen) is some(reason) {
+    seen.expire()
+    if @check_providers(driver, edit seen) is some(reason) {
       log(@rig, :start_failed, driver, "it {reason}")
       return reason
     }
