@@ -76,27 +76,11 @@ pub fn Freezer.thaw(edit self) -> Obstacle? {
   var seen = Sightings.new(@states.size)
   for driver in 0..@states.size {
     invariant are_running(@states, seen)
-    invariant every at in driver..@states.size { not seen.flags[at] }
-    invariant every at in 0..driver {
-      if seen.flags[at] { is_looked_at_since_waits(at) }
-    }
-
-    invariant every at in 0..driver { seen.flags[at] or has_waited() }
-    invariant every at in 0..@states.size {
-      @states[at] == after_thaw(old @rig, (old @states)[at], at)
-    }
-
-    invariant every at in 0..driver { not is_unready(old @rig, at) and is_restarted_if_dead(at) }
-    invariant every at in 0..@states.size {
-      if at < driver {
-        @states[at] is :running and is_up(old @rig, (old @states)[at], at)
-      } else {
-        Drivers.probe(at) never called
-          and Drivers.resume(at) never called
-          and Drivers.start(at) never called
-          and Drivers.await_ready(at) never called
-      }
-    }
+    invariant every later in driver..@states.size { not seen.flags[later] }
+    invariant has_seen_earlier_drivers(seen, driver)
+    invariant do_states_follow_answers(old self, @states)
+    invariant are_earlier_drivers_sound(old @rig, driver)
+    invariant has_thawed_just_before(old self, @states, driver)
 
     if @take_turn(driver, edit seen) is some(reason) { return Obstacle { driver, reason } }
     seen.add(driver)
