@@ -4,12 +4,14 @@ part freezer/freeze, freezer/thaw, freezer/turn, freezer/thaw_proof, freezer/req
 import ./events { Event }
 import ./rig { Rig, providers_come_first }
 
-// Each operation acts on one driver, which is named by its position in the rig.
+// Each operation acts on one driver, which is named by its position in the rig. A driver is dead
+// from when it's killed or begins to exit, but has only gone once all of its processes have.
 pub port Drivers {
-  // Waits for the processes of a driver that has died to go, and ends it if it outlives its signal.
-  await_gone(driver: Size) within forever -> gone
+  // Waits for a dead driver to go, and resumes it if it can't act on its fatal signal until then.
+  // If it shakes that signal off, it has survived, and is still running.
+  let_die(driver: Size) within forever -> gone | survived
 
-  // The driver mustn't be alive.
+  // The driver has to have gone.
   start(driver: Size) within forever -> started(pid: Int) | failed(Text)
 
   // Tries the ready command of a driver that has just been started, until it passes. Every try has
@@ -31,11 +33,10 @@ pub port Drivers {
   // Ends the driver's processes, and waits for them to go. If they're frozen, they never run again.
   end(driver: Size) within forever -> ended
 
-  // A driver is alive until its exit has been reported, which waits for all of its processes to go.
-  is_alive(driver: Size) readonly -> Bool
+  // This is true from a driver's start until it has gone, even if it's dead.
+  has_processes(driver: Size) readonly -> Bool
 
-  // Asks the kernel about the driver, which may have exited or been killed while it counts as
-  // alive.
+  // Asks the kernel whether the driver is dead.
   probe(driver: Size) within forever -> present | dead | unknown
 }
 
@@ -111,24 +112,24 @@ pub fn Freezer.shut_down(edit self) {
 
   proof providers_come_first(@rig)
   for driver in reverse 0..@states.size {
-    if Drivers.is_alive(driver) { end(@rig, driver) }
+    if Drivers.has_processes(driver) { end(@rig, driver) }
     @states[driver] = :down
   }
 }
 
 // The current command has ended the driver, or has seen that nothing is left of it.
 spec fn has_gone(driver: Size) -> Bool {
-  Drivers.end(driver) returned :ended or Drivers.is_alive(driver) returned false
+  Drivers.end(driver) returned :ended or Drivers.has_processes(driver) returned false
 }
 
 // Marks the drivers that have exited as down.
 pub fn Freezer.note_exits(edit self) {
   claim every driver in 0..@states.size {
     @states[driver]
-      == if Drivers.is_alive(driver) returned false { :down } else { (old @states)[driver] }
+      == if Drivers.has_processes(driver) returned false { :down } else { (old @states)[driver] }
   }
 
   for driver in 0..@states.size {
-    if not Drivers.is_alive(driver) { @states[driver] = :down }
+    if not Drivers.has_processes(driver) { @states[driver] = :down }
   }
 }

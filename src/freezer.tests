@@ -38,14 +38,14 @@ fn FakeDrivers.wake(edit self, driver: Int) {
 }
 
 FakeDrivers is Drivers {
-  fn await_gone(edit self, driver: Size) -> Drivers.await_gone {
+  fn let_die(edit self, driver: Size) -> Drivers.let_die {
     @wait_for(driver)
     @unreported.swap_remove(driver)
     :gone
   }
 
   fn start(edit self, driver: Size) -> Drivers.start {
-    expect not @is_alive(driver)
+    expect not @has_processes(driver)
     @actions.push("start {driver}")
     if @broken.has(driver) { return :failed("no such file") }
     @run(driver)
@@ -96,7 +96,7 @@ FakeDrivers is Drivers {
     :ended
   }
 
-  fn is_alive(self, driver: Size) -> Bool {
+  fn has_processes(self, driver: Size) -> Bool {
     @states[driver] is not :down or @unreported.has(driver)
   }
 
@@ -229,6 +229,19 @@ test "a provider that died while frozen is started before its consumers are resu
   Drivers.states[disk] = :down
   expect freezer.thaw() is none
   expect new_actions() == "resume 0, resume 1, start 1, resume 2, resume 3"
+}
+
+test "a killed driver that survives is ended before it's started again, and that's logged" {
+  var freezer = running_rig()
+  Drivers.crash(bus, is_reported: false)
+  Drivers.let_die.answer_next(:survived)
+  expect freezer.thaw() is none and new_actions() == "end 0, start 0"
+  expect Log.lines == [
+    `warn: found_dead driver="bus"`,
+    `info: starting driver="bus"`,
+    `info: ending driver="bus"`,
+    `info: started driver="bus" detail="pid 100"`,
+  ]
 }
 
 test "a running driver that can't be looked at isn't started again" {

@@ -44,7 +44,7 @@ claim never uses unix.ProcessControl except [process_tree.send, process_group.se
 
 // No driver is reached except by the functions that log it.
 claim never uses freezer.Drivers except [
-  freezer.Drivers.is_alive,
+  freezer.Drivers.has_processes,
   freezer.stop,
   freezer.cancel_stop,
   freezer.recheck,

@@ -47,7 +47,7 @@ const first_pause = 100us
 const longest_pause = 20ms
 
 pub Processes is Drivers {
-  fn await_gone(edit self, driver: Size) -> Drivers.await_gone {
+  fn let_die(edit self, driver: Size) -> Drivers.let_die {
     claim if result is :gone { not @groups.has(driver) }
 
     // Once its own process has gone, the watcher kills the rest without asking them to exit.
@@ -56,10 +56,7 @@ pub Processes is Drivers {
       @watch(longest_pause)
 
       // The handler of another signal may have run first, and blocked or ignored the fatal one.
-      if @look_at(driver) is :present {
-        events.log(:ending, @rig.drivers[driver].name)
-        @finish(driver)
-      }
+      if @look_at(driver) is :present { return :survived }
     }
 
     if @wait_until_gone(driver) { :gone } else { :canceled }
@@ -205,7 +202,7 @@ pub Processes is Drivers {
     if @wait_until_gone(driver) { :ended } else { :canceled }
   }
 
-  fn is_alive(self, driver: Size) -> Bool { @groups.has(driver) }
+  fn has_processes(self, driver: Size) -> Bool { @groups.has(driver) }
 
   fn probe(self, driver: Size) -> Drivers.probe {
     claim (result is :present) == (ProcessTree.has_died returned false)

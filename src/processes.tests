@@ -137,7 +137,7 @@ test "a driver that dies instead of stopping is only dead once what it started h
   Kernel.act(:block, leader)
   Kernel.moves = [Move { delay: each(0..20), action: :die, pid: leader }]
   answer = processes.stop(bus)
-  expect answer is :dead and not processes.is_alive(bus)
+  expect answer is :dead and not processes.has_processes(bus)
 }
 
 test "a driver that died while frozen isn't resumed, whether or not its exit has been seen" {
@@ -219,7 +219,7 @@ test "an exit is seen before it has been reported, but isn't assumed if /proc ca
   Kernel.denied_call = Kernel.call_count + 1
   expect processes.probe(bus) is :unknown
   Kernel.act(:die, leader)
-  expect processes.probe(bus) is :dead and processes.is_alive(bus)
+  expect processes.probe(bus) is :dead and processes.has_processes(bus)
 }
 
 test "a frozen driver is killed without being resumed, and a running one is asked to exit" {
@@ -227,7 +227,7 @@ test "a frozen driver is killed without being resumed, and a running one is aske
   was_frozen = each(false, true)
   if was_frozen { expect processes.stop(bus) is :stopped }
   Kernel.signals.clear()
-  expect processes.end(bus) is :ended and not processes.is_alive(bus)
+  expect processes.end(bus) is :ended and not processes.has_processes(bus)
   if was_frozen {
     expect Kernel.signals == ["kill {helper}", "kill {leader}"]
   } else {
@@ -257,7 +257,7 @@ test "a frozen driver can be killed when no file descriptor is free, but not by 
   expect processes.stop(bus) is :stopped
   Kernel.signals.clear()
   Kernel.calls_until_shortage = 0
-  expect processes.end(bus) is :ended and not processes.is_alive(bus)
+  expect processes.end(bus) is :ended and not processes.has_processes(bus)
   expect Kernel.signals.is_empty() and Exec.signals.first() == :kill
 }
 
@@ -277,7 +277,7 @@ test "a driver is ended under the longest timeout" {
 test "a driver's exit is logged, and what it started is given no time to run on" {
   var processes = started(script: Script { code: 7, steps: [:sleep(1s)] })
   processes.watch(forever)
-  expect not processes.is_alive(bus) and processes.stop(bus) is :dead
+  expect not processes.has_processes(bus) and processes.stop(bus) is :dead
   expect Log.lines == [`info: exited driver="bus" detail="exit code 7"`]
   expect Exec.start_settings[0].group is :tree(grace) and grace == 0s
 }
@@ -286,7 +286,7 @@ test "a driver whose processes can't be looked up doesn't count as started" {
   var processes = unstarted()
   Kernel.denied_call = 1
   expect processes.start(bus) == :failed("/proc/{leader}/stat: access is denied")
-  expect not processes.is_alive(bus)
+  expect not processes.has_processes(bus)
 }
 
 // Does `work` while the doomed processes go, at one step in each `tick`.
@@ -328,7 +328,7 @@ test "after a watcher is killed, no request is done until its group has gone, an
     }
 
     if request is :resume | :probe {
-      expect timed.await_gone(bus) is :gone and timed.start(bus) is :started(_)
+      expect timed.let_die(bus) is :gone and timed.start(bus) is :started(_)
     }
   })
 
@@ -361,7 +361,7 @@ test "a stranger's group that has been given the driver's number isn't killed" {
     Kernel.tasks[helper] = Task { ..stranger, session: leader }
   }
 
-  expect processes.end(bus) is :ended and not processes.is_alive(bus)
+  expect processes.end(bus) is :ended and not processes.has_processes(bus)
   expect not was_killed(leader) and not was_killed(helper)
 }
 
@@ -378,7 +378,7 @@ test "a killed watcher's group is killed, and waited for, even if /proc can't be
     },
   )
 
-  expect answer is :ended and not processes.is_alive(bus) and Log.lines.size == 1
+  expect answer is :ended and not processes.has_processes(bus) and Log.lines.size == 1
 }
 
 const refusing = Script { code: 1, steps: [:sleep(3ms)] }

@@ -56,14 +56,15 @@ pub fn Freezer.thaw(edit self) -> Obstacle? {
   claim Drivers.stop never called and Drivers.cancel_stop never called
 
   // It only waits for a driver to go if that has died.
-  claim before Drivers.await_gone(driver) {
+  claim before Drivers.let_die(driver) {
     driver < (old @states).size and ((old @states)[driver] is :down or is_found_dead(driver))
   }
 
-  // It only ends a driver that it has started, and that didn't get ready.
+  // It only ends a driver that has then survived, or that it has started and didn't get ready.
   claim before Drivers.end(driver) {
-    Drivers.start(driver) returned :started(_)
-      and Drivers.await_ready(driver) returned :not_ready(_, _)
+    Drivers.let_die(driver) returned :survived
+      or (Drivers.start(driver) returned :started(_)
+        and Drivers.await_ready(driver) returned :not_ready(_, _))
   }
 
   // Later commands rely on the states, so those follow the drivers' answers.
@@ -100,12 +101,14 @@ pub fn Freezer.thaw_one(edit self, driver: Size) -> Obstacle? {
     asked == driver and ((old @states)[driver] is :down or is_found_dead(driver))
   }
 
-  claim before Drivers.await_gone(asked) {
+  claim before Drivers.let_die(asked) {
     asked == driver and ((old @states)[driver] is :down or is_found_dead(driver))
   }
 
   claim before Drivers.end(asked) {
-    asked == driver and Drivers.await_ready(driver) returned :not_ready(_, _)
+    asked == driver
+      and (Drivers.let_die(driver) returned :survived
+        or Drivers.await_ready(driver) returned :not_ready(_, _))
   }
 
   claim Drivers.stop never called and Drivers.cancel_stop never called
@@ -207,12 +210,13 @@ spec fn is_restarted_if_dead(driver: Size) -> Bool {
 }
 
 // A thaw has two kinds of wait: for a driver to be ready, and for its old processes to go.
-spec fn has_waited() -> Bool { Drivers.await_ready called or Drivers.await_gone called }
+spec fn has_waited() -> Bool { Drivers.await_ready called or Drivers.let_die called }
 
-// A wait for the driver's own readiness ends with a look at it.
+// A wait for the driver's own readiness ends with a look at it. Ending a survivor is a wait too.
 spec fn is_looked_at_since_waits(driver: Size) -> Bool {
   after Drivers.await_ready(awaited) returned _ { awaited == driver or is_looked_at(driver) }
-    and after Drivers.await_gone(_) returned _ { is_looked_at(driver) }
+    and after Drivers.let_die(_) returned _ { is_looked_at(driver) }
+    and after Drivers.end(_) returned _ { is_looked_at(driver) }
 }
 
 // Each of these requests finds out whether the driver is alive.

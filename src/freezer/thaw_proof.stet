@@ -43,12 +43,19 @@ spec fn has_thawed_just_before(before: Freezer, states: [State], next: Size) -> 
 // These say when `take_turn` makes each request.
 
 spec fn may_resume(before: Freezer, was_seen: Sightings, driver: Size) -> Bool {
-  before.states[driver] is :frozen and are_providers_accounted_for(before, was_seen, driver)
+  before.states[driver] is :frozen
+    and are_providers_accounted_for(before, was_seen, driver)
+    and Drivers.resume never called
+    and Drivers.start never called
+    and not has_waited()
+    and Drivers.end never called
 }
 
 spec fn may_start(before: Freezer, was_seen: Sightings, driver: Size) -> Bool {
   is_dead(before, driver)
     and are_providers_accounted_for(before, was_seen, driver)
+    and has_acted_only_on(before.rig, driver)
+    and Drivers.start never called
     and Drivers.await_ready never called
 }
 
@@ -58,13 +65,14 @@ spec fn may_await(rig: Rig, driver: Size) -> Bool {
     and Drivers.await_ready never called
 }
 
-spec fn is_dead(before: Freezer, driver: Size) -> Bool {
-  before.states[driver] is :down or is_found_dead(driver)
+spec fn may_end(driver: Size) -> Bool {
+  Drivers.let_die(driver) returned :survived
+    or (Drivers.start(driver) returned :started(_)
+      and Drivers.await_ready(driver) returned :not_ready(_, _))
 }
 
-spec fn has_failed_to_get_ready(driver: Size) -> Bool {
-  Drivers.start(driver) returned :started(_)
-    and Drivers.await_ready(driver) returned :not_ready(_, _)
+spec fn is_dead(before: Freezer, driver: Size) -> Bool {
+  before.states[driver] is :down or is_found_dead(driver)
 }
 
 // This is all that one turn can know of the providers, since it doesn't see the calls of earlier
@@ -83,6 +91,16 @@ spec fn are_providers_accounted_for(before: Freezer, was_seen: Sightings, consum
 }
 
 // These say how `take_turn` leaves things.
+
+spec fn has_acted_only_on(rig: Rig, driver: Size) -> Bool {
+  every at in 0..rig.drivers.size {
+    at == driver
+      or (Drivers.resume(at) never called
+        and Drivers.start(at) never called
+        and Drivers.await_ready(at) never called
+        and (at < driver or Drivers.probe(at) never called))
+  }
+}
 
 spec fn have_unready_drivers_gone() -> Bool {
   after Drivers.await_ready(asked) returned answer {

@@ -26,9 +26,10 @@ fn Freezer.take_turn(edit self, driver: Size, edit seen: Sightings) -> Text? {
   proved require not seen.flags[driver]
   claim before Drivers.resume(asked) { asked == driver and may_resume(old self, old seen, driver) }
   claim before Drivers.start(asked) { asked == driver and may_start(old self, old seen, driver) }
-  claim before Drivers.await_gone(asked) { asked == driver and is_dead(old self, driver) }
+  claim before Drivers.let_die(asked) { asked == driver and is_dead(old self, driver) }
   claim before Drivers.await_ready(asked) { asked == driver and may_await(old @rig, driver) }
-  claim before Drivers.end(asked) { asked == driver and has_failed_to_get_ready(driver) }
+  claim before Drivers.end(asked) { asked == driver and may_end(driver) }
+  claim has_acted_only_on(old @rig, driver)
   claim have_unready_drivers_gone()
   claim @rig == old @rig and are_running(@states, seen)
   claim do_states_follow_answers(old self, @states)
@@ -51,7 +52,7 @@ fn Freezer.take_turn(edit self, driver: Size, edit seen: Sightings) -> Text? {
     seen.expire()
     if await_ready(@rig, driver) is some(setback) {
       // After a signal it's left for the shutdown, which ends its consumers first.
-      if setback is not :signaled and Drivers.is_alive(driver) { end(@rig, driver) }
+      if setback is not :signaled and Drivers.has_processes(driver) { end(@rig, driver) }
       return setback.reason()
     }
   }
@@ -68,23 +69,26 @@ fn Freezer.start_when_gone(edit self, driver: Size, edit seen: Sightings) -> Tex
   proved require driver < @states.size and are_running(@states, seen)
 
   // **A new build never meets an old one's processes.**
-  claim before Drivers.start(asked) {
-    Drivers.is_alive(asked) returned false or Drivers.await_gone(asked) returned :gone
-  }
+  claim before Drivers.start(asked) { has_gone(asked) or Drivers.let_die(asked) returned :gone }
 
   // **The log is complete,** as in requests.stet. The wait and the checks are part of `starting`.
-  claim before Drivers.await_gone(asked) { is_logged(:starting, asked) }
+  claim before Drivers.let_die(asked) { is_logged(:starting, asked) }
   claim before Drivers.start(asked) { is_logged(:starting, asked) }
   claim after Drivers.start(asked) returned answer {
     if answer is :started(_) { is_logged(:started, asked) } else { is_logged(:start_failed, asked) }
   }
 
   claim Drivers.start called or is_logged(:start_failed, driver)
-  claim log(_, _, driver).calls.size == 2
+  claim log(_, _, driver).calls.size == 2 + Drivers.end.calls.size
 
   log(@rig, :starting, driver)
-  if Drivers.is_alive(driver) {
-    if Drivers.await_gone(driver) is not :gone { panic("nothing cancels the wait for a driver") }
+  if Drivers.has_processes(driver) {
+    match Drivers.let_die(driver) {
+      :gone => {}
+      :survived => end(@rig, driver)
+      :timed_out | :canceled | :malformed => panic("nothing cancels the wait for a driver")
+    }
+
     seen.expire()
     if @check_providers(driver, edit seen) is some(reason) {
       log(@rig, :start_failed, driver, "it {reason}")
