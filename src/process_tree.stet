@@ -46,6 +46,11 @@ pub fn ProcessTree.of(leader: Pid) -> ProcessTree? {
 // dies too, and what it started can't be found from here.
 pub fn ProcessTree.is_watched(self) -> Bool { not is_doomed(@watcher) }
 
+// The same, but it's true if /proc can't be read, since killing has to work without that.
+pub fn ProcessTree.seems_watched(self) -> Bool {
+  @is_watched() catch _ { true }
+}
+
 // Returns true if the driver's own process has exited, or is bound to.
 pub fn ProcessTree.has_died(self) -> Bool {
   has_fatal_signal(@leader) or is_doomed(@leader) or not @is_watched()

@@ -291,7 +291,7 @@ test "a driver whose processes can't be looked up doesn't count as started" {
 
 // Does `work` while the doomed processes go, at one step in each `tick`.
 fn as_time_passes(edit processes: Processes, tick: Duration, work: fn(edit Processes)) {
-  child = processes.children.child(bus) else panic("the driver has been started")
+  child = processes.lives.child(bus) else panic("the driver has been started")
   tasks.race(
     () => work(edit processes),
     () => while tasks.sleep(tick) is :woke {
