@@ -1,8 +1,8 @@
 // One try of a ready command. Like a driver, it runs below a watcher, in a group of its own.
 import exec
 import tasks
+import ./proc { Pid }
 import ./process_group { ProcessGroup, Unstartable }
-import ./process_tree { Pid }
 import ./rig { CommandLine }
 
 // Dropping a child would kill it, but wouldn't wait for it to go.

@@ -10,8 +10,9 @@ import io
 import net
 import tasks
 import ./events
+import ./proc { Pid }
 import ./process_group { ProcessGroup, Unstartable }
-import ./process_tree { Pid, ProcessTree }
+import ./process_tree { ProcessTree }
 import ./rig { CommandLine, Name }
 
 pub type Lives {

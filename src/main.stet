@@ -11,6 +11,7 @@ import ./events
 import ./freezer { Freezer }
 import ./interrupt { until_signal }
 import ./log_writer { LogWriter }
+import ./proc
 import ./process_group
 import ./process_tree
 import ./processes { Processes }
@@ -96,7 +97,7 @@ fn open_log(log: cli.File, rig_file: cli.File) -> LogWriter {
 fn run(file: cli.File, options: RunOptions) {
   loaded = load_rig(file)
   var log = open_log(options.log, file)
-  process_tree.check_support() catch e {
+  proc.check_support() catch e {
     fail Stop { exit_code: 2, message: "can't list a process's children: {e.unquoted()}" }
   }
 

@@ -1,9 +1,8 @@
 // Starts a driver or a try in a process group, and kills what's left in that, for when its watcher
 // was killed before it could.
 import exec
-import io
 import unix
-import ./process_tree { Pid, Stat, parse_pid, stat_of }
+import ./proc { Pid, Stat, list_processes, stat_of }
 import ./rig { CommandLine }
 
 pub data Unstartable { reason: Text }
@@ -67,14 +66,4 @@ fn ProcessGroup.is_reused(self, processes: Map<Pid, Stat>) -> Bool {
 // Returns false if the group has no process that the freezer may signal.
 pub fn send(group: Pid, signal: unix.SignalKind) -> Bool {
   ProcessControl.signal_group(group, signal) is :done
-}
-
-fn list_processes() -> Map<Pid, Stat> {
-  var processes = Map<Pid, Stat>()
-  for name in io.list_names("/proc") {
-    pid = parse_pid(name) else continue
-    if stat_of(pid) is some(stat) { processes[pid] = stat }
-  }
-
-  processes
 }

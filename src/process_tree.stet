@@ -1,23 +1,14 @@
-// Stops and resumes all the processes of one driver, which it finds in /proc.
+// Stops and resumes all the processes of one driver.
 //
 // A signal to the driver's process group wouldn't do. It misses a process that has left the group,
 // as `timeout` and `setsid` do. It can also stop a child between vfork and exec, and the parent
 // then waits for that child and never stops. So a process is only signaled once its parent has
 // stopped.
-//
-// While an exec from a second thread replaces a process's first thread, a read or a signal can find
-// the old one, which has exited, or nothing at all. So no single answer shows that a process has
-// gone.
-import codec
 import io
 import system
 import tasks
 import unix
-
-pub type Pid = Int where it > 1
-
-// The start time tells a process from a later one that's given the same pid.
-data ProcessId { pid: Pid, start_time: Int }
+import ./proc { Pid, ProcessId, children_of, live_stat, stat_of, threads_of }
 
 // `watcher` is the process that std/exec puts above a child with `group: :tree`. It adopts the
 // driver's orphans, so everything that the driver starts stays below it.
@@ -26,9 +17,6 @@ pub type ProcessTree {
   leader: ProcessId,
   signaled: Set<ProcessId> = Set(),  // These were sent SIGSTOP, with parents before children.
 }
-
-// Fails unless this kernel lists each thread's children.
-pub fn check_support() { _ = io.read("/proc/thread-self/children") }
 
 // Returns the tree of a child that has just been started, or none if it or its watcher has gone.
 pub fn ProcessTree.of(leader: Pid) -> ProcessTree? {
@@ -53,12 +41,12 @@ pub fn ProcessTree.seems_watched(self) -> Bool {
 
 // Returns true if the driver's own process has exited, or is bound to.
 pub fn ProcessTree.has_died(self) -> Bool {
-  has_fatal_signal(@leader) or is_doomed(@leader) or not @is_watched()
+  confirm_fatal_signal(@leader) or is_doomed(@leader) or not @is_watched()
 }
 
 // Resumes the driver's own process if it has been killed, since only SIGKILL ends a stopped one.
 pub fn ProcessTree.let_die(self) {
-  if has_fatal_signal(@leader) { _ = send(@leader, :cont) }
+  if confirm_fatal_signal(@leader) { _ = send(@leader, :cont) }
 }
 
 pub type Progress = stopping | stopped | dead
@@ -108,9 +96,7 @@ spec fn has_recorded_signals(before: Set<ProcessId>, after: Set<ProcessId>) -> B
     and every send(process, _) returned was_there { not was_there or after.has(process) }
 }
 
-spec fn has_met_no_error() -> Bool {
-  send never failed and read_if_there never failed and threads_of never failed
-}
+spec fn has_met_no_error() -> Bool { send never failed and proc.has_read_without_error() }
 
 // Returns the processes that it met, or none unless they had all stopped.
 fn ProcessTree.stop_pass(edit self) -> List<Pid>? {
@@ -280,7 +266,7 @@ fn resume_by_pid(pid: Pid) -> Bool {
 
 // A killed process may take any time to go, and accepts signals meanwhile.
 fn is_doomed(process: ProcessId) -> Bool {
-  if read_status("/proc/{process.pid}/status")?.has_pending_kill == true { return true }
+  if proc.status_of(process.pid)?.has_pending_kill == true { return true }
 
   // SIGKILL doesn't show there if it was sent to one thread, or once an exit had begun.
   stat = live_stat(process) else return true
@@ -291,24 +277,16 @@ fn is_doomed(process: ProcessId) -> Bool {
 const signal_patience = 1s
 
 // Returns true if the process has been sent a signal that will end it as soon as it can run.
-fn has_fatal_signal(process: ProcessId) -> Bool {
+fn confirm_fatal_signal(process: ProcessId) -> Bool {
   deadline = Clock.monotonic() + signal_patience
   loop {
-    exposed = statuses_of(process.pid).filter(thread => thread.has_fatal_signal)
+    exposed = proc.statuses_of(process.pid).filter(thread => thread.shows_fatal_signal)
     if exposed.is_empty() { return false }
     if exposed.any(thread => thread.is_held) or is_doomed(process) { return true }
 
     // A thread in sigwait shows no block on the signals that it waits for, so see what it does.
     if Clock.monotonic() >= deadline or tasks.sleep(1ms) is not :woke { return false }
   }
-}
-
-// Returns the status of each of the process's threads that's still there.
-fn statuses_of(pid: Pid) -> List<Status> {
-  first = read_status("/proc/{pid}/status") else return []
-  if first.thread_count == 1 { return [first] }
-  threads = threads_of(pid) else return []
-  threads.filter_map(thread => read_status("/proc/{pid}/task/{thread}/status"))
 }
 
 fn are_threads_exiting(process: ProcessId) -> Bool {
@@ -318,7 +296,7 @@ fn are_threads_exiting(process: ProcessId) -> Bool {
   loop {
     threads = threads_of(pid) else []
     for thread in threads {
-      if read_stat("/proc/{pid}/task/{thread}/stat")?.is_exiting == false { return false }
+      if proc.thread_stat_of(pid, thread)?.is_exiting == false { return false }
     }
 
     // One of them may have taken the first's place since, or started another before it went. So the
@@ -340,152 +318,9 @@ fn are_threads_still(pid: Pid) -> Bool {
 }
 
 fn is_thread_still(pid: Pid, thread: Str) -> Bool {
-  claim if succeeds and result { last read_stat(_) returned some(stat) and stat.is_still }
-
-  read_stat("/proc/{pid}/task/{thread}/stat") is some(stat) and stat.is_still
-}
-
-// This and the functions below return none if the process, or a thread of it, has just gone.
-fn children_of(pid: Pid) -> List<Pid>? {
-  claim if succeeds { has_met_no_error() }
-
-  var children = List<Pid>()
-  for thread in try threads_of(pid) {
-    listing = try read_if_there("/proc/{pid}/task/{thread}/children")
-    for word in listing.words() {
-      children.push(parse_pid(word) else panic("/proc lists pids"))
-    }
+  claim if succeeds and result {
+    last proc.thread_stat_of(pid, thread) returned some(stat) and stat.is_still
   }
 
-  children
+  proc.thread_stat_of(pid, thread) is some(stat) and stat.is_still
 }
-
-fn threads_of(pid: Pid) -> List<Text>? {
-  io.list_names("/proc/{pid}/task") catch e {
-    if means_gone(e) { return none } else { fail e }
-  }
-}
-
-// Returns none if the process has exited, whether or not it has been reaped.
-fn live_stat(process: ProcessId) -> Stat? {
-  claim if succeeds and result is none {
-    any stat_of(pid) returned found {
-      pid == process.pid and (found?.start_time != process.start_time or found?.has_exited == true)
-    }
-  }
-
-  stat = try stat_of(process.pid)
-  if stat.start_time == process.start_time and not stat.has_exited { stat } else { none }
-}
-
-// Only a process that /proc hides could use these up.
-const max_reads = 100
-
-// Returns none if no process has this pid.
-pub fn stat_of(pid: Pid) -> Stat? {
-  // **Gone means gone.** That's never taken from /proc, but from kill(2), which an exec can't fool.
-  claim if succeeds and result is none { last Process.is_alive(pid) returned false }
-
-  path: Path = "/proc/{pid}/stat"
-  for _ in 0..max_reads {
-    // A thread that's reaped in the middle of the read shows no threads, and no parent.
-    if read_stat(path) is some(stat) and stat.thread_count > 0 { return stat }
-    if not Process.is_alive(pid) { return none }
-  }
-
-  fail io.error(path, :missing)
-}
-
-fn read_stat(path: Path) -> Stat? {
-  parse_stat(try read_if_there(path)) else panic("a stat file is as proc(5) describes")
-}
-
-fn read_status(path: Path) -> Status? {
-  parse_status(try read_if_there(path)) else panic("a status file is as proc(5) describes")
-}
-
-fn read_if_there(path: Path) -> List<u8>? {
-  io.read(path) catch e {
-    if means_gone(e) { return none } else { fail e }
-  }
-}
-
-// A process that goes in the middle of a call gives ESRCH, and not a missing file.
-fn means_gone(error: io.Error) -> Bool {
-  error.reason is :missing or FileInfo.take_cause(error.reason)?.name() == "ESRCH"
-}
-
-// A thread is still if it has been stopped, by a signal or a debugger, or has exited. A process
-// shows as a zombie once its first thread has exited, but has only exited if no other is left.
-pub data Stat {
-  is_still: Bool,
-  is_exiting: Bool,
-  has_exited: Bool,
-  thread_count: Int,
-  parent: Int,
-  group: Int,
-  session: Int,
-  start_time: Int,
-}
-
-const sigkill_bit = 0x100    // This is in a set of signals.
-const exiting_flags = 0x404  // These are the kernel's PF_SIGNALED and PF_EXITING.
-
-fn parse_stat(line: [u8]) -> Stat? {
-  // The program's name comes in parentheses, and may contain any byte.
-  (_, after_name) = line.cut_last(')')
-  fields = (try after_name).words().list()
-  state = try fields.first()
-  flags = try (try fields.get(6)).to_int()
-  thread_count = try (try fields.get(17)).to_int()
-  pending = try (try fields.get(28)).to_int()
-  Stat {
-    is_still: state[0] is 'T' | 't' | 'Z' | 'X',
-    is_exiting: (flags & exiting_flags) != 0 or (pending & sigkill_bit) != 0,
-    has_exited: state[0] is 'Z' | 'X' and thread_count == 1,
-    thread_count,
-    parent: try (try fields.get(1)).to_int(),
-    group: try (try fields.get(2)).to_int(),
-    session: try (try fields.get(3)).to_int(),
-    start_time: try (try fields.get(19)).to_int(),
-  }
-}
-
-// This is of one thread.
-data Status {
-  has_pending_kill: Bool,  // A SIGKILL that's sent to a whole process shows until that's reaped.
-  has_fatal_signal: Bool,  // One that's pending would end the process, and this thread can take it.
-  is_held: Bool,           // It's stopped, or in a wait that a signal may not end.
-  thread_count: Int,
-}
-
-// These are SIGCHLD, SIGCONT, the four that stop a process, SIGURG and SIGWINCH.
-const harmless_by_default: u64 = 0x087f_0000
-
-fn parse_status(status: [u8]) -> Status? {
-  state = try (try field_of(status, "State:")).first()
-  shared = try signal_set(status, "ShdPnd:")
-
-  // An exec sends SIGKILL to the process's other threads, so one thread's says nothing of the rest.
-  pending = shared | ((try signal_set(status, "SigPnd:")) & ~u64(sigkill_bit))
-  var survived = harmless_by_default
-  for name in ["SigCgt:", "SigIgn:", "SigBlk:"] { survived |= try signal_set(status, name) }
-  Status {
-    has_pending_kill: (shared & sigkill_bit) != 0,
-    has_fatal_signal: (pending & ~survived) != 0 and state is not 'Z' | 'X',
-    is_held: state is 'T' | 't' | 'D',
-    thread_count: try (try field_of(status, "Threads:")).to_int(),
-  }
-}
-
-fn field_of(status: [u8], name: Str) -> [u8]? {
-  line = try status.split('\n').first_where(line => line.starts_with(name))
-  line[name.size..].trim()
-}
-
-// Signal n is bit n - 1.
-fn signal_set(status: [u8], name: Str) -> u64? {
-  (try codec.from_hex(try field_of(status, name))).be64(0)
-}
-
-pub fn parse_pid(word: [u8]) -> Pid? { Pid.of(try word.to_int()) }
