@@ -156,10 +156,9 @@ fn parse_stat(line: [u8]) -> Stat? {
 
 // This is of one thread.
 pub data Status {
-  has_pending_kill: Bool,  // A SIGKILL that's sent to a whole process shows until that's reaped.
-  // One that's pending would end the process, and this thread can take it.
-  shows_fatal_signal: Bool,
-  is_held: Bool,  // It's stopped, or in a wait that a signal may not end.
+  has_pending_kill: Bool,    // A SIGKILL that's sent to a whole process shows until that's reaped.
+  shows_fatal_signal: Bool,  // A pending one would end the process, and this thread can take it.
+  is_held: Bool,             // It's stopped, or in a wait that a signal may not end.
   thread_count: Int,
 }
 

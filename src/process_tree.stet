@@ -6,8 +6,8 @@
 // stopped.
 import io
 import system
-import tasks
 import unix
+import ./death
 import ./proc { Pid, ProcessId, children_of, live_stat, stat_of, threads_of }
 
 // `watcher` is the process that std/exec puts above a child with `group: :tree`. It adopts the
@@ -32,21 +32,22 @@ pub fn ProcessTree.of(leader: Pid) -> ProcessTree? {
 
 // Returns false once the watcher has been killed, or has exited. The driver's own process then
 // dies too, and what it started can't be found from here.
-pub fn ProcessTree.is_watched(self) -> Bool { not is_doomed(@watcher) }
+pub fn ProcessTree.is_watched(self) -> Bool { not death.is_exiting_or_gone(@watcher) }
 
 // The same, but it's true if /proc can't be read, since killing has to work without that.
 pub fn ProcessTree.seems_watched(self) -> Bool {
   @is_watched() catch _ { true }
 }
 
-// Returns true if the driver's own process has exited, or is bound to.
+// Returns true if the driver's own process has exited or is bound to, by either of death.stet's
+// signs or by losing its watcher. It may take a second.
 pub fn ProcessTree.has_died(self) -> Bool {
-  confirm_fatal_signal(@leader) or is_doomed(@leader) or not @is_watched()
+  death.confirm_fatal_signal(@leader) or death.is_exiting_or_gone(@leader) or not @is_watched()
 }
 
 // Resumes the driver's own process if it has been killed, since only SIGKILL ends a stopped one.
-pub fn ProcessTree.let_die(self) {
-  if confirm_fatal_signal(@leader) { _ = send(@leader, :cont) }
+pub fn ProcessTree.resume_to_die(self) {
+  if death.confirm_fatal_signal(@leader) { _ = send(@leader, :cont) }
 }
 
 pub type Progress = stopping | stopped | dead
@@ -261,49 +262,6 @@ fn resume_by_pid(pid: Pid) -> Bool {
     :done => true
     :failed(:missing) => false
     :failed(reason) => fail io.error("/proc/{pid}", reason)
-  }
-}
-
-// A killed process may take any time to go, and accepts signals meanwhile.
-fn is_doomed(process: ProcessId) -> Bool {
-  if proc.status_of(process.pid)?.has_pending_kill == true { return true }
-
-  // SIGKILL doesn't show there if it was sent to one thread, or once an exit had begun.
-  stat = live_stat(process) else return true
-  stat.is_exiting and are_threads_exiting(process)
-}
-
-// How long a thread that's awake gets to act on a signal.
-const signal_patience = 1s
-
-// Returns true if the process has been sent a signal that will end it as soon as it can run.
-fn confirm_fatal_signal(process: ProcessId) -> Bool {
-  deadline = Clock.monotonic() + signal_patience
-  loop {
-    exposed = proc.statuses_of(process.pid).filter(thread => thread.shows_fatal_signal)
-    if exposed.is_empty() { return false }
-    if exposed.any(thread => thread.is_held) or is_doomed(process) { return true }
-
-    // A thread in sigwait shows no block on the signals that it waits for, so see what it does.
-    if Clock.monotonic() >= deadline or tasks.sleep(1ms) is not :woke { return false }
-  }
-}
-
-fn are_threads_exiting(process: ProcessId) -> Bool {
-  claim if succeeds { has_met_no_error() }
-
-  pid = process.pid
-  loop {
-    threads = threads_of(pid) else []
-    for thread in threads {
-      if proc.thread_stat_of(pid, thread)?.is_exiting == false { return false }
-    }
-
-    // One of them may have taken the first's place since, or started another before it went. So the
-    // first is read again, and the threads that it counts have to be just those that were read.
-    stat = live_stat(process) else return true
-    if not stat.is_exiting { return false }
-    if Set.of(threads).size == stat.thread_count and threads_of(pid) == threads { return true }
   }
 }
 

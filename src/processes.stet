@@ -43,7 +43,7 @@ pub Processes is Drivers {
 
     // Once its own process has gone, the watcher kills the rest without asking them to exit.
     while @lives.tree(driver) is some(tree) and not tasks.is_canceled() {
-      tree.let_die() catch _ {}  // It's tried again.
+      tree.resume_to_die() catch _ {}  // It's tried again.
       @watch(longest_pause)
 
       // The handler of another signal may have run first, and blocked or ignored the fatal one.
@@ -145,7 +145,7 @@ pub Processes is Drivers {
           return if tree?.has_died() == false { :running } else { :failed("it has yet to go") }
         }
 
-        if tree is some(found) { found.let_die() }
+        if tree is some(found) { found.resume_to_die() }
       } catch e {
         return :failed(e.unquoted())
       }
