@@ -56,6 +56,9 @@ pub fn Attempt.finish(take self) -> Ending {
     and groups == [old @group]
     and occupied.is_empty()
 
+  // Unless it's asked about what the try left, the runtime warns of that on standard error.
+  claim before exec.wait_for_end(_) { exec.wait_and_kill_leftovers called }
+
   // Only the try's own exit gives an exit code.
   claim if result is :exited(code) { exec.wait_for_end returned :exited(code) }
 
@@ -63,7 +66,7 @@ pub fn Attempt.finish(take self) -> Ending {
   tasks.uncanceled(forever, () => {
     is_going = not Exec.has_ended(child)
     if is_going { _ = Exec.signal(child, :kill, group: true) }
-    _ = exec.wait_and_kill_leftovers(child)  // Unless it's asked, the runtime warns of them.
+    _ = exec.wait_and_kill_leftovers(child)
     status = exec.wait_for_end(child)
 
     // The watcher has seen to this, unless it was killed or gave up waiting.

@@ -8,6 +8,11 @@ from harness import Rig, driver, has_gone, logged, replay, run_tests, slow_to_go
 
 EXAMPLES = os.path.abspath(f"{__file__}/../../examples")
 
+# A development build prints this when a try leaves a helper. A claim in src/attempt.stet keeps it out of other builds.
+LEFTOVERS_WARNING = (
+    "Exec: a child started with group: :tree exited, and the processes that it left running were killed. "
+    "They may have had more output to write. (said once an hour)\n")
+
 
 def sh(script):
     return ["sh", "-c", script]
@@ -44,7 +49,7 @@ def test_each_driver_waits_for_the_one_before_and_a_resumed_one_is_not_tried():
         ]
         assert replay()[-1] == "state: bus running, disk running, fs running"
         rig.ask("quit", "ok: ended")
-    assert open("errors").read() == "" and not os.path.exists("leaked")
+    assert open("errors").read() in ("", LEFTOVERS_WARNING) and not os.path.exists("leaked")
 
 
 def test_consumers_stay_frozen_until_a_new_build_is_ready():
