@@ -140,7 +140,8 @@ fn running_rig() -> Freezer {
 
 fn frozen_rig(awaited: [Position] = []) -> Freezer {
   var freezer = new_rig(awaited)
-  expect freezer.thaw() is none and freezer.freeze() is none and new_actions() != ""
+  expect freezer.thaw() is none and freezer.freeze() is none
+  skip_setup_actions()
   Log.lines.clear()
   freezer
 }
@@ -150,6 +151,12 @@ fn new_actions() -> Text {
   actions = Drivers.actions.join(", ")
   Drivers.actions.clear()
   actions
+}
+
+// Leaves out of `new_actions` what was done to set a test up, which has to be something.
+fn skip_setup_actions() {
+  expect not Drivers.actions.is_empty()
+  Drivers.actions.clear()
 }
 
 test "each consumer has stopped before its provider is stopped, and is resumed after it" {
@@ -174,7 +181,7 @@ test "each consumer has stopped before its provider is stopped, and is resumed a
 test "a second freeze or thaw does nothing" {
   var freezer = running_rig()
   expect freezer.thaw() is none and new_actions() == ""
-  expect freezer.freeze() is none and new_actions() != ""
+  expect freezer.freeze() is none and new_actions() == "stop 3, stop 2, stop 1, stop 0"
   expect freezer.freeze() is none and new_actions() == ""
 }
 
@@ -225,7 +232,8 @@ test "a driver that has died doesn't hold up a freeze, and a rollback doesn't st
 
 test "a provider that died while frozen is started before its consumers are resumed" {
   var freezer = running_rig()
-  expect freezer.freeze() is none and new_actions() != ""
+  expect freezer.freeze() is none
+  skip_setup_actions()
   Drivers.states[disk] = :down
   expect freezer.thaw() is none
   expect new_actions() == "resume 0, resume 1, start 1, resume 2, resume 3"
@@ -252,7 +260,8 @@ test "a running driver that can't be looked at isn't started again" {
 
 test "consumers stay frozen while their provider can't be started, even through a rollback" {
   var freezer = running_rig()
-  expect freezer.freeze() is none and new_actions() != ""
+  expect freezer.freeze() is none
+  skip_setup_actions()
   Drivers.states[net] = :down
   Drivers.broken.add(net)
   freezer.note_exits()
@@ -271,7 +280,8 @@ test "consumers stay frozen while their provider can't be started, even through 
 test "only a frozen driver is swapped, and its new build starts before its consumers resume" {
   var freezer = running_rig()
   expect not freezer.swap(disk) and new_actions() == ""
-  expect freezer.freeze() is none and new_actions() != ""
+  expect freezer.freeze() is none
+  skip_setup_actions()
   expect freezer.swap(disk) and freezer.swap(disk)
   expect freezer.thaw() is none
   expect new_actions() == "end 1, resume 0, start 1, resume 2, resume 3"
@@ -279,7 +289,11 @@ test "only a frozen driver is swapped, and its new build starts before its consu
 
 test "shutting down ends consumers first, and resumes nothing" {
   var freezer = running_rig()
-  if each(false, true) { expect freezer.freeze() is none and new_actions() != "" }
+  if each(false, true) {
+    expect freezer.freeze() is none
+    skip_setup_actions()
+  }
+
   Drivers.states[net] = :down
   freezer.shut_down()
   expect new_actions() == "end 3, end 1, end 0"
@@ -296,7 +310,8 @@ test "a driver with a ready command is awaited whenever it's started, and not wh
     `info: ready driver="bus"`,
   ]
 
-  expect freezer.freeze() is none and freezer.swap(net) and new_actions() != ""
+  expect freezer.freeze() is none and freezer.swap(net)
+  skip_setup_actions()
   expect freezer.thaw() is none
   expect new_actions() == "resume 0, resume 1, start 2, await 2, resume 3"
 }
@@ -304,7 +319,7 @@ test "a driver with a ready command is awaited whenever it's started, and not wh
 test "a driver that doesn't get ready is ended, and later ones stay frozen until it does" {
   var freezer = new_rig([disk])
   expect freezer.thaw() is none and freezer.freeze() is none and freezer.swap(disk)
-  _ = new_actions()
+  skip_setup_actions()
   (setback, reason) = each(
     (Setback.exited, "exited before it was ready"),
     (Setback.too_slow, "wasn't ready in time"),
@@ -329,7 +344,7 @@ test "a driver that doesn't get ready is ended, and later ones stay frozen until
 test "after a signal, the awaited driver is ended with the rest, and nothing later is resumed" {
   var freezer = new_rig([disk])
   expect freezer.thaw() is none and freezer.freeze() is none and freezer.swap(disk)
-  _ = new_actions()
+  skip_setup_actions()
   Drivers.await_ready.answer_next(:not_ready(:signaled, "no try was made"))
   expect freezer.thaw()?.driver == disk
   freezer.shut_down()
@@ -375,7 +390,8 @@ test "a driver isn't resumed or started by itself until each of its providers is
   var freezer = frozen_rig()
   if each(false, true) { expect freezer.swap(fs) }
   (up, behind, name) = each((disk, net, "net"), (net, disk, "disk"))
-  expect freezer.thaw_one(bus) is none and freezer.thaw_one(up) is none and new_actions() != ""
+  expect freezer.thaw_one(bus) is none and freezer.thaw_one(up) is none
+  skip_setup_actions()
   expect freezer.thaw_one(fs) == Obstacle { driver: fs, reason: "needs {name}, which is frozen" }
   expect freezer.swap(behind)
   expect freezer.thaw_one(fs) == Obstacle { driver: fs, reason: "needs {name}, which is down" }
@@ -403,7 +419,8 @@ test "only a driver's own providers hold it up" {
 
 test "a driver that fails when it's thawed by itself is down, and holds up its consumers" {
   var freezer = frozen_rig([bus])
-  expect freezer.swap(bus) and new_actions() != ""
+  expect freezer.swap(bus)
+  skip_setup_actions()
   is_broken = each(false, true)
   if is_broken { Drivers.broken.add(bus) } else { Drivers.unready.add(bus) }
   reason = if is_broken { "can't be started: no such file" } else { "wasn't ready in time" }
@@ -415,7 +432,8 @@ test "a driver that fails when it's thawed by itself is down, and holds up its c
 
 test "the other commands work on a rig with a running driver after a frozen one" {
   var freezer = frozen_rig()
-  expect freezer.thaw_one(bus) is none and freezer.thaw_one(net) is none and new_actions() != ""
+  expect freezer.thaw_one(bus) is none and freezer.thaw_one(net) is none
+  skip_setup_actions()
   expect not freezer.swap(net)
 
   Drivers.stuck.add(bus)
@@ -432,7 +450,8 @@ test "the other commands work on a rig with a running driver after a frozen one"
 
 test "a freeze is undone if a thawed driver wakes an earlier one that had stayed frozen" {
   var freezer = frozen_rig()
-  expect freezer.thaw_one(bus) is none and freezer.thaw_one(net) is none and new_actions() != ""
+  expect freezer.thaw_one(bus) is none and freezer.thaw_one(net) is none
+  skip_setup_actions()
   Drivers.wakes = [(net, disk)]
   expect freezer.freeze() == Obstacle { driver: disk, reason: "was resumed by something else" }
   expect new_actions() == "stop 2, stop 0, resume 0, resume 2"
@@ -476,7 +495,7 @@ test "whatever happens, no consumer runs on a provider that's frozen or has yet 
       }
       :thaw_one(driver) => {
         freezer.note_exits()
-        _ = new_actions()
+        Drivers.actions.clear()
         has_thawed = freezer.thaw_one(driver) is none
         expect Drivers.actions.all(action => action.ends_with(" {driver}"))
         expect has_thawed == (Drivers.states[driver] is :running)
@@ -519,7 +538,7 @@ test "whoever dies in a wait, a thaw stops just where a consumer would meet a de
   for (driver, is_reported) in crashed { Drivers.crash(driver, is_reported) }
   Drivers.kills = kills.map(((waited, victim)) => (Int(waited), Int(victim)))
   freezer.note_exits()
-  _ = new_actions()
+  Drivers.actions.clear()
   obstacle = if only is some(driver) { freezer.thaw_one(driver) } else { freezer.thaw() }
   expect Drivers.misled.is_empty()
 
@@ -568,7 +587,7 @@ test "whoever sends SIGCONT and whenever, a freeze succeeds just if nothing is l
     unwoken[waker] is :running and is_frozen_by_then
   })
 
-  _ = new_actions()
+  Drivers.actions.clear()
   if freezer.freeze() is none {
     expect not Drivers.states.has(:running)
     return
