@@ -36,7 +36,7 @@ def test_no_freeze_or_thaw_takes_one_for_dead():
     with Rig(DRIVERS) as rig:
         pids = rig.pids()
         for _ in range(ROUNDS):
-            rig.ask("freeze", "ok: frozen")
+            rig.freeze()
             for _ in range(5):
                 rig.send("thaw")
                 wait_for(lambda: rig.has_reply(within=1))

@@ -17,18 +17,34 @@ def driver(name, needs=(), run=IDLE, **fields):
     return {"name": name, "run": run, "needs": list(needs), **fields}
 
 
-def noted(name, script=":"):
+def sh(script):
+    return ["sh", "-c", script]
+
+
+def python(code):
+    return [sys.executable, "-c", code]
+
+
+def noted(name, needs=(), script=":"):
     """Returns a driver that saves its pid and runs the script. It's ready once it has become a sleep."""
-    run = ["sh", "-c", f"echo $$ > {name}.pid; {script}; exec sleep 600"]
-    return driver(name, run=run, ready=["sh", "-c", f"grep -qx sleep /proc/$(cat {name}.pid)/comm"])
+    run = sh(f"echo $$ > {name}.pid; {script}; exec sleep 600")
+    return driver(name, needs, run, ready=sh(f"grep -qx sleep /proc/$(cat {name}.pid)/comm"))
+
+
+def witness(name, needs=()):
+    """Returns a driver that blocks SIGCONT, so that `has_pending_signal` shows any that's sent to it."""
+    code = "import signal, time; signal.pthread_sigmask(signal.SIG_BLOCK, [signal.SIGCONT])"
+    run = python(f"{code}; open('{name}.up', 'w'); time.sleep(600)")
+    return driver(name, needs, run, ready=["rm", f"{name}.up"])
 
 
 def chain(length):
     return [driver(f"d{i}", [f"d{i - 1}"] if i else []) for i in range(length)]
 
 
-def python(code):
-    return [sys.executable, "-c", code]
+def write_rig(drivers):
+    with open("rig.json", "w") as file:
+        json.dump({"drivers": drivers}, file)
 
 
 def children(pid):
@@ -50,6 +66,10 @@ def state(pid):
             return file.read().rpartition(b")")[2].split()[0].decode()
     except (FileNotFoundError, ProcessLookupError):
         return None
+
+
+def has_pending_signal(pid):
+    return "ShdPnd:\t0000000000000000" not in open(f"/proc/{pid}/status").read()
 
 
 def watcher_of(pid):
@@ -79,11 +99,22 @@ def logged():
         return [json.loads(line) for line in file]
 
 
+def actions(exits=True):
+    """Returns what the log says of the drivers since the latest command, as in "stopped bus".
+
+    An exit is logged whenever it's noticed, so leave the exits out where their place is a race."""
+    entries = logged()
+    began = max(at for at, each in enumerate(entries) if each["msg"] == "command")
+    kept = [each for each in entries[began:] if "driver" in each and (exits or each["msg"] != "exited")]
+    return [f"{each['msg']} {each['driver']}" for each in kept]
+
+
 def replay():
-    """Returns the lines that a replay of the log prints, which has to find no problem."""
+    """Returns the lines that a replay of the log prints, without their times. It has to find no problem."""
     result = subprocess.run([PROGRAM, "replay", "log"], capture_output=True, text=True)
     assert result.returncode == 0, result
-    return result.stdout.splitlines()
+    *events, final_state = result.stdout.splitlines()
+    return [line.split(" ", 1)[1] for line in events] + [final_state]
 
 
 def wait_for(condition):
@@ -97,8 +128,7 @@ class Rig:
     """A running freezer. Leaving the `with` block kills it, and so its drivers."""
 
     def __init__(self, drivers, timeout="20s", first_reply="ok: running", launcher=()):
-        with open("rig.json", "w") as file:
-            json.dump({"drivers": drivers}, file)
+        write_rig(drivers)
         with open("errors", "w") as errors:
             self.process = subprocess.Popen(
                 [*launcher, PROGRAM, "run", "rig.json", "--log", "log", "--timeout", timeout],
@@ -130,6 +160,24 @@ class Rig:
     def ask(self, line, expected):
         self.send(line)
         self.expect_reply(expected)
+
+    def freeze(self):
+        self.ask("freeze", "ok: frozen")
+
+    def thaw(self, name=None):
+        if name is None:
+            self.ask("thaw", "ok: running")
+        else:
+            self.ask(f"thaw {name}", f"ok: {name} is running")
+
+    def swap(self, name):
+        self.ask(f"swap {name}", f"ok: the next thaw starts {name} again")
+
+    def refuse_swap(self, name):
+        self.ask(f"swap {name}", f"failed: {name} is running, so freeze the rig first")
+
+    def quit(self):
+        self.ask("quit", "ok: ended")
 
     def first_free_descriptor(self):
         """Only ask between commands, since a command opens and closes files as it goes."""

@@ -6,27 +6,20 @@ import os
 import signal
 import socket
 import sys
-from harness import Rig, driver, logged, noted, replay, run_tests, state, wait_for
+from harness import Rig, actions, driver, logged, noted, replay, run_tests, sh, state, wait_for
 
 PAIR = [driver("bus"), driver("disk", ["bus"])]
-
-
-def latest_lines():
-    """Returns what the log says of the drivers since the latest command that wasn't `status`."""
-    entries = logged()
-    began = max(at for at, each in enumerate(entries) if each["msg"] == "command" and each["detail"] != "status")
-    return [f"{each['msg']} {each['driver']}" for each in entries[began:] if "driver" in each]
 
 
 def test_a_thaw_starts_a_frozen_provider_after_a_plain_kill():
     with Rig(PAIR) as rig:
         bus = rig.pids()["bus"]
-        rig.ask("freeze", "ok: frozen")
+        rig.freeze()
         os.kill(bus, signal.SIGTERM)
-        rig.ask("thaw", "ok: running")
-        assert latest_lines() == [
+        rig.thaw()
+        assert actions() == [
             "resuming bus", "found_dead bus", "starting bus", "exited bus", "started bus", "resuming disk", "resumed disk",
-        ], latest_lines()
+        ], actions()
         assert replay()[-1] == "state: bus running, disk running"
 
 
@@ -80,12 +73,12 @@ def check_signal(rig, how, number, send=os.kill):
     bus = rig.pids()["bus"]
     wait_for(lambda: answers(bus))
     if how == "frozen":
-        rig.ask("freeze", "ok: frozen")
+        rig.freeze()
     else:
         pause(bus)
     send(bus, number)
-    rig.ask("thaw", "ok: running")
-    lines, case = latest_lines(), (how, number)
+    rig.thaw()
+    lines, case = actions(), (how, number)
     if "started bus" in lines:
         exit = [each for each in logged() if each["msg"] == "exited"][-1]
         assert exit["detail"] == f"signal {int(number)}" and "resumed bus" not in lines, (case, exit, lines)
@@ -131,29 +124,29 @@ def test_a_running_provider_that_waits_for_a_signal_is_not_taken_for_dead():
         wait_for(lambda: answers(bus))
         for number in SOME * 400:
             os.kill(bus, number)
-            rig.ask("thaw", "ok: running")
+            rig.thaw()
         assert answers(bus) and not any(each["msg"] == "found_dead" for each in logged())
 
 
 def test_a_killed_provider_is_down_for_a_consumer_that_is_thawed_by_itself():
-    helped = driver("bus", run=["sh", "-c", "sleep 600 & exec sleep 600"])
+    helped = driver("bus", run=sh("sleep 600 & exec sleep 600"))
     for is_paused, then in itertools.product([False, True], ["freeze", "thaw bus", "quit"]):
         with Rig([helped, driver("disk", ["bus"])]) as rig:
             bus = rig.pids()["bus"]
             wait_for(lambda: open(f"/proc/{bus}/comm").read() == "sleep\n")
-            rig.ask("freeze", "ok: frozen")
+            rig.freeze()
             if is_paused:
-                rig.ask("thaw bus", "ok: bus is running")
+                rig.thaw("bus")
                 pause(bus)
             os.kill(bus, signal.SIGTERM)
             rig.ask("thaw disk", "failed: disk needs bus, which is down")
-            assert latest_lines() == ["found_dead bus"] and state(bus) == "T"
+            assert actions() == ["found_dead bus"] and state(bus) == "T"
             if then == "freeze":
-                rig.ask("freeze", "ok: frozen")
+                rig.freeze()
             if then != "quit":
-                rig.ask("thaw bus", "ok: bus is running")
-                rig.ask("thaw disk", "ok: disk is running")
-            rig.ask("quit", "ok: ended")
+                rig.thaw("bus")
+                rig.thaw("disk")
+            rig.quit()
             assert state(bus) is None
     replay()
 
@@ -170,39 +163,39 @@ time.sleep(600)"""
     bus = driver("bus", run=[sys.executable, "-c", code], ready=["rm", "up"])
     with Rig([bus, driver("disk", ["bus"])], timeout="200ms") as rig:
         pid = rig.pids()["bus"]
-        rig.ask("freeze", "ok: frozen")
+        rig.freeze()
         os.kill(pid, signal.SIGHUP)
         os.kill(pid, signal.SIGTERM)
-        rig.ask("thaw", "ok: running")
-        assert latest_lines()[:6] == [
+        rig.thaw()
+        assert actions()[:6] == [
             "resuming bus", "found_dead bus", "starting bus", "ending bus", "exited bus", "started bus",
-        ], latest_lines()
+        ], actions()
 
 
 def signaled_rig(signals, bus=None):
     """The second start of bus exits, and the second start of hand signals bus."""
-    bus = bus or noted("bus", "echo x >> starts; [ $(wc -l < starts) -ne 2 ] || exit 1")
-    hand = noted("hand", f"mkdir first || for s in {signals}; do kill -s $s $(cat bus.pid); done")
+    bus = bus or noted("bus", script="echo x >> starts; [ $(wc -l < starts) -ne 2 ] || exit 1")
+    hand = noted("hand", script=f"mkdir first || for s in {signals}; do kill -s $s $(cat bus.pid); done")
     rig = Rig([bus, driver("disk", ["bus"]), hand])
-    rig.ask("freeze", "ok: frozen")
-    rig.ask("swap hand", "ok: the next thaw starts hand again")
-    rig.ask("thaw hand", "ok: hand is running")
+    rig.freeze()
+    rig.swap("hand")
+    rig.thaw("hand")
     return rig
 
 
 def test_a_thaw_fails_if_a_killed_provider_does_not_get_ready_again():
     with signaled_rig("TERM") as rig:
         rig.ask("thaw", "failed: bus exited before it was ready")
-        rig.ask("swap disk", "ok: the next thaw starts disk again")
-        rig.ask("thaw", "ok: running")
+        rig.swap("disk")
+        rig.thaw()
 
 
 def test_a_killed_provider_is_started_when_it_is_thawed_by_itself():
     with signaled_rig("USR1") as rig:
         rig.ask("thaw bus", "failed: bus exited before it was ready")
         rig.ask("thaw disk", "failed: disk needs bus, which is down")
-        rig.ask("thaw bus", "ok: bus is running")
-        rig.ask("thaw disk", "ok: disk is running")
+        rig.thaw("bus")
+        rig.thaw("disk")
 
 
 def test_a_provider_that_survives_several_signals_is_only_resumed():
@@ -216,9 +209,9 @@ print(os.getpid(), file=open("bus.pid", "w"), flush=True)
 time.sleep(600)"""
     bus = driver("bus", run=[sys.executable, "-c", code], ready=["test", "-s", "bus.pid"])
     with signaled_rig("TERM HUP USR1 WINCH", bus) as rig:
-        rig.ask("thaw", "ok: running")
-        rig.ask("thaw bus", "ok: bus is running")
-        rig.ask("swap bus", "failed: bus is running, so freeze the rig first")
+        rig.thaw()
+        rig.thaw("bus")
+        rig.refuse_swap("bus")
 
 
 run_tests(globals())

@@ -25,13 +25,13 @@ def timed(name, action):
 with timed("start", lambda: Rig(drivers)) as rig:
     pids = rig.pids().values()
     assert len(pids) == count
-    timed("freeze", lambda: rig.ask("freeze", "ok: frozen"))
+    timed("freeze", rig.freeze)
     assert all(state(pid) == "T" for pid in pids)
-    timed("thaw", lambda: rig.ask("thaw", "ok: running"))
+    timed("thaw", rig.thaw)
     assert all(state(pid) not in ("T", None) for pid in pids)
-    rig.ask("freeze", "ok: frozen")
-    timed("thaw each", lambda: [rig.ask(f"thaw d{i}", f"ok: d{i} is running") for i in range(count)])
+    rig.freeze()
+    timed("thaw each", lambda: [rig.thaw(f"d{i}") for i in range(count)])
     assert all(state(pid) not in ("T", None) for pid in pids)
-    timed("quit", lambda: rig.ask("quit", "ok: ended"))
+    timed("quit", rig.quit)
     assert all(state(pid) is None for pid in pids)
     timed("replay", replay)

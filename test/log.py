@@ -1,20 +1,19 @@
 #!/usr/bin/env python3
 """Checks the log that the built program writes."""
 import itertools
-import json
 import os
 import resource
 import signal
 import subprocess
 import tempfile
-from harness import PROGRAM, Rig, chain, driver, logged, replay, run_tests, state, wait_for
+from harness import PROGRAM, Rig, chain, driver, logged, replay, run_tests, sh, state, wait_for, write_rig
 
 
 def test_every_action_and_result_is_logged_in_order():
     with Rig(chain(2)) as rig:
         pids = rig.pids()
-        rig.ask("freeze", "ok: frozen")
-        rig.ask("thaw", "ok: running")
+        rig.freeze()
+        rig.thaw()
         os.kill(pids["d1"], signal.SIGKILL)
         wait_for(lambda: '"exited"' in open("log").read())
         rig.process.terminate()
@@ -33,10 +32,9 @@ def test_every_action_and_result_is_logged_in_order():
 
 
 def test_the_log_begins_with_the_timeout_and_every_dependency():
-    with open("rig.json", "w") as file:
-        json.dump({"drivers": [driver("bus"), driver("clock"), driver("disk", ["bus", "clock"])]}, file)
+    write_rig([driver("bus"), driver("clock"), driver("disk", ["bus", "clock"])])
     subprocess.run([PROGRAM, "run", "rig.json", "--log", "log"], input=b"", capture_output=True, check=True)
-    assert [line.split(" ", 1)[1] for line in replay()[:3]] == [
+    assert replay()[:3] == [
         "run_began (timeout 5s)", "depends disk (bus)", "depends disk (clock)",
     ]
 
@@ -44,7 +42,7 @@ def test_the_log_begins_with_the_timeout_and_every_dependency():
 def test_the_longest_and_oddest_names_replay():
     names = ['"' * 999 + "a", "\\" * 998 + "é"]
     with Rig([driver(names[0]), driver(names[1], [names[0]])]) as rig:
-        rig.ask("freeze", "ok: frozen")
+        rig.freeze()
         assert replay()[-1] == f"state: {names[0]} frozen, {names[1]} frozen"
 
 
@@ -61,9 +59,8 @@ REFUSAL = "freezer: the log can't be the file of standard output or standard err
 
 def run_in_shell(log_and_redirections):
     """Runs a rig whose driver prints. Returns the exit code, and any errors that weren't redirected."""
-    noisy = driver("noisy", run=["sh", "-c", "seq 300; : > ran; exec sleep 600"], ready=["test", "-e", "ran"])
-    with open("rig.json", "w") as file:
-        json.dump({"drivers": [noisy]}, file)
+    noisy = driver("noisy", run=sh("seq 300; : > ran; exec sleep 600"), ready=["test", "-e", "ran"])
+    write_rig([noisy])
     result = subprocess.run(
         f'"$PROGRAM" run rig.json --log {log_and_redirections}',
         shell=True, input="freeze\nthaw\n", capture_output=True, text=True)
@@ -105,11 +102,11 @@ def test_a_log_that_cannot_be_written_does_not_stop_a_freeze():
         pids = rig.pids()
         _, hard = resource.getrlimit(resource.RLIMIT_FSIZE)
         resource.prlimit(rig.process.pid, resource.RLIMIT_FSIZE, (os.path.getsize("log") + 10, hard))
-        rig.ask("freeze", "ok: frozen")
+        rig.freeze()
         assert all(state(pid) == "T" for pid in pids.values())
         assert '"msg":"stopped","driver":"d0"' in open("errors").read()
         resource.prlimit(rig.process.pid, resource.RLIMIT_FSIZE, (hard, hard))
-        rig.ask("quit", "ok: ended")
+        rig.quit()
         assert rig.process.wait(30) == 3
 
     # Neither the earlier run's torn line nor this one's spoils the line after it.
@@ -119,7 +116,7 @@ def test_a_log_that_cannot_be_written_does_not_stop_a_freeze():
 
 def run_with_meddler(command, commands):
     """Runs a rig whose first driver does something to the log. Returns how the freezer ended."""
-    drivers = [driver("meddler", run=["sh", "-c", f"{command}; : > done"])]
+    drivers = [driver("meddler", run=sh(f"{command}; : > done"))]
     with Rig(drivers + [driver(f"i{i}", ["meddler"]) for i in range(150)]) as rig:
         wait_for(lambda: os.path.exists("done"))
         for line in commands:
@@ -153,8 +150,7 @@ def test_an_emptied_log_goes_on():
 
 
 def test_a_log_that_never_had_a_name_is_written():
-    with open("rig.json", "w") as file:
-        json.dump({"drivers": chain(1)}, file)
+    write_rig(chain(1))
     with tempfile.TemporaryFile(dir=".") as log:
         for path in [f"/dev/fd/{log.fileno()}", "/dev/null"]:
             result = subprocess.run(

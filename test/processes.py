@@ -5,16 +5,9 @@ import signal
 import time
 from datetime import datetime
 from harness import (
-    STUCK, Rig, chain, children, driver, has_gone, logged, python, replay, run_tests, slow_to_go, state, wait_for,
-    watcher_of,
+    STUCK, Rig, actions, chain, children, driver, has_gone, has_pending_signal, logged, python, replay, run_tests, sh,
+    slow_to_go, state, wait_for, watcher_of, witness,
 )
-
-
-def actions():
-    """Returns what the log says of the drivers since the latest command, apart from their exits."""
-    entries = logged()
-    began = max(at for at, entry in enumerate(entries) if entry["msg"] == "command")
-    return [f"{each['msg']} {each['driver']}" for each in entries[began:] if "driver" in each and each["msg"] != "exited"]
 
 
 def test_the_kernel_never_shows_a_consumer_running_on_a_stopped_provider():
@@ -39,16 +32,10 @@ def test_the_kernel_never_shows_a_consumer_running_on_a_stopped_provider():
 
 def test_a_driver_that_is_blocked_in_the_kernel_rolls_the_freeze_back():
     os.mkfifo("gate")
-    # This one blocks SIGCONT, so that any that's sent to it stays pending.
-    witness = python("""
-import signal, time
-signal.pthread_sigmask(signal.SIG_BLOCK, [signal.SIGCONT])
-open("ready", "w")
-time.sleep(600)""")
-    drivers = [driver("bus", run=witness), driver("disk", ["bus"], STUCK), driver("fs", ["disk"])]
+    drivers = [witness("bus"), driver("disk", ["bus"], STUCK), driver("fs", ["disk"])]
     with Rig(drivers, timeout="2s") as rig:
         pids = rig.pids()
-        wait_for(lambda: children(pids["disk"]) and os.path.exists("ready"))
+        wait_for(lambda: children(pids["disk"]))
         began = time.monotonic()
         rig.send("freeze")
         wait_for(lambda: state(pids["fs"]) == "T")
@@ -57,18 +44,18 @@ time.sleep(600)""")
         times = {entry["msg"]: datetime.fromisoformat(entry["time"].rstrip("Z")) for entry in logged()}
         assert (times["timed_out"] - times["stopping"]).total_seconds() < 3.5
         assert all(state(pid) != "T" for pid in pids.values())
-        assert [line.split(" ", 1)[1] for line in replay()[-9:]] == [
+        assert replay()[-9:] == [
             "stopping fs", "stopped fs", "stopping disk", "timed_out disk", "stop_canceled disk",
             "resuming fs", "resumed fs",
             "reply (failed: disk didn't stop in time, so the freeze was undone)",
-            "bus running, disk running, fs running",
+            "state: bus running, disk running, fs running",
         ]
-        assert "ShdPnd:\t0000000000000000" in open(f"/proc/{pids['bus']}/status").read()
+        assert not has_pending_signal(pids["bus"])
 
         # The stop that timed out doesn't take effect once the driver is free.
         open("gate", "w").close()
         wait_for(lambda: os.path.exists("passed"))
-        rig.ask("freeze", "ok: frozen")
+        rig.freeze()
 
 
 def test_a_rig_is_running_after_a_rollback_and_the_next_freeze_is_undone_too():
@@ -79,10 +66,10 @@ def test_a_rig_is_running_after_a_rollback_and_the_next_freeze_is_undone_too():
         wait_for(lambda: children(disk))
         rig.ask("freeze", undone)
         for name in ["fs", "bus"]:
-            rig.ask(f"swap {name}", f"failed: {name} is running, so freeze the rig first")
-        rig.ask("thaw", "ok: running")
+            rig.refuse_swap(name)
+        rig.thaw()
         rig.ask("freeze", undone)
-        rig.ask("quit", "ok: ended")
+        rig.quit()
         assert rig.process.wait(30) == 0
 
 
@@ -105,12 +92,12 @@ def test_a_driver_that_cannot_be_signaled_fails_the_freeze():
             rig.ask("freeze", f"failed: d1 can't be stopped: {reason}, so the freeze was undone")
         assert all(state(pid) != "T" for pid in pids.values())
         assert [entry["msg"] for entry in logged()[-4:]] == ["stopping", "stop_failed", "stop_canceled", "reply"]
-        rig.ask("freeze", "ok: frozen")
+        rig.freeze()
 
 
 def test_running_out_of_descriptors_does_not_spoil_a_rollback_or_a_swap():
     os.mkfifo("gate")
-    fs = driver("fs", ["disk"], ["sh", "-c", "trap ': > woke' TERM; setsid sleep 600 & wait"])
+    fs = driver("fs", ["disk"], sh("trap ': > woke' TERM; setsid sleep 600 & wait"))
     with Rig([driver("disk", run=STUCK), fs]) as rig:
         pids = rig.pids()
         wait_for(lambda: children(pids["disk"]) and children(pids["fs"]))
@@ -124,9 +111,9 @@ def test_running_out_of_descriptors_does_not_spoil_a_rollback_or_a_swap():
 
         open("gate", "w").close()
         wait_for(lambda: os.path.exists("passed"))
-        rig.ask("freeze", "ok: frozen")
+        rig.freeze()
         with rig.out_of_descriptors(first_free):
-            rig.ask("swap fs", "ok: the next thaw starts fs again")
+            rig.swap("fs")
         assert all(state(pid) is None for pid in fs_pids) and not os.path.exists("woke")
 
 
@@ -143,9 +130,9 @@ for _ in range(3):
     threading.Thread(target=tick).start()
 ctypes.CDLL(None).pthread_exit(None)  # The process now shows as a zombie, though it's running.""")
     drivers = [
-        driver("script", run=["sh", "-c", f"timeout 600 sh -c '{forker('script')}'; exit"]),
-        driver("daemon", run=["sh", "-c", f"(setsid sh -c '{forker('daemon')}' &); sleep 600"]),
-        driver("orphans", run=["sh", "-c", "while :; do (/bin/echo >> orphans &); done"]),
+        driver("script", run=sh(f"timeout 600 sh -c '{forker('script')}'; exit")),
+        driver("daemon", run=sh(f"(setsid sh -c '{forker('daemon')}' &); sleep 600")),
+        driver("orphans", run=sh("while :; do (/bin/echo >> orphans &); done")),
         driver("threads", run=threads),
     ]
 
@@ -158,11 +145,11 @@ ctypes.CDLL(None).pthread_exit(None)  # The process now shows as a zombie, thoug
         frozen = sizes()
         for _ in range(100):
             wait_for(lambda: all(now > then for now, then in zip(sizes(), frozen)))
-            rig.ask("freeze", "ok: frozen")
+            rig.freeze()
             frozen = sizes()
             time.sleep(0.01)
             assert sizes() == frozen
-            rig.ask("thaw", "ok: running")
+            rig.thaw()
         assert rig.pids() == pids
 
 
@@ -181,29 +168,29 @@ def test_a_freeze_is_undone_if_a_driver_is_woken_in_the_middle_of_it():
             ("stopped", "disk"), ("found_running", "fs"),
             ("resuming", "disk"), ("resumed", "disk"), ("resuming", "fs"), ("resumed", "fs"),
         ]
-        rig.ask("freeze", "ok: frozen")
+        rig.freeze()
 
 
 def test_a_second_freeze_does_not_vouch_for_a_driver_that_has_been_woken():
-    with Rig([driver("disk"), driver("fs", ["disk"], ["sh", "-c", "sleep 600 & wait"])], timeout="1s") as rig:
+    with Rig([driver("disk"), driver("fs", ["disk"], sh("sleep 600 & wait"))], timeout="1s") as rig:
         pids = rig.pids()
         wait_for(lambda: children(pids["fs"]))
         for woken in [pids["fs"], int(children(pids["fs"])[0])]:
-            rig.ask("freeze", "ok: frozen")
-            rig.ask("freeze", "ok: frozen")
+            rig.freeze()
+            rig.freeze()
             os.kill(woken, signal.SIGCONT)
             rig.ask("freeze", "failed: fs was resumed by something else, so thaw the rig first")
             assert state(pids["disk"]) == "T"
-            rig.ask("thaw", "ok: running")
+            rig.thaw()
 
 
 def test_a_thaw_starts_a_driver_that_died():
     with Rig(chain(2)) as rig:
         before = rig.pids()
-        rig.ask("freeze", "ok: frozen")
+        rig.freeze()
         os.kill(before["d0"], signal.SIGKILL)
         wait_for(lambda: state(before["d0"]) is None)
-        rig.ask("thaw", "ok: running")
+        rig.thaw()
         after = rig.pids()
         assert after["d0"] != before["d0"] and after["d1"] == before["d1"]
 
@@ -244,7 +231,7 @@ def test_a_provider_that_died_during_the_last_command_is_started_by_a_thaw():
 def test_consumers_wait_for_a_provider_whose_death_has_not_been_reported():
     with Rig(chain(2)) as rig:
         pids = rig.pids()
-        rig.ask("freeze", "ok: frozen")
+        rig.freeze()
 
         # The provider's parent is what reports its exit.
         watcher = watcher_of(pids["d0"])
@@ -270,10 +257,10 @@ def test_a_thaw_starts_a_provider_that_was_killed_just_before_it():
             os.remove("ready")
             bus = rig.pids()["bus"]
             if is_frozen:
-                rig.ask("freeze", "ok: frozen")
+                rig.freeze()
             os.kill(bus, signal.SIGKILL)
-            rig.ask("thaw", "ok: running")
-            assert [action for action in actions() if action not in ("resuming bus", "found_dead bus")] == [
+            rig.thaw()
+            assert [action for action in actions(exits=False) if action not in ("resuming bus", "found_dead bus")] == [
                 "starting bus", "started bus", *["resuming disk", "resumed disk"] * is_frozen,
             ], actions()
             assert state(bus) is None
@@ -283,15 +270,15 @@ def test_a_thaw_starts_a_provider_that_was_killed_just_before_it():
 def test_a_thaw_waits_for_a_killed_provider_however_long_it_takes_to_go():
     with Rig(chain(2), timeout="500ms") as rig:
         pids = rig.pids()
-        rig.ask("freeze", "ok: frozen")
+        rig.freeze()
         with slow_to_go(pids["d0"]):
             os.kill(pids["d0"], signal.SIGKILL)
             rig.send("thaw")
             wait_for(lambda: '"found_dead"' in open("log").read() or rig.has_reply())
             time.sleep(1.5)
-            assert actions() == ["resuming d0", "found_dead d0", "starting d0"] and state(pids["d1"]) == "T"
+            assert actions(exits=False) == ["resuming d0", "found_dead d0", "starting d0"] and state(pids["d1"]) == "T"
         rig.expect_reply("ok: running")
-        assert actions()[3:] == ["started d0", "resuming d1", "resumed d1"]
+        assert actions(exits=False)[3:] == ["started d0", "resuming d1", "resumed d1"]
 
 
 def test_a_rollback_does_not_say_that_it_resumed_a_killed_driver():
@@ -304,7 +291,7 @@ def test_a_rollback_does_not_say_that_it_resumed_a_killed_driver():
         with slow_to_go(pids["fs"]):
             os.kill(pids["fs"], signal.SIGKILL)
             rig.expect_reply("failed: disk didn't stop in time, so the freeze was undone")
-        assert actions()[-3:] == ["stop_canceled disk", "resuming fs", "found_dead fs"], actions()
+        assert actions(exits=False)[-3:] == ["stop_canceled disk", "resuming fs", "found_dead fs"], actions()
         replay()
 
 
@@ -323,7 +310,7 @@ def test_a_driver_that_dies_instead_of_stopping_does_not_fail_the_freeze():
 
 
 # If its group is orphaned while it's stopped, the kernel sends it SIGHUP and SIGCONT.
-HELPED = ["sh", "-c", "trap '' HUP TERM; sleep 60 & wait"]
+HELPED = sh("trap '' HUP TERM; sleep 60 & wait")
 
 
 def helper_of(pid):
@@ -338,7 +325,7 @@ def test_a_killed_watcher_leaves_no_helper_after_any_command():
                 disk = rig.pids()["disk"]
                 helper = helper_of(disk)
                 if is_frozen:
-                    rig.ask("freeze", "ok: frozen")
+                    rig.freeze()
                 os.kill(watcher_of(disk), signal.SIGKILL)
                 rig.ask(command, reply)
                 assert has_gone(disk) and has_gone(helper), (is_frozen, command)
@@ -365,7 +352,7 @@ def test_a_freeze_gives_a_helper_just_the_timeout_to_go():
         with slow_to_go(helper_of(pids["disk"])):
             os.kill(watcher_of(pids["disk"]), signal.SIGKILL)
             rig.ask("freeze", "failed: disk didn't stop in time, so the freeze was undone")
-        rig.ask("freeze", "ok: frozen")
+        rig.freeze()
         assert replay()[-1] == "state: bus frozen, disk down"
 
 
@@ -400,14 +387,14 @@ def test_a_freeze_waits_for_what_is_left_of_a_driver_that_a_rollback_found_dead(
             rig.expect_reply("failed: disk didn't stop in time, so the freeze was undone")
             open("gate", "w").close()
             rig.ask("freeze", "failed: fs can't be checked: it has yet to go, so the freeze was undone")
-            assert actions() == ["stop_failed fs"]
-        rig.ask("freeze", "ok: frozen")
+            assert actions(exits=False) == ["stop_failed fs"]
+        rig.freeze()
         assert has_gone(helper) and replay()[-1] == "state: disk frozen, fs down"
 
 
 def test_a_killed_watcher_costs_no_process_outside_its_group():
     script = "setsid sleep 60 & echo $! > escaped; sleep 60 & echo $! > helper; wait"
-    with Rig([driver("disk", run=["sh", "-c", script]), driver("other", run=HELPED)]) as rig:
+    with Rig([driver("disk", run=sh(script)), driver("other", run=HELPED)]) as rig:
         pids = rig.pids()
         wait_for(lambda: os.path.exists("helper") and os.path.getsize("helper"))
         escaped, helper = (int(open(name).read()) for name in ["escaped", "helper"])
@@ -415,9 +402,9 @@ def test_a_killed_watcher_costs_no_process_outside_its_group():
         other_helper = helper_of(pids["other"])
         try:
             os.kill(watcher_of(pids["disk"]), signal.SIGKILL)
-            rig.ask("freeze", "ok: frozen")
+            rig.freeze()
             assert has_gone(helper) and state(other_helper) == "T"
-            rig.ask("quit", "ok: ended")
+            rig.quit()
             assert rig.process.wait(30) == 0 and state(escaped) in ("S", "R")
         finally:
             os.kill(escaped, signal.SIGKILL)
@@ -431,11 +418,11 @@ until grep -q '"started","driver":"disk"' log; do sleep 0.01; done
 kill -9 $PPID
 wait"""
     open("witness", "w").close()
-    drivers = [driver("bus"), driver("disk", ["bus"], ["sh", "-c", script])]
+    drivers = [driver("bus"), driver("disk", ["bus"], sh(script))]
     with Rig(drivers + [driver(f"i{i}", ["disk"]) for i in range(150)]) as rig:
         wait_for(lambda: "disk" not in rig.pids())
-        rig.ask("freeze", "ok: frozen")
-        rig.ask("quit", "ok: ended")
+        rig.freeze()
+        rig.quit()
         assert rig.process.wait(30) == 0
     time.sleep(0.2)
     assert os.path.exists("witness")
@@ -450,7 +437,7 @@ def test_a_signal_lets_a_freeze_finish_its_rollback():
         wait_for(lambda: state(pids["fs"]) == "T")
         rig.process.terminate()
         assert rig.process.wait(30) == -signal.SIGTERM
-        assert [line.split(" ", 1)[1] for line in replay()[-11:-2]] == [
+        assert replay()[-11:-2] == [
             "timed_out disk", "stop_canceled disk", "resuming fs", "resumed fs",
             "reply (failed: disk didn't stop in time, so the freeze was undone)",
             "ending fs", "exited fs (signal 15)", "ending disk", "exited disk (signal 9)",
@@ -470,10 +457,10 @@ def test_a_new_build_is_swapped_in_while_the_rig_is_frozen():
     with Rig([driver("bus"), driver("disk", ["bus"], ["./disk"]), driver("fs", ["disk"])]) as rig:
         wait_for(lambda: open("ran").read() == "v1\n")
         before = rig.pids()
-        rig.ask("swap disk", "failed: disk is running, so freeze the rig first")
-        rig.ask("freeze", "ok: frozen")
+        rig.refuse_swap("disk")
+        rig.freeze()
         rig.ask("swap ghost", "failed: there's no driver named ghost")
-        rig.ask("swap disk", "ok: the next thaw starts disk again")
+        rig.swap("disk")
         assert state(before["disk"]) is None
 
         os.remove("disk")
@@ -483,7 +470,7 @@ def test_a_new_build_is_swapped_in_while_the_rig_is_frozen():
         assert replay()[-1] == "state: bus running, disk down, fs frozen"
 
         install("v2")
-        rig.ask("thaw", "ok: running")
+        rig.thaw()
         wait_for(lambda: open("ran").read() == "v1\nv2\n")
         assert state(before["fs"]) not in ("T", None)
 
@@ -518,13 +505,13 @@ def test_a_reply_is_always_one_line():
 def test_every_way_to_leave_ends_consumers_first_and_never_wakes_a_frozen_driver():
     def polite(name, needs, delay):
         script = f"trap 'sleep {delay}; echo {name} >> ended; exit' TERM; : > {name}; sleep 600 & wait"
-        return driver(name, needs, ["sh", "-c", script])
+        return driver(name, needs, sh(script))
 
     # The freezer would inherit it if these were ignored, as they are in the background.
     signal.signal(signal.SIGINT, signal.default_int_handler)
     signal.signal(signal.SIGHUP, signal.SIG_DFL)
     ways = [
-        (lambda rig: rig.ask("quit", "ok: ended"), 0),
+        (lambda rig: rig.quit(), 0),
         (lambda rig: rig.process.stdin.close(), 0),
         (lambda rig: rig.process.terminate(), -signal.SIGTERM),
         (lambda rig: rig.process.send_signal(signal.SIGINT), -signal.SIGINT),
@@ -538,7 +525,7 @@ def test_every_way_to_leave_ends_consumers_first_and_never_wakes_a_frozen_driver
                 wait_for(lambda: os.path.exists("bus") and os.path.exists("disk"))
                 pids = rig.pids()
                 if is_frozen:
-                    rig.ask("freeze", "ok: frozen")
+                    rig.freeze()
                 leave(rig)
                 assert rig.process.wait(30) == code
                 assert open("ended").read() == ("" if is_frozen else "disk\nbus\n")
@@ -549,18 +536,18 @@ def test_every_way_to_leave_ends_consumers_first_and_never_wakes_a_frozen_driver
 
 
 def test_a_driver_that_ignores_sigterm_is_killed():
-    deaf = driver("deaf", run=["sh", "-c", "trap '' TERM; : > ready; sleep 600"])
+    deaf = driver("deaf", run=sh("trap '' TERM; : > ready; sleep 600"))
     with Rig([deaf], timeout="200ms") as rig:
         wait_for(lambda: os.path.exists("ready"))
         pid = rig.pids()["deaf"]
-        rig.ask("quit", "ok: ended")
+        rig.quit()
         assert state(pid) is None
 
 
 def test_killing_the_freezer_leaves_no_frozen_driver_behind():
     with Rig(chain(2)) as rig:
         pids = rig.pids()
-        rig.ask("freeze", "ok: frozen")
+        rig.freeze()
     wait_for(lambda: all(state(pid) in (None, "Z") for pid in pids.values()))
 
 
@@ -578,7 +565,7 @@ def test_commands_can_be_repeated_and_the_last_needs_no_newline():
 
 
 def test_drivers_share_neither_the_commands_nor_the_replies():
-    noisy = driver("noisy", run=["sh", "-c", "cat; echo one; echo two >&2; echo three; : > ready; sleep 600"])
+    noisy = driver("noisy", run=sh("cat; echo one; echo two >&2; echo three; : > ready; sleep 600"))
     with Rig([noisy]) as rig:
         wait_for(lambda: os.path.exists("ready"))
         rig.ask("\n  freeze \r", "ok: frozen")

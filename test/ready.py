@@ -4,7 +4,7 @@ import json
 import os
 import signal
 import time
-from harness import Rig, driver, has_gone, logged, replay, run_tests, slow_to_go, state, wait_for, watcher_of
+from harness import Rig, driver, has_gone, logged, replay, run_tests, sh, slow_to_go, state, wait_for, watcher_of
 
 EXAMPLES = os.path.abspath(f"{__file__}/../../examples")
 
@@ -12,10 +12,6 @@ EXAMPLES = os.path.abspath(f"{__file__}/../../examples")
 LEFTOVERS_WARNING = (
     "Exec: a child started with group: :tree exited, and the processes that it left running were killed. "
     "They may have had more output to write. (said once an hour)\n")
-
-
-def sh(script):
-    return ["sh", "-c", script]
 
 
 def said_of(name):
@@ -42,13 +38,13 @@ def test_each_driver_waits_for_the_one_before_and_a_resumed_one_is_not_tried():
         return driver(name, [provider] if provider else [], run, ready=ready)
 
     with Rig([slow("fs", 1.2, "disk"), slow("disk", 0.3, "bus"), slow("bus", 0.3)]) as rig:
-        rig.ask("freeze", "ok: frozen")
-        rig.ask("thaw", "ok: running")
+        rig.freeze()
+        rig.thaw()
         assert said_of("disk") == [
             "starting", "started", "awaiting", "ready", "stopping", "stopped", "resuming", "resumed",
         ]
         assert replay()[-1] == "state: bus running, disk running, fs running"
-        rig.ask("quit", "ok: ended")
+        rig.quit()
     assert open("errors").read() in ("", LEFTOVERS_WARNING) and not os.path.exists("leaked")
 
 
@@ -62,10 +58,10 @@ sleep 0.2; touch bus.up; exec sleep 600""")
     ]
     with Rig(drivers) as rig:
         disk = rig.pids()["disk"]
-        rig.ask("freeze", "ok: frozen")
-        rig.ask("swap bus", "ok: the next thaw starts bus again")
+        rig.freeze()
+        rig.swap("bus")
         rig.ask("thaw", "failed: bus exited before it was ready")
-        rig.ask("swap fs", "ok: the next thaw starts fs again")
+        rig.swap("fs")
         began = time.monotonic()
         rig.ask("thaw", "failed: bus wasn't ready in time")
         assert 2 <= time.monotonic() - began < 10
@@ -74,9 +70,9 @@ sleep 0.2; touch bus.up; exec sleep 600""")
         assert why_not_ready()[1].startswith("it wasn't ready in time, and the last try ")
         assert why_not_ready()[1].endswith("ended with exit code 1")
         rig.ask("status", f"ok: bus down, disk frozen {disk}, fs down")
-        rig.ask("swap bus", "ok: the next thaw starts bus again")
-        rig.ask("thaw", "ok: running")
-        rig.ask("swap disk", "failed: disk is running, so freeze the rig first")
+        rig.swap("bus")
+        rig.thaw()
+        rig.refuse_swap("disk")
         assert replay()[-1] == "state: bus running, disk running, fs running"
 
 
@@ -149,11 +145,11 @@ def test_tries_come_one_at_a_time_and_leave_no_descriptor_open():
     with Rig([driver("bus", ready=sh(script))]) as rig:
         counts = []
         for _ in range(5):
-            rig.ask("freeze", "ok: frozen")
-            rig.ask("swap bus", "ok: the next thaw starts bus again")
+            rig.freeze()
+            rig.swap("bus")
             counts.append(len(os.listdir(f"/proc/{rig.process.pid}/fd")))
             os.remove("tries")
-            rig.ask("thaw", "ok: running")
+            rig.thaw()
         assert len(set(counts)) == 1 and open("tries").read() == "\n" * 3 and not os.path.exists("overlapped")
 
 
@@ -182,8 +178,8 @@ def test_a_signal_cuts_a_wait_short_and_the_run_ends_as_after_any_signal():
             with Rig([bus, driver("disk", ["bus"])], first_reply="ok: running" if is_thaw else None) as rig:
                 if is_thaw:
                     os.remove("good")
-                    rig.ask("freeze", "ok: frozen")
-                    rig.ask("swap bus", "ok: the next thaw starts bus again")
+                    rig.freeze()
+                    rig.swap("bus")
                     rig.send("thaw")
                 processes = pids_in("try", 3)
                 rig.process.send_signal(number)
@@ -193,9 +189,10 @@ def test_a_signal_cuts_a_wait_short_and_the_run_ends_as_after_any_signal():
                 "awaiting bus", "not_ready bus (it wasn't ready when a signal came, and the last try was cut short)",
                 "reply (failed: bus wasn't ready when a signal came)",
                 *["ending disk", "exited disk (signal 9)"] * is_thaw,
-                "ending bus", "exited bus (signal 15)", f"run_ended (signal {int(number)})", "bus down, disk down",
+                "ending bus", "exited bus (signal 15)", f"run_ended (signal {int(number)})",
+                "state: bus down, disk down",
             ]
-            assert [line.split(" ", 1)[1] for line in replay()[-len(expected):]] == expected, replay()
+            assert replay()[-len(expected):] == expected, replay()
             os.remove("try")
 
 
@@ -203,8 +200,8 @@ def test_a_signal_from_earlier_in_a_thaw_only_cuts_it_short_at_a_wait():
     for fields in [{}, {"ready": ["touch", "tried"]}]:
         with Rig([driver("power"), driver("bus", ["power"], **fields), driver("disk", ["bus"])]) as rig:
             power = rig.pids()["power"]
-            rig.ask("freeze", "ok: frozen")
-            rig.ask("swap bus", "ok: the next thaw starts bus again")
+            rig.freeze()
+            rig.swap("bus")
             if fields:
                 os.remove("tried")
             with slow_to_go(power):
@@ -241,11 +238,11 @@ def test_no_command_is_begun_after_a_signal_has_cut_a_wait_short():
 def test_the_example_is_not_fooled_by_the_socket_of_an_old_build():
     os.symlink(EXAMPLES, "examples")
     with Rig(json.load(open("examples/ready.json"))["drivers"]) as rig:
-        rig.ask("freeze", "ok: frozen")
-        rig.ask("swap bus", "ok: the next thaw starts bus again")
-        rig.ask("swap disk", "ok: the next thaw starts disk again")
+        rig.freeze()
+        rig.swap("bus")
+        rig.swap("disk")
         assert os.path.exists("bus.sock")
-        rig.ask("thaw", "ok: running")
+        rig.thaw()
         time.sleep(0.5)
         assert replay()[-1] == "state: bus running, disk running" and open("errors").read() == ""
 

@@ -8,14 +8,10 @@ import select
 import signal
 import termios
 import time
-from harness import STUCK, Rig, children, driver, has_gone, logged, replay, run_tests, slow_to_go, state, wait_for
+from harness import STUCK, Rig, children, driver, has_gone, logged, replay, run_tests, sh, slow_to_go, state, wait_for
 
 DETAIL = "ended because it used the terminal"
 MESSAGE = f"freezer: bus was {DETAIL}"
-
-
-def sh(script):
-    return ["sh", "-c", script]
 
 
 def exits(name):
@@ -61,7 +57,7 @@ def test_however_a_driver_uses_the_terminal_it_never_runs_again_and_the_reason_i
         bus = driver("bus", run=sh(f"{attitude}; while :; do {use}; : > woke; done"))
         with rig_at_terminal([bus, driver("disk", ["bus"])]) as (rig, screen):
             wait_for(lambda: "bus" not in rig.pids())
-            rig.ask("thaw bus", "ok: bus is running")
+            rig.thaw("bus")
             wait_for(lambda: "bus" not in rig.pids())
             assert exits("bus") == [DETAIL] * 2, (use, attitude, exits("bus"))
             assert lines_on(screen).count(MESSAGE) == 2 and not os.path.exists("woke"), (use, attitude)

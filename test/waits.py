@@ -12,16 +12,16 @@ def started():
 
 
 def test_a_consumer_stays_frozen_if_its_provider_is_killed_while_another_is_awaited():
-    net = noted("net", "echo x >> starts; [ $(wc -l < starts) -ne 2 ] || kill -9 $(cat bus.pid); sleep 0.3")
+    net = noted("net", script="echo x >> starts; [ $(wc -l < starts) -ne 2 ] || kill -9 $(cat bus.pid); sleep 0.3")
     with Rig([noted("bus"), net, driver("disk", ["net", "bus"]), driver("fs", ["disk"])]) as rig:
         disk = rig.pids()["disk"]
-        rig.ask("freeze", "ok: frozen")
-        rig.ask("swap net", "ok: the next thaw starts net again")
+        rig.freeze()
+        rig.swap("net")
         rig.ask("thaw", BUS_IS_DOWN)
         assert state(disk) == "T"
-        rig.ask("swap net", "failed: net is running, so freeze the rig first")
+        rig.refuse_swap("net")
         rig.ask("thaw fs", "failed: fs needs disk, which is frozen")
-        rig.ask("thaw", "ok: running")
+        rig.thaw()
         assert started()[4:] == ["net", "bus"]
         assert replay()[-1] == "state: bus running, disk running, fs running, net running"
 
@@ -57,8 +57,8 @@ def test_a_death_that_holds_nothing_back_fails_nothing():
         driver("net", ["disk"], ready=["sleep", "1.5"]), driver("fs", ["disk", "net"]),
     ]
     with Rig(drivers) as rig:
-        rig.ask("thaw fs", "ok: fs is running")
-        rig.ask("freeze", "ok: frozen")
+        rig.thaw("fs")
+        rig.freeze()
         rig.ask("thaw disk", BUS_IS_DOWN)
 
 
