@@ -1,4 +1,4 @@
-// test/processes.py tries this module on real processes.
+// test/freeze.py tries this module on real processes.
 import unix
 import ./kernel {
   Action, FakeKernel, Kernel, Move, SystemCalls, Task, Tear, ThreadState, watcher_pid,

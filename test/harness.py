@@ -38,6 +38,9 @@ def witness(name, needs=()):
     return driver(name, needs, run, ready=["rm", f"{name}.up"])
 
 
+STACK = [driver("fs", ["disk"]), driver("disk", ["bus"]), driver("bus")]
+
+
 def chain(length):
     return [driver(f"d{i}", [f"d{i - 1}"] if i else []) for i in range(length)]
 
@@ -57,6 +60,10 @@ import os, time
 os.posix_spawnp("true", ["true"], os.environ, file_actions=[(os.POSIX_SPAWN_OPEN, 0, "gate", 0, 0)])
 open("passed", "w")
 time.sleep(600)""")
+
+
+# A try that never ends, with one helper in its group and one outside it.
+HANGS = "trap '' TERM; echo $$ >> try; sleep 600 & echo $! >> try; setsid sleep 600 & echo $! >> try; wait"
 
 
 def state(pid):
@@ -99,6 +106,15 @@ def logged():
         return [json.loads(line) for line in file]
 
 
+def said_of(name):
+    """Returns the events that the whole log has for one driver."""
+    return [each["msg"] for each in logged() if each.get("driver") == name and each["msg"] != "depends"]
+
+
+def why_not_ready():
+    return [each["detail"] for each in logged() if each["msg"] == "not_ready"]
+
+
 def actions(exits=True):
     """Returns what the log says of the drivers since the latest command, as in "stopped bus".
 
@@ -122,6 +138,12 @@ def wait_for(condition):
     while not condition():
         assert time.monotonic() < deadline, "waited for 30 s"
         time.sleep(0.005)
+
+
+def pids_in(name, count):
+    """Waits for a script to write that many pids to the file."""
+    wait_for(lambda: os.path.exists(name) and open(name).read().count("\n") >= count)
+    return [int(word) for word in open(name).read().split()]
 
 
 class Rig:
@@ -178,6 +200,11 @@ class Rig:
 
     def quit(self):
         self.ask("quit", "ok: ended")
+
+    def quit_and_replay(self):
+        self.quit()
+        assert self.process.wait(30) == 0
+        replay()
 
     def first_free_descriptor(self):
         """Only ask between commands, since a command opens and closes files as it goes."""

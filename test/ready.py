@@ -4,7 +4,9 @@ import json
 import os
 import signal
 import time
-from harness import Rig, driver, has_gone, logged, replay, run_tests, sh, slow_to_go, state, wait_for, watcher_of
+from harness import (
+    HANGS, Rig, driver, has_gone, pids_in, replay, run_tests, said_of, sh, slow_to_go, state, watcher_of, why_not_ready,
+)
 
 EXAMPLES = os.path.abspath(f"{__file__}/../../examples")
 
@@ -12,20 +14,6 @@ EXAMPLES = os.path.abspath(f"{__file__}/../../examples")
 LEFTOVERS_WARNING = (
     "Exec: a child started with group: :tree exited, and the processes that it left running were killed. "
     "They may have had more output to write. (said once an hour)\n")
-
-
-def said_of(name):
-    return [each["msg"] for each in logged() if each.get("driver") == name and each["msg"] != "depends"]
-
-
-def why_not_ready():
-    return [each["detail"] for each in logged() if each["msg"] == "not_ready"]
-
-
-def pids_in(name, count):
-    """Waits for a script to write that many pids to the file."""
-    wait_for(lambda: os.path.exists(name) and open(name).read().count("\n") >= count)
-    return [int(word) for word in open(name).read().split()]
 
 
 def test_each_driver_waits_for_the_one_before_and_a_resumed_one_is_not_tried():
@@ -54,7 +42,9 @@ def test_consumers_stay_frozen_until_a_new_build_is_ready():
 case $(wc -l < starts) in 2) exit 0 ;; 3) exec sleep 600 ;; esac
 sleep 0.2; touch bus.up; exec sleep 600""")
     drivers = [
-        driver("bus", run=bus, ready=["rm", "bus.up"], ready_within="2s"), driver("disk", ["bus"]), driver("fs", ["disk"]),
+        driver("bus", run=bus, ready=["rm", "bus.up"], ready_within="2s"),
+        driver("disk", ["bus"]),
+        driver("fs", ["disk"]),
     ]
     with Rig(drivers) as rig:
         disk = rig.pids()["disk"]
@@ -76,10 +66,6 @@ sleep 0.2; touch bus.up; exec sleep 600""")
         assert replay()[-1] == "state: bus running, disk running, fs running"
 
 
-# A try that never ends, with one helper in its group and one outside it.
-HANGS = "trap '' TERM; echo $$ >> try; sleep 600 & echo $! >> try; setsid sleep 600 & echo $! >> try; wait"
-
-
 def test_a_try_that_outlasts_the_wait_is_gone_before_the_reply():
     drivers = [
         driver("power", run=sh("trap '' TERM; touch up; exec sleep 600"), ready=["test", "-e", "up"]),
@@ -90,29 +76,6 @@ def test_a_try_that_outlasts_the_wait_is_gone_before_the_reply():
         assert [state(pid) for pid in pids_in("try", 3)] == [None] * 3
         assert rig.process.wait(30) == 1
     assert why_not_ready() == ["it wasn't ready in time, and the last try was cut short"] and said_of("disk") == []
-
-
-def test_a_wait_fails_as_soon_as_the_driver_or_its_watcher_is_killed():
-    for victim in [lambda pid: pid, watcher_of]:
-        bus = driver("bus", run=sh("echo $$ > bus; exec sleep 600"), ready=sh(HANGS), ready_within="1h")
-        with Rig([bus, driver("disk", ["bus"])], first_reply=None) as rig:
-            [pid], processes = pids_in("bus", 1), pids_in("try", 3)
-            assert replay()[-1] == "state: bus starting, disk down"
-            os.kill(victim(pid), signal.SIGKILL)
-            rig.expect_reply("failed: bus exited before it was ready")
-            assert all(has_gone(each) for each in [pid, *processes]) and said_of("disk") == []
-        os.remove("bus")
-        os.remove("try")
-
-
-def test_a_pass_does_not_count_if_it_killed_the_driver():
-    run = sh("echo $$ > new.pid; mv new.pid bus.pid; exec sleep 600")
-    drivers = [driver("bus", run=run, ready=sh("pid=$(cat bus.pid) && kill -9 $pid")), driver("disk", ["bus"])]
-    for _ in range(20):
-        with Rig(drivers, first_reply="failed: bus exited before it was ready") as rig:
-            assert rig.process.wait(30) == 1
-        os.remove("bus.pid")
-    assert said_of("disk") == []
 
 
 def test_a_ready_command_that_cannot_be_started_takes_the_rig_down():
@@ -151,88 +114,6 @@ def test_tries_come_one_at_a_time_and_leave_no_descriptor_open():
             os.remove("tries")
             rig.thaw()
         assert len(set(counts)) == 1 and open("tries").read() == "\n" * 3 and not os.path.exists("overlapped")
-
-
-def test_a_driver_that_dies_once_it_is_ready_is_logged_and_does_not_fail_a_later_wait():
-    drivers = [driver("bus", run=sh("echo $$ > bus; exec sleep 600"), ready=["true"]),
-               driver("disk", ["bus"], ready=["test", "-e", "go"]), driver("fs", ["disk"])]
-    with Rig(drivers, first_reply=None) as rig:
-        [bus] = pids_in("bus", 1)
-        wait_for(lambda: '"awaiting","driver":"disk"' in open("log").read())
-        os.kill(bus, signal.SIGKILL)
-        wait_for(lambda: '"exited"' in open("log").read())
-        open("go", "w").close()
-        rig.expect_reply("ok: running")
-        assert replay()[-1] == "state: bus down, disk running, fs running"
-
-
-def test_a_signal_cuts_a_wait_short_and_the_run_ends_as_after_any_signal():
-    # The freezer would inherit it if these were ignored, as they are in the background.
-    signal.signal(signal.SIGINT, signal.default_int_handler)
-    signal.signal(signal.SIGHUP, signal.SIG_DFL)
-    bus = driver("bus", ready=sh(f"[ ! -e good ] || exit 0; {HANGS}"), ready_within="1h")
-    for number in [signal.SIGINT, signal.SIGTERM, signal.SIGHUP]:
-        for is_thaw in [False, True]:
-            if is_thaw:
-                open("good", "w").close()
-            with Rig([bus, driver("disk", ["bus"])], first_reply="ok: running" if is_thaw else None) as rig:
-                if is_thaw:
-                    os.remove("good")
-                    rig.freeze()
-                    rig.swap("bus")
-                    rig.send("thaw")
-                processes = pids_in("try", 3)
-                rig.process.send_signal(number)
-                assert rig.process.wait(30) == -number and rig.reply() == ""
-            assert [state(pid) for pid in processes] == [None] * 3
-            expected = [
-                "awaiting bus", "not_ready bus (it wasn't ready when a signal came, and the last try was cut short)",
-                "reply (failed: bus wasn't ready when a signal came)",
-                *["ending disk", "exited disk (signal 9)"] * is_thaw,
-                "ending bus", "exited bus (signal 15)", f"run_ended (signal {int(number)})",
-                "state: bus down, disk down",
-            ]
-            assert replay()[-len(expected):] == expected, replay()
-            os.remove("try")
-
-
-def test_a_signal_from_earlier_in_a_thaw_only_cuts_it_short_at_a_wait():
-    for fields in [{}, {"ready": ["touch", "tried"]}]:
-        with Rig([driver("power"), driver("bus", ["power"], **fields), driver("disk", ["bus"])]) as rig:
-            power = rig.pids()["power"]
-            rig.freeze()
-            rig.swap("bus")
-            if fields:
-                os.remove("tried")
-            with slow_to_go(power):
-                os.kill(power, signal.SIGKILL)
-                rig.send("thaw")
-                wait_for(lambda: '"found_dead"' in open("log").read())
-                rig.process.terminate()
-                time.sleep(0.2)
-            assert rig.process.wait(30) == -signal.SIGTERM
-        assert ("resumed" in said_of("disk")) == (not fields) and not os.path.exists("tried")
-        assert why_not_ready() == ["it wasn't ready when a signal came, and no try was made"] * len(fields)
-        os.remove("log")
-
-
-def test_a_pass_does_not_count_if_a_signal_came_just_before_it():
-    ready = sh("read _ _ _ freezer _ < /proc/$PPID/stat; kill $freezer")
-    for _ in range(20):
-        with Rig([driver("bus", ready=ready), driver("disk", ["bus"])], first_reply="") as rig:
-            assert rig.process.wait(30) == -signal.SIGTERM
-    assert said_of("disk") == []
-
-
-def test_no_command_is_begun_after_a_signal_has_cut_a_wait_short():
-    ready = sh("mkdir first || { read _ _ _ freezer _ < /proc/$PPID/stat; kill $freezer; }")
-    for _ in range(20):
-        with Rig([driver("bus", ready=ready), driver("disk", ["bus"])]) as rig:
-            rig.send("freeze\nswap bus\nthaw\nthaw")
-            assert rig.process.wait(30) == -signal.SIGTERM
-            assert rig.process.stdout.read() == "ok: frozen\nok: the next thaw starts bus again\n"
-        os.rmdir("first")
-    assert [each["detail"] for each in logged() if each["msg"] == "command"] == ["freeze", "swap bus", "thaw"] * 20
 
 
 def test_the_example_is_not_fooled_by_the_socket_of_an_old_build():

@@ -1,5 +1,5 @@
 #!/usr/bin/env python3
-"""Signals real providers, and checks that no consumer meets one that's dead."""
+"""Sends real providers every signal, and checks that a thaw takes them for dead just if they are."""
 import ctypes
 import itertools
 import os
@@ -18,7 +18,8 @@ def test_a_thaw_starts_a_frozen_provider_after_a_plain_kill():
         os.kill(bus, signal.SIGTERM)
         rig.thaw()
         assert actions() == [
-            "resuming bus", "found_dead bus", "starting bus", "exited bus", "started bus", "resuming disk", "resumed disk",
+            "resuming bus", "found_dead bus", "starting bus", "exited bus", "started bus",
+            "resuming disk", "resumed disk",
         ], actions()
         assert replay()[-1] == "state: bus running, disk running"
 

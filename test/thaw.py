@@ -1,20 +1,39 @@
 #!/usr/bin/env python3
-"""Thaws real drivers one at a time."""
+"""Swaps in new builds of real drivers, and thaws drivers one at a time."""
 import os
-import signal
-from harness import (
-    Rig, actions, driver, has_pending_signal, noted, replay, run_tests, sh, slow_to_go, state, wait_for, watcher_of,
-    witness,
-)
+from harness import STACK, Rig, actions, driver, noted, replay, run_tests, sh, state, wait_for
 
-STACK = [driver("fs", ["disk"]), driver("disk", ["bus"]), driver("bus")]
 BAD_COMMAND = "failed: the commands are freeze, thaw, thaw DRIVER, swap DRIVER, status and quit"
 
 
-def finish(rig):
-    rig.quit()
-    assert rig.process.wait(30) == 0
-    replay()
+def test_a_new_build_is_swapped_in_while_the_rig_is_frozen():
+    def install(version):
+        with open("new", "w") as file:
+            file.write(f"#!/bin/sh\ntrap 'echo woke >> ran' TERM CONT\necho {version} >> ran\nsleep 600 & wait\n")
+        os.chmod("new", 0o755)
+        os.rename("new", "disk")
+
+    install("v1")
+    open("ran", "w").close()
+    with Rig([driver("bus"), driver("disk", ["bus"], ["./disk"]), driver("fs", ["disk"])]) as rig:
+        wait_for(lambda: open("ran").read() == "v1\n")
+        before = rig.pids()
+        rig.refuse_swap("disk")
+        rig.freeze()
+        rig.ask("swap ghost", "failed: there's no driver named ghost")
+        rig.swap("disk")
+        assert state(before["disk"]) is None
+
+        os.remove("disk")
+        rig.ask("thaw", "failed: disk can't be started: ./disk: no such file or folder")
+        rig.ask("status", f"ok: bus running {before['bus']}, disk down, fs frozen {before['fs']}")
+        assert state(before["fs"]) == "T"
+        assert replay()[-1] == "state: bus running, disk down, fs frozen"
+
+        install("v2")
+        rig.thaw()
+        wait_for(lambda: open("ran").read() == "v1\nv2\n")
+        assert state(before["fs"]) not in ("T", None)
 
 
 def test_a_new_build_runs_by_itself_until_a_thaw_brings_up_the_rest():
@@ -33,7 +52,7 @@ def test_a_new_build_runs_by_itself_until_a_thaw_brings_up_the_rest():
         assert actions() == ["starting disk", "started disk", "resuming fs", "resumed fs"]
         rig.refuse_swap("disk")
         rig.refuse_swap("fs")
-        finish(rig)
+        rig.quit_and_replay()
 
 
 def test_a_freeze_stops_just_the_drivers_that_were_thawed():
@@ -48,7 +67,7 @@ def test_a_freeze_stops_just_the_drivers_that_were_thawed():
         assert actions() == ["stopping disk", "stopped disk", "stopping bus", "stopped bus"]
         rig.swap("disk")
         rig.thaw("bus")
-        finish(rig)
+        rig.quit_and_replay()
 
 
 def test_unrelated_drivers_are_thawed_in_either_order():
@@ -65,7 +84,7 @@ def test_unrelated_drivers_are_thawed_in_either_order():
         rig.thaw("net")
         rig.refuse_swap("net")
         rig.swap("audio")
-        finish(rig)
+        rig.quit_and_replay()
 
 
 def test_a_driver_is_started_while_an_earlier_one_that_it_does_not_need_stays_frozen():
@@ -81,7 +100,7 @@ state() { cut -d' ' -f3 "/proc/$(cat $1.pid)/stat"; }
         assert actions() == ["starting meter", "started meter", "awaiting meter", "ready meter"]
         rig.thaw()
         rig.refuse_swap("disk")
-        finish(rig)
+        rig.quit_and_replay()
 
 
 def test_a_build_that_does_not_get_ready_is_down_until_one_does():
@@ -103,7 +122,7 @@ sleep 0.2; touch bus.up; exec sleep 600""")
         rig.freeze()
         rig.thaw("bus")
         rig.swap("disk")
-        finish(rig)
+        rig.quit_and_replay()
 
 
 def test_a_thaw_takes_just_one_name_that_is_in_the_rig():
@@ -114,7 +133,7 @@ def test_a_thaw_takes_just_one_name_that_is_in_the_rig():
         rig.ask("thaw bus disk", BAD_COMMAND)
         rig.ask("freeze bus", BAD_COMMAND)
         rig.swap("bus")
-        finish(rig)
+        rig.quit_and_replay()
 
 
 def test_a_consumer_is_not_resumed_or_started_ahead_of_its_provider():
@@ -130,37 +149,7 @@ def test_a_consumer_is_not_resumed_or_started_ahead_of_its_provider():
         assert actions() == [] and state(pids["disk"]) == "T"
         rig.thaw("disk")
         rig.thaw("fs")
-        finish(rig)
-
-
-def test_a_consumer_is_not_resumed_on_a_provider_that_has_just_been_killed():
-    for victim in [lambda pid: pid, watcher_of]:
-        with Rig(STACK) as rig:
-            pids = rig.pids()
-            rig.freeze()
-            rig.thaw("bus")
-            with slow_to_go(pids["bus"]):
-                os.kill(victim(pids["bus"]), signal.SIGKILL)
-                rig.ask("thaw disk", "failed: disk needs bus, which is down")
-                assert actions() == ["found_dead bus"] and state(pids["disk"]) == "T"
-            rig.thaw("bus")
-            assert state(pids["bus"]) in ("Z", None)
-            rig.thaw("disk")
-            finish(rig)
-
-
-def test_a_killed_driver_is_started_and_no_other_is_signaled():
-    with Rig([witness("bus"), driver("disk", ["bus"]), witness("fs", ["disk"])]) as rig:
-        before = rig.pids()
-        os.kill(before["disk"], signal.SIGKILL)
-        rig.thaw("fs")
-        rig.thaw("disk")
-        rig.thaw("bus")
-        after = rig.pids()
-        assert after == {**before, "disk": after["disk"]} and after["disk"] != before["disk"]
-        for name in ["bus", "fs"]:
-            assert not has_pending_signal(after[name])
-        finish(rig)
+        rig.quit_and_replay()
 
 
 def test_a_driver_that_cannot_be_started_is_down():
@@ -172,23 +161,7 @@ def test_a_driver_that_cannot_be_started_is_down():
         os.remove("bus")
         rig.ask("thaw bus", "failed: bus can't be started: ./bus: no such file or folder")
         rig.ask("status", f"ok: bus down, disk frozen {disk}")
-        finish(rig)
-
-
-def test_a_signal_cuts_the_wait_short():
-    ready = sh("mkdir first || { touch tried; exec sleep 600; }")
-    with Rig([driver("bus", ready=ready, ready_within="1h"), driver("disk", ["bus"])]) as rig:
-        rig.freeze()
-        rig.swap("bus")
-        rig.send("thaw bus\nthaw disk")  # The second isn't begun after the signal.
-        wait_for(lambda: os.path.exists("tried"))
-        rig.process.terminate()
-        assert rig.process.wait(30) == -signal.SIGTERM and rig.reply() == ""
-    assert replay()[-7:] == [
-        "reply (failed: bus wasn't ready when a signal came)",
-        "ending disk", "exited disk (signal 9)", "ending bus", "exited bus (signal 15)",
-        "run_ended (signal 15)", "state: bus down, disk down",
-    ]
+        rig.quit_and_replay()
 
 
 run_tests(globals())
