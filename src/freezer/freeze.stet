@@ -94,6 +94,10 @@ pub fn Freezer.freeze(edit self) -> Obstacle? {
       }
     }
 
+    // The proof that no consumer is stranded can only use invariants that name no call.
+    invariant is_undoable(at_first, @states, 0)
+    invariant every at in driver..at_first.size { @states[at] is not :running }
+
     if @states[driver] is not :running { continue }
     match stop(@rig, driver) {
       :frozen => @states[driver] = :frozen
@@ -117,12 +121,13 @@ pub fn Freezer.freeze(edit self) -> Obstacle? {
       (Drivers.resume(at) called) == (at < driver and has_frozen(at))
     }
 
+    invariant is_undoable(at_first, @states, driver)
+
     if at_first[driver] is :running and @states[driver] is :frozen {
       @states[driver] = resume(@rig, driver)
     }
   }
 
-  prove every at in 0..at_first.size { @states[at] == at_first[at] or @states[at] is :down }
   obstacle
 }
 
@@ -172,5 +177,13 @@ spec fn after_freeze(before: State, driver: Size) -> State {
     :frozen
   } else {
     before
+  }
+}
+
+// This is only a step of the proof. Each driver is as it was at first or has died, unless it's one
+// that this freeze has frozen, and that the rollback has yet to reach.
+spec fn is_undoable(at_first: [State], states: [State], next: Size) -> Bool {
+  states.size == at_first.size and every at in 0..states.size {
+    states[at] == at_first[at] or states[at] is :down or (at >= next and at_first[at] is :running)
   }
 }

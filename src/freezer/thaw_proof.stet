@@ -154,7 +154,24 @@ spec fn are_providers_running(now: Freezer, consumer: Size) -> Bool {
   }
 }
 
-// These say how `check_providers` leaves things.
+// These say how `check_providers` leaves things. What can be said without naming a call is kept
+// apart, since the proof that no consumer is stranded can only use that.
+
+// Drivers have only been marked as down or as seen.
+spec fn has_only_learned(
+  before: Freezer,
+  now: Freezer,
+  was_seen: Sightings,
+  seen: Sightings,
+) -> Bool {
+  now.rig == before.rig
+    and was_seen.flags.size == seen.flags.size
+    and are_running(now.states, seen)
+    and every at in 0..now.states.size {
+      (now.states[at] == before.states[at] or now.states[at] is :down)
+        and (seen.flags[at] or not was_seen.flags[at])
+    }
+}
 
 // Only the driver's providers have been looked at, and only what that showed has changed.
 spec fn has_only_checked_providers(
@@ -164,23 +181,16 @@ spec fn has_only_checked_providers(
   seen: Sightings,
   driver: Size,
 ) -> Bool {
-  now.rig == before.rig
-    and was_seen.flags.size == seen.flags.size
-    and are_running(now.states, seen)
-    and every at in 0..now.states.size {
-      now.states[at] == (if Drivers.probe(at) returned :dead { :down } else { before.states[at] })
-        and (Drivers.probe(at) never called or (at < driver and before.rig.depends(driver, at)))
-        and (if seen.flags[at] {
-          was_seen.flags[at] or Drivers.probe(at) called
-        } else {
-          not was_seen.flags[at]
-        })
-    }
+  every at in 0..now.states.size {
+    now.states[at] == (if Drivers.probe(at) returned :dead { :down } else { before.states[at] })
+      and (Drivers.probe(at) never called or (at < driver and before.rig.depends(driver, at)))
+      and (not seen.flags[at] or was_seen.flags[at] or Drivers.probe(at) called)
+  }
 }
 
-// No look has found a death, and each of the consumer's providers before `next` has been seen.
+// Each of the consumer's providers before `next` has been seen.
 spec fn has_seen_providers(rig: Rig, seen: Sightings, consumer: Size, next: Size) -> Bool {
-  Drivers.probe never returned :dead and every provider in 0..next {
+  every provider in 0..next {
     if rig.depends(consumer, provider) { seen.flags[provider] }
   }
 }

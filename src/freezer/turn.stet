@@ -113,13 +113,17 @@ fn Freezer.start_when_gone(edit self, driver: Size, edit seen: Sightings) -> Tex
 fn Freezer.check_providers(edit self, driver: Size, edit seen: Sightings) -> Text? {
   // These are only steps of the proof.
   proved require driver < @states.size and are_running(@states, seen)
+  claim has_only_learned(old self, self, old seen, seen)
   claim has_only_checked_providers(old self, self, old seen, seen, driver)
   claim if result is none { has_seen_providers(@rig, seen, driver, driver) }
+  claim if result is none { Drivers.probe never returned :dead }
   claim if result is not none { has_found_provider_behind(self, old seen, driver) }
 
   for provider in 0..driver {
+    invariant has_only_learned(old self, self, old seen, seen)
     invariant has_only_checked_providers(old self, self, old seen, seen, driver)
     invariant has_seen_providers(@rig, seen, driver, provider)
+    invariant Drivers.probe never returned :dead
 
     name = @rig.drivers[provider].name
     if seen.has(provider) or not @rig.drivers[driver].needs.has(name) { continue }
