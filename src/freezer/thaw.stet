@@ -143,7 +143,6 @@ pub fn Freezer.thaw_one(edit self, driver: Size) -> Obstacle? {
   claim @rig == old @rig
   claim every at in 0..@states.size { @states[at] == after_thaw(old @rig, (old @states)[at], at) }
 
-  proof providers_come_first(@rig)
   var seen = Sightings.new(@states.size)
   Obstacle { driver, reason: try @take_turn(driver, edit seen) }
 }

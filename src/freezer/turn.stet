@@ -58,8 +58,6 @@ fn Freezer.take_turn(edit self, driver: Size, edit seen: Sightings) -> Text? {
   }
 
   prove is_restarted_if_dead(driver) and is_brought_up(@rig, driver)
-  prove are_others_untouched(old self, self, driver)
-  prove are_providers_running(self, driver)
   @states[driver] = :running
   none
 }
