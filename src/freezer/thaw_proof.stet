@@ -139,6 +139,21 @@ spec fn has_failed_turn(now: Freezer, was_seen: Sightings, driver: Size) -> Bool
   }
 }
 
+spec fn are_others_untouched(before: Freezer, now: Freezer, driver: Size) -> Bool {
+  every at in 0..now.states.size {
+    at == driver
+      or (not is_brought_up(now.rig, at)
+        and not is_found_dead(at)
+        and now.states[at] == before.states[at])
+  }
+}
+
+spec fn are_providers_running(now: Freezer, consumer: Size) -> Bool {
+  every provider in 0..now.states.size {
+    if now.rig.depends(consumer, provider) { now.states[provider] is :running }
+  }
+}
+
 // These say how `check_providers` leaves things. What can be said without naming a call is kept
 // apart, since the proof that no consumer is stranded can only use that.
 

@@ -58,6 +58,8 @@ fn Freezer.take_turn(edit self, driver: Size, edit seen: Sightings) -> Text? {
   }
 
   prove is_restarted_if_dead(driver) and is_brought_up(@rig, driver)
+  prove are_others_untouched(old self, self, driver)  // So their states still follow their answers.
+  prove are_providers_running(self, driver)           // So this one won't be stranded.
   @states[driver] = :running
   none
 }
