@@ -44,9 +44,13 @@ pub fn confirm_fatal_signal(process: ProcessId) -> Bool {
   loop {
     exposed = proc.statuses_of(process.pid).filter(thread => thread.shows_fatal_signal)
     if exposed.is_empty() { return false }
-    if exposed.any(thread => thread.is_held) or is_exiting_or_gone(process) { return true }
 
-    // A thread in sigwait shows no block on the signals that it waits for, so see what it does.
+    // An exec sends SIGKILL to the process's other threads, so one thread's own proves nothing.
+    if exposed.any(thread => thread.is_held and not thread.has_own_kill) { return true }
+    if is_exiting_or_gone(process) { return true }
+
+    // See what happens next. A thread in sigwait shows no block on the signals that it waits for,
+    // and one that has just taken a SIGKILL shows no sign of it for a moment.
     if Clock.monotonic() >= deadline or tasks.sleep(1ms) is not :woke { return false }
   }
 }

@@ -157,6 +157,7 @@ fn parse_stat(line: [u8]) -> Stat? {
 // This is of one thread.
 pub data Status {
   has_pending_kill: Bool,    // A SIGKILL that's sent to a whole process shows until that's reaped.
+  has_own_kill: Bool,        // SIGKILL is pending for this thread, and perhaps for no other.
   shows_fatal_signal: Bool,  // A pending one would end the process, and this thread can take it.
   is_held: Bool,             // It's stopped, or in a wait that a signal may not end.
   thread_count: Int,
@@ -168,14 +169,13 @@ const harmless_by_default: u64 = 0x087f_0000
 fn parse_status(status: [u8]) -> Status? {
   state = try (try field_of(status, "State:")).first()
   shared = try signal_set(status, "ShdPnd:")
-
-  // An exec sends SIGKILL to the process's other threads, so one thread's says nothing of the rest.
-  pending = shared | ((try signal_set(status, "SigPnd:")) & ~u64(sigkill_bit))
+  own = try signal_set(status, "SigPnd:")
   var survived = harmless_by_default
   for name in ["SigCgt:", "SigIgn:", "SigBlk:"] { survived |= try signal_set(status, name) }
   Status {
     has_pending_kill: (shared & sigkill_bit) != 0,
-    shows_fatal_signal: (pending & ~survived) != 0 and state is not 'Z' | 'X',
+    has_own_kill: (own & sigkill_bit) != 0,
+    shows_fatal_signal: ((shared | own) & ~survived) != 0 and state is not 'Z' | 'X',
     is_held: state is 'T' | 't' | 'D',
     thread_count: try (try field_of(status, "Threads:")).to_int(),
   }

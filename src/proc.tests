@@ -52,9 +52,7 @@ test "a signal is fatal if it is by default, and a live thread does nothing abou
   signal = each(unix.SignalKind.all)
   bit = u64(1) << (signal.number - 1)
   pending = (each("ShdPnd", "SigPnd"), bit)
-  may_be_from_exec = pending.0 == "SigPnd" and signal is :kill
   is_fatal = signal is not :chld | :cont | :stop | :tstp | :ttin | :ttou | :urg | :winch
-    and not may_be_from_exec
   for defense in ["SigBlk", "SigIgn", "SigCgt"] {
     expect status_with([pending, (defense, ~bit)]).shows_fatal_signal == is_fatal
     expect not status_with([pending, (defense, bit)]).shows_fatal_signal

@@ -129,6 +129,13 @@ test "a driver hasn't died when its exec has killed a thread, whatever state tha
   expect not tree.has_died()
 }
 
+test "a driver with a killed thread gets a second look, in case its exit doesn't show at first" {
+  tree = lineage([[:running]])
+  Kernel.read.answer_next(:ok(status_text([("SigPnd", 0x100)], state: "R").into_bytes()))
+  Kernel.moves = [Move { delay: each(0..=2), action: :begin_exit, pid: leader }]
+  expect tree.has_died()
+}
+
 test "a process that /proc hides isn't taken for dead" {
   tree = lineage([[:running]])
   for _ in 0..proc.max_reads + 2 { Kernel.read.answer_next(:failed(:missing)) }

@@ -34,7 +34,8 @@ for number in signals:
 def serve():
     signal.pthread_sigmask(signal.SIG_SETMASK, [] if way in ("default", "first_blocks") else signals)
     server = socket.socket(socket.AF_UNIX)
-    server.bind(f"{os.getpid()}.sock")
+    # Unlike a file, this name isn't left behind for a later process with the same pid.
+    server.bind(f"\\0freezer-test-{os.getpid()}")
     server.listen()
     while True:
         server.accept()[0].send(b"!")
@@ -54,7 +55,7 @@ def server(way):
 def answers(pid):
     with socket.socket(socket.AF_UNIX) as client:
         try:
-            client.connect(f"{pid}.sock")
+            client.connect(f"\0freezer-test-{pid}")
             return client.recv(1) == b"!"
         except OSError:
             return False
